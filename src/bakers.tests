@@ -1,0 +1,59 @@
+// Players for the tests.
+import ./bread { Bread }
+import ./day { Day }
+import ./game { Game }
+import ./oven
+import ./rope { even_girth, weigh }
+
+pub type Baker =
+  | exact     // knows every weight, and makes up for each short loaf
+  | chalk     // goes by length alone
+  | generous  // adds a quarter to every loaf
+  | mean      // takes a quarter off every loaf
+
+pub fn Baker.would_chop(self, game: Game, bread: Bread) -> Bool {
+  limits = bread.limits(game.day.lightest)
+  piece = game.bench.rope[game.bench.tip..game.bench.slices_past_knife()]
+  aim = oven.safe_cut(limits)
+  match self {
+    :exact => weigh(piece) >= aim - oven.grams_ahead(game.bench.tray(bread), limits)
+    :chalk => piece.size * even_girth >= aim
+    :generous => weigh(piece) >= aim * 5 / 4
+    :mean => weigh(piece) >= aim * 3 / 4
+  }
+}
+
+pub fn Baker.cut_loaf(self, edit game: Game, bread: Bread) {
+  while not @would_chop(game, bread) {
+    expect game.stage is :rolling and not game.bench.has_run_out()
+    game.tick()
+  }
+
+  expect game.play(:chop)
+  expect game.play(:flick(bread))
+}
+
+pub fn Baker.cut_dozen(self, edit game: Game) {
+  game.start_belt()
+  for bread in Bread.all {
+    while game.bench.tray(bread).size < 4 { @cut_loaf(edit game, bread) }
+  }
+}
+
+// Plays from one morning to the next.
+pub fn Baker.play_day(self, edit game: Game) {
+  @cut_dozen(edit game)
+  for _ in 0..3 { game.advance() }
+}
+
+pub fn monday_morning(seed: u32) -> Game {
+  var game = Game(seed)
+  game.advance()
+  game
+}
+
+pub fn Baker.play_week(self, seed: u32) -> Game {
+  var game = monday_morning(seed)
+  for _ in Day.all { @play_day(edit game) }
+  game
+}

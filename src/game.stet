@@ -1,0 +1,113 @@
+// A week at the bakery, and what the player can do at each stage of it.
+import random
+import ./account { Account }
+import ./bench { Bench, Refusal }
+import ./bread { Bread }
+import ./day { Day }
+import ./oven { Heat, random_heat }
+import ./rope
+
+// A dozen takes about 8,400 g, so this leaves room to spoil a few loaves.
+const batch_grams = 12_000
+
+pub type Stage =
+  | title
+  | stopped  // before the first cut, and after the last
+  | rolling
+  | paused
+  | inspection
+  | account
+  | week_over
+
+pub type Game {
+  pub readonly seed: u32,
+  pub readonly day: Day,
+  pub readonly stage: Stage = :title,
+  pub readonly bench: Bench,
+  // Why the player's last move did nothing.
+  pub readonly refusal: Refusal? = none,
+  // One for each day that has been baked.
+  pub readonly accounts: List<Account> = [],
+  heats: [Heat; 3],
+}
+
+pub fn Game.new(seed: u32) -> Game {
+  (bench, heats) = prepare(seed, :monday)
+  Game { seed, day: :monday, bench, heats }
+}
+
+// All of a day's luck is drawn here, so nothing that the player does can change it.
+fn prepare(seed: u32, day: Day) -> (Bench, [Heat; 3]) {
+  var rng = random.stream(seed, Int(day))
+  bench = Bench(rope.mix(batch_grams, day.swell, day.bubbles, edit rng))
+  (bench, [random_heat(edit rng), random_heat(edit rng), random_heat(edit rng)])
+}
+
+// The week's profit so far, in pence.
+pub fn Game.till(self) -> Int { @accounts.sum(account => account.profit()) }
+
+pub fn Game.tick(edit self) {
+  if @stage is :rolling { @bench.roll() }
+}
+
+pub fn Game.start_belt(edit self) {
+  if @stage is :paused or (@stage is :stopped and not @bench.has_dozen()) { @stage = :rolling }
+}
+
+pub fn Game.pause(edit self) {
+  if @stage is :rolling { @stage = :paused }
+}
+
+pub type Move = chop | flick(Bread) | scrap
+
+// Returns whether the move was made.
+pub fn Game.play(edit self, move: Move) -> Bool {
+  if @stage is not :rolling { return false }
+
+  {
+    match move {
+      :chop => @bench.chop()
+      :flick(bread) => @bench.flick(bread)
+      :scrap => @bench.scrap()
+    }
+  } catch refusal {
+    @refusal = refusal
+    return false
+  }
+
+  @refusal = none
+  if move is :flick(_) and @bench.has_dozen() { @stage = :stopped }
+  true
+}
+
+// A stray key mustn't send half-filled trays to the inspector while there's dough to fill them.
+pub fn Game.can_bake(self) -> Bool {
+  @stage is :stopped | :rolling and (@bench.has_dozen() or @bench.has_run_out())
+}
+
+// Goes on to the next stage, if this one is finished.
+pub fn Game.advance(edit self) {
+  match @stage {
+    :title => @stage = :stopped
+    :stopped | :rolling => if @can_bake() { @bake() }
+    :inspection => @stage = :account
+    :account => @start_next_day()
+    :paused | :week_over => {}
+  }
+}
+
+fn Game.bake(edit self) {
+  @accounts.push(Account.close(@bench, @day.lightest, @heats))
+  @refusal = none
+  @stage = :inspection
+}
+
+fn Game.start_next_day(edit self) {
+  @day = @day.next() else {
+    @stage = :week_over
+    return
+  }
+
+  (@bench, @heats) = prepare(@seed, @day)
+  @stage = :stopped
+}
