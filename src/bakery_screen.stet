@@ -2,15 +2,26 @@
 import extra/tui { Frame }
 import ./belt_picture
 import ./bench { Refusal }
+import ./bread { Bread }
 import ./day
 import ./game { Game }
+import ./oven
 import ./paint
+import ./tray_picture
 
 const prompt_row = 12
+const trays_top = 13
 
 pub fn draw(edit frame: Frame, game: Game) {
   belt_picture.draw(edit frame, game)
   frame.put(37, 1, day.news(game.day), paint.faint)
+  frame.put(0, 9, "The oven takes {oven.least_loss}-{oven.most_loss}%", paint.faint)
+  frame.put(0, 10, "off every loaf.", paint.faint)
+  for bread in Bread.all {
+    limits = bread.limits(game.day.lightest)
+    tray_picture.draw_raw(edit frame, trays_top, bread, game.bench.tray(bread), limits)
+  }
+
   if game.stage is :rolling and game.refusal is some(refusal) and not game.bench.has_run_out() {
     paint.centered(edit frame, prompt_row, explain(refusal), paint.doubtful)
   } else {

@@ -19,7 +19,9 @@ pub const dough = ink(223)
 pub const steel = ink(110)
 pub const blade = ink(255)
 pub const wood = ink(137)
+pub const good = ink(114, bold: true)
 pub const doubtful = ink(214, bold: true)
+pub const bad = ink(203, bold: true)
 
 pub fn blank(columns: Size, rows: Size) -> Frame {
   var frame = Frame.new((columns, rows))

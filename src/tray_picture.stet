@@ -1,0 +1,85 @@
+// The three trays, side by side, each with its posted limits.
+import extra/tui { Frame, Style }
+import ./bread { Bread }
+import ./inspector { Limits, loaves_per_tray }
+import ./oven
+import ./paint
+
+const text_width = 22
+const spacing = 27
+const status_row = 1 + loaves_per_tray
+
+// The first column inside a tray.
+fn left_of(bread: Bread) -> Int { Int(bread) * spacing + 2 }
+
+fn draw_outline(edit frame: Frame, top: Int, bread: Bread, limits: Limits) {
+  left = left_of(bread)
+  rule = "─".repeat(text_width + 2)
+  for row in 1..=status_row + 2 {
+    frame.put(left - 2, top + row, "│ {" ".repeat(text_width)} │", paint.faint)
+  }
+
+  frame.put(left - 2, top, "╭{rule}╮", paint.faint)
+  frame.put(left - 1, top, " {Int(bread) + 1} {bread.title} ", paint.heading)
+  frame.put(left - 2, top + status_row + 1, "├{rule}┤", paint.faint)
+  frame.put(left - 1, top + status_row + 1, " at least, once baked ", paint.faint)
+  frame.put(left, top + status_row + 2, "each {limits.lightest}", paint.plain)
+  total = "total {Int(limits.total).with_commas()}"
+  paint.right_aligned(edit frame, left + text_width, top + status_row + 2, total, paint.plain)
+  frame.put(left - 2, top + status_row + 3, "╰{rule}╯", paint.faint)
+}
+
+// A loaf is drawn longer the more it weighs, as far as there's room.
+fn loaf_shape(grams: Int) -> Text { "▄{"▆".repeat((grams / 100 - 2).clamp(0, 7))}▄" }
+
+fn draw_loaf(edit frame: Frame, left: Int, row: Int, grams: Int, style: Style) {
+  frame.put(left, row, loaf_shape(grams), style)
+  paint.right_aligned(edit frame, left + 16, row, paint.grams(grams), paint.plain)
+}
+
+pub fn draw_raw(edit frame: Frame, top: Int, bread: Bread, raw: [Size], limits: Limits) {
+  draw_outline(edit frame, top, bread, limits)
+  left = left_of(bread)
+  for place, grams in raw {
+    draw_loaf(edit frame, left, top + 1 + place, grams, paint.dough)
+    (remark, style) = loaf_remark(grams, limits)
+    paint.right_aligned(edit frame, left + text_width, top + 1 + place, remark, style)
+  }
+
+  gap = "·".repeat(loaf_shape(oven.safe_cut(limits)).char_count())
+  for place in raw.size..loaves_per_tray { frame.put(left, top + 1 + place, gap, paint.faint) }
+
+  (text, style) = advice(raw, limits)
+  frame.put(left, top + status_row, text, style)
+}
+
+fn loaf_remark(raw: Size, limits: Limits) -> (Text, Style) {
+  over = raw - oven.safe_cut(limits)
+  match oven.loaf_outlook(raw, limits) {
+    :safe => (if over < 0 { "{over}" } else { "+{over}" }, paint.faint)
+    :risky => ("risky", paint.doubtful)
+    :short => ("light", paint.bad)
+  }
+}
+
+fn advice(raw: [Size], limits: Limits) -> (Text, Style) {
+  if raw.is_empty() {
+    return ("Aim for {paint.grams(oven.safe_cut(limits))} raw", paint.plain)
+  }
+
+  if raw.any(grams => oven.loaf_outlook(grams, limits) is :short) {
+    return ("A loaf is too light", paint.bad)
+  }
+
+  if raw.size == loaves_per_tray {
+    return match oven.tray_outlook(raw, limits) {
+      :safe => ("Safe", paint.good)
+      :risky => ("At the oven's mercy", paint.doubtful)
+      :short => ("The total is too light", paint.bad)
+    }
+  }
+
+  ahead = oven.grams_ahead(raw, limits)
+  if ahead < 0 { return ("Make up {paint.grams(-ahead)}", paint.doubtful) }
+  ("{paint.grams(ahead)} in hand", paint.good)
+}
