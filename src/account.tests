@@ -1,24 +1,4 @@
-import ./rope { Slice }
-
-// Cuts loaves of these many 20 g slices for each tray, and bakes 10% off them.
-fn account_for(cuts: [List<Int>; 3], binned_slices: Int = 0) -> Account {
-  var bench = Bench(List.filled(700, Slice { grams: 20 }))
-  for bread in Bread.all {
-    for slices in cuts[Int(bread)] {
-      for _ in 0..slices { bench.roll() }
-      bench.chop()
-      bench.flick(bread)
-    }
-  }
-
-  for _ in 0..binned_slices {
-    bench.roll()
-    bench.chop()
-    bench.scrap()
-  }
-
-  Account.close(bench, 90, [[10; 4]; 3])
-}
+import ./bakers { account_for }
 
 test "a close day's account has every gram and every penny" {
   account = account_for([[22, 22, 22, 23], [33, 33, 34, 34], [44, 44, 45, 45]], binned_slices: 5)

@@ -1,9 +1,11 @@
 // Players for the tests.
+import ./account { Account }
+import ./bench { Bench }
 import ./bread { Bread }
 import ./day { Day }
 import ./game { Game }
 import ./oven
-import ./rope { even_girth, weigh }
+import ./rope { Slice, even_girth, weigh }
 
 pub type Baker =
   | exact     // knows every weight, and makes up for each short loaf
@@ -56,4 +58,24 @@ pub fn Baker.play_week(self, seed: u32) -> Game {
   var game = monday_morning(seed)
   for _ in Day.all { @play_day(edit game) }
   game
+}
+
+// Cuts loaves of these many 20 g slices for each tray, and bakes 10% off them.
+pub fn account_for(cuts: [List<Int>; 3], binned_slices: Int = 0) -> Account {
+  var bench = Bench(List.filled(700, Slice { grams: 20 }))
+  for bread in Bread.all {
+    for slices in cuts[Int(bread)] {
+      for _ in 0..slices { bench.roll() }
+      bench.chop()
+      bench.flick(bread)
+    }
+  }
+
+  for _ in 0..binned_slices {
+    bench.roll()
+    bench.chop()
+    bench.scrap()
+  }
+
+  Account.close(bench, 90, [[10; 4]; 3])
 }

@@ -46,6 +46,10 @@ fn prepare(seed: u32, day: Day) -> (Bench, [Heat; 3]) {
 // The week's profit so far, in pence.
 pub fn Game.till(self) -> Int { @accounts.sum(account => account.profit()) }
 
+pub fn Game.latest_account(self) -> read Account {
+  @accounts.last() else panic("nothing has been baked yet")
+}
+
 pub fn Game.tick(edit self) {
   if @stage is :rolling { @bench.roll() }
 }

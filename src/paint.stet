@@ -16,6 +16,7 @@ pub const plain = ink(252)
 pub const faint = ink(244)
 pub const heading = ink(222, bold: true)
 pub const dough = ink(223)
+pub const crust = ink(172)
 pub const steel = ink(110)
 pub const blade = ink(255)
 pub const wood = ink(137)
@@ -52,3 +53,11 @@ pub fn bar(edit frame: Frame, column: Int, bottom: Int, eighths: Int, style: Sty
 }
 
 pub fn grams(weight: Int) -> Text { "{weight.with_commas()} g" }
+
+pub fn money(pence: Int) -> Text {
+  sign = if pence < 0 { "-" } else { "" }
+  "{sign}£{pence.abs() / 100}.{(pence.abs() % 100).zero_pad(2)}"
+}
+
+expect money(1205) == "£12.05"
+expect money(-8) == "-£0.08"

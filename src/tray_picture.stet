@@ -1,16 +1,18 @@
 // The three trays, side by side, each with its posted limits.
 import extra/tui { Frame, Style }
+import ./account { BakedTray }
 import ./bread { Bread }
 import ./inspector { Limits, loaves_per_tray }
 import ./oven
 import ./paint
 
 const text_width = 22
+const weight_end = 16
 const spacing = 27
 const status_row = 1 + loaves_per_tray
 
 // The first column inside a tray.
-fn left_of(bread: Bread) -> Int { Int(bread) * spacing + 2 }
+pub fn left_of(bread: Bread) -> Int { Int(bread) * spacing + 2 }
 
 fn draw_outline(edit frame: Frame, top: Int, bread: Bread, limits: Limits) {
   left = left_of(bread)
@@ -34,7 +36,7 @@ fn loaf_shape(grams: Int) -> Text { "▄{"▆".repeat((grams / 100 - 2).clamp(0,
 
 fn draw_loaf(edit frame: Frame, left: Int, row: Int, grams: Int, style: Style) {
   frame.put(left, row, loaf_shape(grams), style)
-  paint.right_aligned(edit frame, left + 16, row, paint.grams(grams), paint.plain)
+  paint.right_aligned(edit frame, left + weight_end, row, paint.grams(grams), paint.plain)
 }
 
 pub fn draw_raw(edit frame: Frame, top: Int, bread: Bread, raw: [Size], limits: Limits) {
@@ -82,4 +84,33 @@ fn advice(raw: [Size], limits: Limits) -> (Text, Style) {
   ahead = oven.grams_ahead(raw, limits)
   if ahead < 0 { return ("Make up {paint.grams(-ahead)}", paint.doubtful) }
   ("{paint.grams(ahead)} in hand", paint.good)
+}
+
+pub fn draw_baked(edit frame: Frame, top: Int, tray: BakedTray) {
+  draw_outline(edit frame, top, tray.bread, tray.limits)
+  left = left_of(tray.bread)
+  right = left + text_width
+  for place, grams in tray.loaves {
+    draw_loaf(edit frame, left, top + 1 + place, grams, paint.crust)
+  }
+
+  for place in tray.findings.light_places {
+    paint.right_aligned(edit frame, right, top + 1 + place, "light", paint.bad)
+  }
+
+  (verdict, style) = if tray.findings.has_passed() {
+    ("PASS", paint.good)
+  } else {
+    ("FAIL", paint.bad)
+  }
+
+  frame.put(left, top + status_row, "Total", paint.plain)
+  paint.right_aligned(
+    edit frame,
+    left + weight_end,
+    top + status_row,
+    paint.grams(tray.total()),
+    style,
+  )
+  paint.right_aligned(edit frame, right, top + status_row, verdict, style)
 }

@@ -2,7 +2,8 @@
 import extra/term_ui as ui
 import extra/tui { Frame, Key }
 import ./bakery_screen
-import ./game { Game, Move }
+import ./game { Game, Move, Stage }
+import ./inspection_screen
 import ./paint
 
 pub data App { game: Game }
@@ -51,9 +52,19 @@ fn press(edit app: App, key: Key) -> Bool {
 fn play(edit app: App, move: Move) { _ = app.game.play(move) }
 
 fn screen(app: App) -> Frame {
+  game = app.game
   var frame = paint.blank(paint.width, paint.height)
-  bakery_screen.draw(edit frame, app.game)
-  help = "Space chop   1 2 3 or ← ↓ → flick   X bin   P pause   Q quit"
-  paint.centered(edit frame, paint.height - 1, help, paint.steel)
+  match game.stage {
+    :inspection => inspection_screen.draw(edit frame, game.latest_account())
+    else => bakery_screen.draw(edit frame, game)
+  }
+
+  paint.centered(edit frame, paint.height - 1, key_help(game.stage), paint.steel)
   frame
+}
+
+table key_help(stage: Stage) -> Str {
+  :stopped or :rolling or :paused   => "Space chop   1 2 3 or ← ↓ → flick   X bin   P pause   Q quit"
+  :title or :inspection or :account => "Enter go on   Q quit"
+  :week_over                        => "Q quit"
 }
