@@ -1,6 +1,7 @@
 // Which screen is shown, and what each key does.
 import extra/term_ui as ui
 import extra/tui { Frame, Key }
+import ./account_screen
 import ./bakery_screen
 import ./game { Game, Move, Stage }
 import ./inspection_screen
@@ -56,6 +57,7 @@ fn screen(app: App) -> Frame {
   var frame = paint.blank(paint.width, paint.height)
   match game.stage {
     :inspection => inspection_screen.draw(edit frame, game.latest_account())
+    :account => account_screen.draw(edit frame, game.latest_account())
     else => bakery_screen.draw(edit frame, game)
   }
 

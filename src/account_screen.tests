@@ -1,0 +1,33 @@
+import arrays
+import ./bakers { account_for }
+
+test "the account shows dough given away alongside the fines" {
+  var frame = Frame.new((paint.width, paint.height))
+  draw(edit frame, account_for([[22, 22, 22, 22], [40, 40, 40, 40], [44, 44, 45, 45]], 5))
+  lines = frame.text().lines().map(line => Text(line.trim())).filter(line => not line.is_empty())
+  expect lines.join("\n") == """
+    The closing account
+    ────────────────────────────────────────────────────
+    Bread sold                                    £12.00
+    Dough that customers paid for    7,184 g      -£7.18
+    Lost in the oven                   852 g      -£0.85
+    Scraps in the bin                  100 g      -£0.10
+    Scraps kept for leaven             880 g
+    Dough given away                   484 g      -£0.48
+    Fines for short weight                        -£1.04
+    ────────────────────────────────────────────────────
+    Dough that left the mixer        9,500 g
+    Profit                                         £2.35
+    """
+}
+
+type Cut = Int where 1 <= it <= 50
+type Cuts = List<Cut> where it.size <= 4
+
+test "both columns add up" (cuts: [Cuts; 3], binned: Cut) {
+  account = account_for(arrays.map(cuts, tray => tray.map(cut => Int(cut))), binned)
+  (above, below) = (entries(account), totals(account))
+  expect above.filter_map(line => line.grams).all(grams => grams >= 0)
+  expect above.filter_map(line => line.grams).sum() == below[0].grams
+  expect above.filter_map(line => line.pence).sum() == below[1].pence
+}
