@@ -6,6 +6,7 @@ import ./bakery_screen
 import ./game { Game, Move, Stage }
 import ./inspection_screen
 import ./paint
+import ./week_screens
 
 pub data App { game: Game }
 
@@ -33,6 +34,7 @@ fn ask_for_room(edit app: App) {
 // Returns whether the key is one of the game's.
 fn press(edit app: App, key: Key) -> Bool {
   is_rolling = app.game.stage is :rolling
+  is_over = app.game.stage is :week_over
   match key {
     :char(' ') => if is_rolling { play(edit app, :chop) } else { app.game.start_belt() }
     :char('1') | :left => play(edit app, :flick(:cob))
@@ -41,6 +43,8 @@ fn press(edit app: App, key: Key) -> Bool {
     :char('x' | 'X') => play(edit app, :scrap)
     :char('p' | 'P') | :escape => app.game.pause()
     :enter => app.game.advance()
+    :char('r' | 'R') if is_over => app.game = Game(app.game.seed)
+    :char('n' | 'N') if is_over => app.game = Game(app.game.seed +% 1)
 
     // Q is next to 1 and 2, so one slip of a finger mustn't end the week.
     :char('q' | 'Q') => if is_rolling { app.game.pause() } else { ui.quit() }
@@ -56,11 +60,14 @@ fn screen(app: App) -> Frame {
   game = app.game
   var frame = paint.blank(paint.width, paint.height)
   match game.stage {
+    :title => week_screens.draw_title(edit frame)
+    :stopped | :rolling | :paused => bakery_screen.draw(edit frame, game)
     :inspection => inspection_screen.draw(edit frame, game.latest_account())
     :account => account_screen.draw(edit frame, game.latest_account())
-    else => bakery_screen.draw(edit frame, game)
+    :week_over => week_screens.draw_summary(edit frame, game)
   }
 
+  if game.stage is not :title | :week_over { week_screens.draw_header(edit frame, game) }
   paint.centered(edit frame, paint.height - 1, key_help(game.stage), paint.steel)
   frame
 }
@@ -68,5 +75,5 @@ fn screen(app: App) -> Frame {
 table key_help(stage: Stage) -> Str {
   :stopped or :rolling or :paused   => "Space chop   1 2 3 or ← ↓ → flick   X bin   P pause   Q quit"
   :title or :inspection or :account => "Enter go on   Q quit"
-  :week_over                        => "Q quit"
+  :week_over                        => "N new week   R same dough again   Q quit"
 }

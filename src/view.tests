@@ -1,5 +1,6 @@
 // These tests play the game through its keys and its screen, with no terminal.
-import ./bakers { monday_morning }
+import ./bakers { Baker, monday_morning }
+import ./bread { Bread }
 
 type Player { app: App, session: ui.Session }
 
@@ -103,4 +104,71 @@ test "a screen of any size can be drawn" (columns: u8, rows: u8) {
   var player = rolling_for(0)
   player.session.resize((Int(columns), Int(rows)))
   player.wait(1)
+}
+
+fn Player.cut_loaf(edit self, baker: Baker, bread: Bread) {
+  while not baker.would_chop(@app.game, bread) {
+    expect @app.game.stage is :rolling and not @app.game.bench.has_run_out()
+    @app.game.tick()
+  }
+
+  @press(" {Int(bread) + 1}")
+}
+
+fn Player.cut_dozen(edit self, baker: Baker) {
+  @press(" ")
+  for _ in 0..4 {
+    for bread in Bread.all { @cut_loaf(baker, bread) }
+  }
+}
+
+test "a week is played from the title to the book, and then another begins" {
+  var player = Player(Game(7))
+  expect player.look().contains("Cut a dozen loaves a day")
+  for day in ["Monday", "Tuesday", "Wednesday", "Thursday", "Friday"] {
+    player.press("\r")
+    expect player.look().contains(day)
+    expect player.look().contains("↑1") == (day != "Friday")
+    player.cut_dozen(:exact)
+    expect player.look().count("Safe") == 3
+    player.press("\r")
+    expect player.look().count("PASS") == 3
+    player.press("\r")
+    expect player.look().contains("The closing account")
+  }
+
+  // An Enter too many leaves the book open.
+  player.press("\r\r")
+  book = player.look()
+  expect book.contains("15 of 15") and book.contains("Master baker") and book.contains("--seed 7")
+
+  (key, seed) = each(("r", 7), ("n", 8))
+  player.press(key)
+  expect player.app.game.seed == seed and player.app.game.accounts.is_empty()
+}
+
+test "N and R don't throw away a week that's under way" {
+  var player = rolling_for(3)
+  player.press("nr")
+  expect player.app.game.stage is :rolling
+}
+
+table Stroke | keys: Str {
+  chop       | " "
+  cob        | " 1"
+  bloomer    | " 2"
+  farmhouse  | " 3"
+  scrap      | "x"
+  pause      | "p"
+  enter      | "\r"
+}
+
+test "any keys at any moments leave a screen that can be drawn" (steps: List<(u8, Stroke)>) {
+  var player = rolling_for(0)
+  for (beats, stroke) in steps {
+    for _ in 0..beats { player.app.game.tick() }
+    player.press(stroke.keys)
+  }
+
+  expect player.look().contains("Q quit")
 }

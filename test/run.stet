@@ -29,7 +29,7 @@ fn main() {
   :started(child) = exec.start(program, options) else panic("it didn't start")
   terminal = Exec.stream(child, :input) else panic("it has no terminal")
   var screen = tui.Pane.new(80, 24, 0)
-  wait_for(terminal, edit screen, "MIXER")
+  wait_for(terminal, edit screen, "Cut a dozen loaves")
   terminal.add("\r".bytes)
   wait_for(terminal, edit screen, "Space starts the belt")
   terminal.add("q".bytes)
