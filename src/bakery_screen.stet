@@ -22,8 +22,9 @@ pub fn draw(edit frame: Frame, game: Game) {
     tray_picture.draw_raw(edit frame, trays_top, bread, game.bench.tray(bread), limits)
   }
 
-  if game.stage is :rolling and game.refusal is some(refusal) and not game.bench.has_run_out() {
-    paint.centered(edit frame, prompt_row, explain(refusal), paint.doubtful)
+  if game.stage is :rolling and game.refusal is some(refusal) {
+    way_out = if game.can_bake() { " Enter bakes." } else { "" }
+    paint.centered(edit frame, prompt_row, "{explain(refusal)}{way_out}", paint.doubtful)
   } else {
     paint.centered(edit frame, prompt_row, prompt(game), paint.plain)
   }
@@ -32,17 +33,18 @@ pub fn draw(edit frame: Frame, game: Game) {
 }
 
 fn prompt(game: Game) -> Text {
-  if game.stage is :paused {
-    return "The dough is resting. Space carries on, and Q quits."
+  bench = game.bench
+  match game.stage {
+    :paused => "The dough is resting. Space carries on, and Q quits."
+    :stopped if bench.has_used_thirteenth => "That's a baker's dozen. Enter bakes."
+    _ if bench.has_run_out() => "That's all the dough. Use what you can, then Enter bakes."
+    :stopped if bench.has_dozen() =>
+      "That's the dozen. Enter bakes, or Space rolls out a thirteenth."
+    :stopped => "Space starts the belt."
+    _ if bench.has_dozen() =>
+      "The thirteenth replaces a tray's lightest loaf. Enter bakes without it."
+    else => if bench.board.is_empty() { "" } else { "← 1      ↓ 2      3 →" }
   }
-
-  if game.bench.has_dozen() { return "That's the dozen. Enter bakes it." }
-  if game.stage is :stopped { return "Space starts the belt." }
-  if game.bench.has_run_out() {
-    return "That's all the dough. Use what you can, then Enter bakes."
-  }
-
-  if game.bench.board.is_empty() { "" } else { "← 1      ↓ 2      3 →" }
 }
 
 table explain(refusal: Refusal) -> Str {
@@ -50,6 +52,7 @@ table explain(refusal: Refusal) -> Str {
   :board_taken    => "Flick that piece first: 1, 2, 3, or X for the bin."
   :board_empty    => "Chop a piece first, with Space."
   :tray_full      => "That tray is full."
+  :no_heavier     => "That's no heavier than the tray's lightest. X bins it."
 }
 
 fn tally_line(game: Game) -> Text {

@@ -21,6 +21,7 @@ pub type Bench {
   pub readonly trays: [List<Size>; 3] = [[], [], []],
   // The grams in the bin.
   pub readonly binned: Size = 0,
+  pub readonly has_used_thirteenth: Bool = false,
 }
   claim @travel <= @rope.size + mixer_to_knife
   claim @tip <= max(@travel - mixer_to_knife, 0)
@@ -43,6 +44,8 @@ pub fn Bench.has_run_out(self) -> Bool { @slices_past_knife() == @rope.size }
 pub fn Bench.tray(self, bread: Bread) -> [Size] { @trays[Int(bread)] }
 
 pub fn Bench.has_dozen(self) -> Bool { @trays.all(tray => tray.size == loaves_per_tray) }
+
+pub fn Bench.allows_thirteenth(self) -> Bool { @has_dozen() and not @has_used_thirteenth }
 
 // In raw grams. The dough on the bench is the uncut rope and the piece on the board.
 pub data Tally { mixed: Int, on_trays: Int, binned: Int, on_bench: Int }
@@ -70,7 +73,7 @@ pub fn Bench.roll(edit self) {
   }
 }
 
-pub type Refusal = nothing_to_cut | board_taken | board_empty | tray_full
+pub type Refusal = nothing_to_cut | board_taken | board_empty | tray_full | no_heavier
 
 // Cuts off all the dough that has passed the knife.
 pub fn Bench.chop(edit self) {
@@ -84,13 +87,25 @@ pub fn Bench.chop(edit self) {
   @tip = cut
 }
 
+// Once the dozen is cut, a thirteenth loaf may push its tray's lightest into the bin.
 pub fn Bench.flick(edit self, bread: Bread) {
   claim if fails { identical(self, old self) }
+  claim every place, grams in (old @trays)[Int(bread)] { @trays[Int(bread)][place] >= grams }
 
   if @board.is_empty() { fail Refusal.board_empty }
-  if @tray(bread).size == loaves_per_tray { fail Refusal.tray_full }
 
-  @trays[Int(bread)].push(weigh(@board))
+  piece = weigh(@board)
+  if @tray(bread).size < loaves_per_tray {
+    @trays[Int(bread)].push(piece)
+  } else {
+    if not @allows_thirteenth() { fail Refusal.tray_full }
+    place = @tray(bread).find_min_by(grams => grams) else panic("a full tray has a lightest loaf")
+    if piece <= @tray(bread)[place] { fail Refusal.no_heavier }
+
+    @binned += replace(edit @trays[Int(bread)][place], piece)
+    @has_used_thirteenth = true
+  }
+
   @board.clear()
 }
 

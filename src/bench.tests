@@ -55,6 +55,35 @@ test "the belt stops when the end of the rope reaches the knife" {
   expect bench.has_run_out() and bench.board.size == 10
 }
 
+// Each tray has loaves of 100, 60, 60 and 80 g.
+fn full_bench() -> Bench {
+  var bench = even_bench(200)
+  for bread in Bread.all {
+    for slices in [5, 3, 3, 4] {
+      bench.cut_after(slices)
+      bench.flick(bread)
+    }
+  }
+
+  bench
+}
+
+test "a thirteenth loaf replaces the lightest, and there's no fourteenth" {
+  var bench = full_bench()
+  bench.cut_after(6)
+  bench.flick(:bloomer)
+  expect bench.tray(:bloomer) == [100, 120, 60, 80] and bench.binned == 60
+  bench.cut_after(6)
+  expect bench.flick(each(Bread.all)) fails :tray_full
+}
+
+test "a thirteenth that wouldn't help isn't used up" {
+  var bench = full_bench()
+  bench.cut_after(each(2, 3))
+  expect bench.flick(:cob) fails :no_heavier
+  expect bench.allows_thirteenth()
+}
+
 type Move = roll(u8) | chop | flick(Bread) | scrap
 
 test "the dough adds up after every move" (rope: List<Slice>, moves: List<Move>) {

@@ -55,7 +55,7 @@ pub fn Game.tick(edit self) {
 }
 
 pub fn Game.start_belt(edit self) {
-  if @stage is :paused or (@stage is :stopped and not @bench.has_dozen()) { @stage = :rolling }
+  if @stage is :paused | :stopped and not @bench.has_used_thirteenth { @stage = :rolling }
 }
 
 pub fn Game.pause(edit self) {

@@ -147,6 +147,23 @@ test "a week is played from the title to the book, and then another begins" {
   expect player.app.game.seed == seed and player.app.game.accounts.is_empty()
 }
 
+test "a thirteenth loaf rescues a tray that would have failed" {
+  var player = rolling_for(5)
+  player.press(" 1")
+  for _ in 0..3 { player.cut_loaf(:generous, :cob) }
+  for _ in 0..4 {
+    for bread in [Bread.bloomer, Bread.farmhouse] { player.cut_loaf(:exact, bread) }
+  }
+
+  expect player.look().contains("A loaf is too light") and player.look().contains("a thirteenth")
+  player.press(" ")
+  player.cut_loaf(:generous, :cob)
+  player.press(" ")
+  expect player.look().contains("That's a baker's dozen.")
+  player.press("\r")
+  expect player.look().count("PASS") == 3
+}
+
 test "N and R don't throw away a week that's under way" {
   var player = rolling_for(3)
   player.press("nr")
