@@ -10,7 +10,7 @@ import ./paint
 import ./tray_picture
 
 const prompt_row = 12
-const trays_top = 13
+pub const trays_top = 13
 
 pub fn draw(edit frame: Frame, game: Game) {
   belt_picture.draw(edit frame, game)

@@ -12,7 +12,7 @@ const belt_left = 8
 
 // The first column past the knife.
 const knife_column = belt_left + mixer_to_knife / slices_per_column
-const belt_end = knife_column + knife_to_end / slices_per_column
+pub const belt_end = knife_column + knife_to_end / slices_per_column
 const belt_row = 7
 
 pub const board_row = 11
@@ -31,8 +31,14 @@ pub fn draw(edit frame: Frame, game: Game) {
   // Without the cloth, a player could pause and measure the rope.
   if game.stage is :paused { draw_cloth(edit frame) } else { draw_rope(edit frame, game.bench) }
 
-  paint.lines(edit frame, knife_column - 2, 1, ["▜██▛", " ▐▌ "], paint.blade)
+  draw_knife(edit frame, 0)
   draw_board(edit frame, game.bench.board)
+}
+
+// `drop` is how many rows the blade has fallen.
+pub fn draw_knife(edit frame: Frame, drop: Int) {
+  frame.put(knife_column - 2, 1, "▜██▛", paint.blade)
+  for row in 2..=2 + drop { frame.put(knife_column - 1, row, "▐▌", paint.blade) }
 }
 
 fn draw_machine(edit frame: Frame, travel: Size) {

@@ -5,10 +5,11 @@ import ./account_screen
 import ./bakery_screen
 import ./game { Game, Move, Stage }
 import ./inspection_screen
+import ./motion { Motion }
 import ./paint
 import ./week_screens
 
-pub data App { game: Game }
+pub data App { game: Game, motion: Motion? = none }
 
 // This runs again after every key or timer, so it changes the state only inside a handler.
 pub fn show(edit app: App) {
@@ -17,6 +18,9 @@ pub fn show(edit app: App) {
 
     ui.intercept_keys(event => event is :key(key, :plain) and press(edit app, key))
     if app.game.stage is :rolling and ui.every("belt", app.game.day.beat) { app.game.tick() }
+    if app.motion is some(moving) and ui.every("motion", motion.frame_time) {
+      app.motion = moving.next()
+    }
 
     ui.canvas((edit frame) => {
       frame.put_frame(0, 0, paint.blank(columns, rows))
@@ -54,14 +58,19 @@ fn press(edit app: App, key: Key) -> Bool {
   true
 }
 
-fn play(edit app: App, move: Move) { _ = app.game.play(move) }
+fn play(edit app: App, move: Move) {
+  if app.game.play(move) { app.motion = Motion { move } }
+}
 
 fn screen(app: App) -> Frame {
   game = app.game
   var frame = paint.blank(paint.width, paint.height)
   match game.stage {
     :title => week_screens.draw_title(edit frame)
-    :stopped | :rolling | :paused => bakery_screen.draw(edit frame, game)
+    :stopped | :rolling | :paused => {
+      bakery_screen.draw(edit frame, game)
+      if app.motion is some(moving) { moving.draw(edit frame) }
+    }
     :inspection => inspection_screen.draw(edit frame, game.latest_account())
     :account => account_screen.draw(edit frame, game.latest_account())
     :week_over => week_screens.draw_summary(edit frame, game)

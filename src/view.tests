@@ -57,6 +57,16 @@ test "X bins the piece, and the tally shows it" {
   expect player.look().contains("trays 0 g + bin 20 g")
 }
 
+test "the knife falls and the piece flies, and then both are still" {
+  var player = rolling_for(20)
+  player.press(" ")
+  expect player.look().count("▐▌") == 5
+  player.press("x")
+  expect player.look().count("▐▌") == 1 and player.look().contains(" ▄▆▆▄ ")
+  player.wait(8)
+  expect player.app.motion is none and not player.look().contains(" ▄▆▆▄ ")
+}
+
 test "a second chop says why it did nothing" {
   var player = rolling_for(3)
   player.press("  ")
