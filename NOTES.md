@@ -13,3 +13,17 @@
 5. I'm fined only for a tray that failed, and the fine is more than the dough that I saved.
 6. The closing account has every gram in it, including those that I gave away.
 7. Every batch has enough dough to pass all three trays at a profit.
+
+## Other rules
+- Cobs, bloomers and farmhouses are sold as 400, 600 and 800 g, for 70p, £1 and £1.30. A tray's posted total is four times that weight.
+- The lightest loaf may be 80% of its weight on Monday, rising to 90% on Friday. A weight exactly at a limit meets it.
+- A failed tray is fined £1, and 1p for each 5 g or part of 5 g that its total is short. Its loaves are still sold.
+- Dough costs 1p for 10 g, rounded on each line of the account. Binned scraps cost the same, and scraps left on the bench are free.
+- Dough given away is counted after baking, tray by tray. One tray can't make up for another.
+- The weight to aim for, and what there is to make up, assume the oven's greatest loss.
+- The knife doesn't fall while a piece is on the board, and the belt doesn't wait. Dough that reaches its end falls into the bin.
+- A loaf can't be taken off a tray, except by the thirteenth, which sends it to the bin.
+- A batch is about 12 kg. Unfilled trays can be baked only once it has run out.
+- A pause hides the rope. A terminal that becomes too small pauses the game.
+- The week's rank goes by its profit, with steps at £0, £8, £12 and £15. A loss doesn't end the week early.
+- Nothing is saved. A new week uses the next seed.

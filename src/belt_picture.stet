@@ -90,7 +90,7 @@ fn draw_chalk_marks(edit frame: Frame, game: Game) {
 fn draw_board(edit frame: Frame, piece: [Slice]) {
   paint.centered(edit frame, board_row, "▀".repeat(board_width), paint.wood)
 
-  columns = piece.chunks(slices_per_column * 2).list()
+  columns = piece.chunks(slices_per_column * 2).list().reversed()
   left = (paint.width - columns.size) / 2
   for offset, slices in columns {
     eighths = bulk(slices).ceil_div(slices_per_column * 4)

@@ -36,3 +36,18 @@ test "it says so if there's no terminal" {
   Terminal.attached = false
   expect main() == 1 and Log.lines.any(line => line.contains("can't use the terminal"))
 }
+
+test "a seed that's out of range is refused" {
+  Env.arguments = ["--seed", each("-1", "4294967296", "rye")]
+  expect main() == 2 and Log.lines.any(line => line.contains("--seed"))
+}
+
+test "a baker who walks away comes back to three failed trays" {
+  run_as_written()
+  set_time_limit(120s)
+  Env.arguments = ["--seed", "4294967295"]
+  Stdin.after(1s, "\r ")
+  Stdin.after(5m, "\r")
+  Stdin.after(6m, "q")
+  expect main() == 0 and Stdout.out.utf8_lossy().count("Only 0 of 4 loaves") == 3
+}

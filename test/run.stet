@@ -25,13 +25,20 @@ fn main() {
     input_permit: exec.any_input(),
   }
 
-  // To pass arguments, write "{program} ARG" in place of `program`.
   :started(child) = exec.start(program, options) else panic("it didn't start")
   terminal = Exec.stream(child, :input) else panic("it has no terminal")
   var screen = tui.Pane.new(80, 24, 0)
   wait_for(terminal, edit screen, "Cut a dozen loaves")
   terminal.add("\r".bytes)
   wait_for(terminal, edit screen, "Space starts the belt")
+  terminal.add(" ".bytes)
+
+  // The mixer's paddle first turns when a sliver has passed the knife, which is no farmhouse.
+  wait_for(terminal, edit screen, "│ ▀│")
+  terminal.add(" 3".bytes)
+  wait_for(terminal, edit screen, "A loaf is too light")
+  terminal.add("q".bytes)
+  wait_for(terminal, edit screen, "The dough is resting")
   terminal.add("q".bytes)
 
   // Read to the end, since it can't end while the terminal's buffer is full.
