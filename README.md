@@ -39,7 +39,7 @@ The chalk marks are right for an even rope, so cut sooner where it swells and la
 - A thirteenth loaf never replaces a heavier one.
 
 ## What's only tested
-- The keys, the stages of a week, the profit, and all that's drawn. That includes printing the weights behind a failure, the advice on a tray, and a rope whose picture matches its bulk.
+- Which moves are allowed and where they send the dough, the keys, the stages of a week, the profit, and all that's drawn. That includes printing the weights behind a failure, the advice on a tray, and a rope whose picture matches its bulk.
 - The rope's shape, and that every batch has enough dough to pass at a profit. Simulated bakers play whole weeks on generated seeds.
 
 Indexes and arithmetic that the compiler couldn't prove safe are checked at run time.

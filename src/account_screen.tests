@@ -1,5 +1,4 @@
-import arrays
-import ./bakers { account_for }
+import ./bakers { Cut, Cuts, account_for }
 
 test "the account shows dough given away alongside the fines" {
   var frame = Frame.new((paint.width, paint.height))
@@ -21,11 +20,8 @@ test "the account shows dough given away alongside the fines" {
     """
 }
 
-type Cut = Int where 1 <= it <= 50
-type Cuts = List<Cut> where it.size <= 4
-
 test "both columns add up" (cuts: [Cuts; 3], binned: Cut) {
-  account = account_for(arrays.map(cuts, tray => tray.map(cut => Int(cut))), binned)
+  account = account_for(cuts, binned)
   (above, below) = (entries(account), totals(account))
   expect above.filter_map(line => line.grams).all(grams => grams >= 0)
   expect above.filter_map(line => line.grams).sum() == below[0].grams

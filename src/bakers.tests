@@ -1,6 +1,6 @@
 // Players for the tests.
 import ./account { Account }
-import ./bench { Bench }
+import ./bench { Bench, knife_to_end }
 import ./bread { Bread }
 import ./day { Day }
 import ./game { Game }
@@ -60,9 +60,12 @@ pub fn Baker.play_week(self, seed: u32) -> Game {
   game
 }
 
+pub type Cut = Int where 1 <= it <= knife_to_end
+pub type Cuts = List<Cut> where it.size <= 4
+
 // Cuts loaves of these many 20 g slices for each tray, and bakes 10% off them.
-pub fn account_for(cuts: [List<Int>; 3], binned_slices: Int = 0) -> Account {
-  var bench = Bench(List.filled(700, Slice { grams: 20 }))
+pub fn account_for(cuts: [Cuts; 3], binned_slices: Int = 0) -> Account {
+  var bench = Bench(List.filled(1200, Slice { grams: 20 }))
   for bread in Bread.all {
     for slices in cuts[Int(bread)] {
       for _ in 0..slices { bench.roll() }

@@ -1,5 +1,4 @@
-import arrays
-import ./bakers { account_for }
+import ./bakers { Cuts, account_for }
 
 fn screen_for(account: Account) -> Text {
   var frame = Frame.new((paint.width, paint.height))
@@ -22,11 +21,8 @@ test "a tray that passes has no complaint and no fine" {
   expect not screen.contains(" < ") and not screen.contains("Fined")
 }
 
-type Cut = Int where 1 <= it <= 50
-type Cuts = List<Cut> where it.size <= 4
-
 test "every weight under its limit is on the screen, and no other is blamed" (cuts: [Cuts; 3]) {
-  account = account_for(arrays.map(cuts, tray => tray.map(cut => Int(cut))))
+  account = account_for(cuts)
   screen = screen_for(account)
   var blamed = 0
   for index, (lightest, total) in [(360, 1600), (540, 2400), (720, 3200)] {
