@@ -23,14 +23,19 @@ pub type Bench {
   pub readonly binned: Size = 0,
   pub readonly has_used_thirteenth: Bool = false,
 }
-  claim @travel <= @rope.size + mixer_to_knife
-  claim @tip <= max(@travel - mixer_to_knife, 0)
+  claim mixer_to_knife <= @travel <= @rope.size + mixer_to_knife
+  claim 0 <= @travel - mixer_to_knife - @tip <= knife_to_end
   claim every tray in @trays { tray.size <= loaves_per_tray }
+  claim if @has_used_thirteenth { is_dozen(@trays) }
   claim grams_in(@rope[..@tip]) == grams_in(@board) + grams_on(@trays) + @binned
 
 pub spec fn grams_in(slices: [Slice]) -> Int { slices.sum(slice => slice.grams) }
 
 spec fn grams_on(trays: [List<Size>; 3]) -> Int { trays[0].sum() + trays[1].sum() + trays[2].sum() }
+
+pub spec fn is_dozen(trays: [List<Size>; 3]) -> Bool {
+  trays[0].size == 4 and trays[1].size == 4 and trays[2].size == 4
+}
 
 // The rope starts with its tip under the knife.
 pub fn Bench.new(take rope: List<Slice>) -> Bench { Bench { rope, travel: mixer_to_knife } }
@@ -53,6 +58,7 @@ pub data Tally { mixed: Int, on_trays: Int, binned: Int, on_bench: Int }
 pub fn Bench.tally(self) -> Tally {
   claim result.mixed == grams_in(@rope[..min(@travel, @rope.size)])
   claim result.mixed == result.on_trays + result.binned + result.on_bench
+  claim result.on_trays == grams_on(@trays) and result.binned == @binned
 
   Tally {
     mixed: weigh(@rope[..@slices_mixed()]),
@@ -64,20 +70,31 @@ pub fn Bench.tally(self) -> Tally {
 
 // Moves the belt by one slice. Dough that goes over its end falls into the bin.
 pub fn Bench.roll(edit self) {
+  claim identical(self, Bench { ..old self, travel: @travel, tip: @tip, binned: @binned })
+  claim @travel == min(old @travel + 1, @rope.size + mixer_to_knife)
+  claim @tip == max(old @tip, @travel - mixer_to_knife - knife_to_end)
+
   if @has_run_out() { return }
 
-  @travel += 1
-  if @slices_past_knife() - @tip > knife_to_end {
+  if @slices_past_knife() - @tip == knife_to_end {
     @binned += @rope[@tip].grams
     @tip += 1
   }
+
+  @travel += 1
 }
 
 pub type Refusal = nothing_to_cut | board_taken | board_empty | tray_full | no_heavier
 
 // Cuts off all the dough that has passed the knife.
 pub fn Bench.chop(edit self) {
+  claim succeeds == ((old @board).is_empty() and old @tip < @travel - mixer_to_knife)
   claim if fails { identical(self, old self) }
+  claim if succeeds {
+    @tip == @travel - mixer_to_knife and @board == @rope[old @tip..@tip]
+  }
+
+  claim identical(self, Bench { ..old self, tip: @tip, board: @board })
 
   cut = @slices_past_knife()
   if not @board.is_empty() { fail Refusal.board_taken }
@@ -87,10 +104,42 @@ pub fn Bench.chop(edit self) {
   @tip = cut
 }
 
+spec fn replaces_lightest(before: [Size], piece: Int, after: [Size]) -> Bool {
+  after.size == before.size and any lightest in 0..before.size {
+    every place in 0..before.size {
+      before[lightest] <= before[place]
+        and after[place] == if place == lightest { piece } else { before[place] }
+    }
+  }
+}
+
 // Once the dozen is cut, a thirteenth loaf may push its tray's lightest into the bin.
 pub fn Bench.flick(edit self, bread: Bread) {
   claim if fails { identical(self, old self) }
   claim every place, grams in (old @trays)[Int(bread)] { @trays[Int(bread)][place] >= grams }
+
+  // A tray with room takes any piece. A full one takes only a thirteenth that's an improvement.
+  spec had = (old @trays)[Int(bread)]
+  spec weight = grams_in(old @board)
+  spec may_replace = is_dozen(old @trays) and not old @has_used_thirteenth
+  claim succeeds
+    == (not (old @board).is_empty()
+      and (had.size < 4 or (may_replace and had.any(grams => grams < weight))))
+
+  // The whole piece lands on the chosen tray, and no other tray changes.
+  claim if succeeds { @board.is_empty() }
+  claim @rope == old @rope and @travel == old @travel and @tip == old @tip
+  claim every other: Bread {
+    other == bread or @trays[Int(other)] == (old @trays)[Int(other)]
+  }
+
+  claim if succeeds and had.size < 4 {
+    @trays[Int(bread)] == had + [weight] and not @has_used_thirteenth
+  }
+
+  claim if succeeds and had.size == 4 {
+    @has_used_thirteenth and replaces_lightest(had, weight, @trays[Int(bread)])
+  }
 
   if @board.is_empty() { fail Refusal.board_empty }
 
@@ -110,7 +159,9 @@ pub fn Bench.flick(edit self, bread: Bread) {
 }
 
 pub fn Bench.scrap(edit self) {
+  claim fails == (old @board).is_empty()
   claim if fails { identical(self, old self) }
+  claim identical(self, Bench { ..old self, board: [], binned: @binned })
 
   if @board.is_empty() { fail Refusal.board_empty }
 
