@@ -1,6 +1,6 @@
 // The closing account of a day: what the inspector found, where the dough went, and the profit.
 // Weights are in grams, and money is in pence.
-import ./bench { Bench }
+import ./bench { Bench, grams_in }
 import ./bread { Bread, Percent }
 import ./inspector { Findings, Limits, inspect, meets_limits }
 import ./oven { Heat }
@@ -17,11 +17,19 @@ pub type BakedTray {
   pub readonly findings: Findings,
 }
   claim @findings.has_passed() == meets_limits(@loaves, @limits)
-  claim @findings.grams_short == max(@limits.total - @loaves.sum(), 0)
+  claim @findings.are_true_of(@loaves, @limits)
+
+// Whether these are the bench's loaves of one kind, baked at `heat` and held to `lightest`.
+spec fn BakedTray.is_from(self, bench: Bench, bread: Bread, lightest: Percent, heat: Heat) -> Bool {
+  raw = bench.trays[Int(bread)]
+  @bread == bread
+    and @limits == bread.limits(lightest)
+    and @loaves.size == raw.size
+    and every place in 0..raw.size { @loaves[place] == oven.baked_weight(raw[place], heat[place]) }
+}
 
 fn bake_tray(bench: Bench, bread: Bread, lightest: Percent, heat: Heat) -> BakedTray {
-  claim result.bread == bread and result.limits == bread.limits(lightest)
-  claim result.loaves == oven.bake(bench.tray(bread), heat)
+  claim result.is_from(bench, bread, lightest, heat)
   claim if result.findings.has_passed() {
     result.given_away() == result.loaves.sum() - result.limits.total
   }
@@ -62,7 +70,28 @@ pub data Account {
   leftover: Int,
 }
 
+pub spec fn Account.has_trays_of(self, bench: Bench, lightest: Percent, heats: [Heat; 3]) -> Bool {
+  every bread: Bread {
+    @trays[Int(bread)].is_from(bench, bread, lightest, heats[Int(bread)])
+  }
+}
+
+// Whether each gram is on the right line. Customers pay for a loaf's nominal weight, and no more.
+pub spec fn Account.has_weights_of(self, bench: Bench) -> Bool {
+  out_of_mixer = bench.rope[..min(bench.travel, bench.rope.size)]
+  baked = @trays.sum(tray => tray.loaves.sum())
+  extra = @trays.sum(tray => max(tray.loaves.sum() - tray.loaves.size * tray.bread.grams, 0))
+  @mixed == grams_in(out_of_mixer)
+    and @given_away == extra
+    and @sold == baked - extra
+    and @lost_in_oven == bench.trays.sum(raw => raw.sum()) - baked
+    and @binned == bench.binned
+    and @leftover == grams_in(out_of_mixer[bench.tip..]) + grams_in(bench.board)
+}
+
 pub fn Account.close(bench: Bench, lightest: Percent, heats: [Heat; 3]) -> Account {
+  claim result.has_trays_of(bench, lightest, heats)
+  claim result.has_weights_of(bench)
   claim result.mixed == bench.tally().mixed
   claim result.mixed
     == result.sold + result.given_away + result.lost_in_oven + result.binned + result.leftover

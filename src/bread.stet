@@ -12,6 +12,8 @@ pub type Percent = Int where 0 <= it <= 100
 
 // One loaf may be as light as `lightest` of its weight, but the tray has to be full weight.
 pub fn Bread.limits(self, lightest: Percent) -> Limits {
+  claim result.lightest * 100 == @grams * lightest and result.total == @grams * 4
+
   Limits { lightest: u16(@grams * lightest / 100), total: u16(@grams * loaves_per_tray) }
 }
 

@@ -28,16 +28,17 @@ pub spec fn meets_limits(baked: [Int], limits: Limits) -> Bool {
     and every grams in baked { grams >= limits.lightest }
 }
 
+// Every light loaf is blamed, and no other, and both shortfalls are exact.
+pub spec fn Findings.are_true_of(self, baked: [Int], limits: Limits) -> Bool {
+  @grams_short == max(limits.total - baked.sum(), 0)
+    and @missing_loaves == max(4 - baked.size, 0)
+    and every place in @light_places { 0 <= place < baked.size }
+    and every place, grams in baked { @light_places.has(place) == (grams < limits.lightest) }
+}
+
 pub fn inspect(baked: [Int], limits: Limits) -> Findings {
   claim result.has_passed() == meets_limits(baked, limits)
-
-  // Every light loaf is blamed, and no other.
-  claim every place in 0..baked.size {
-    result.light_places.has(place) == (baked[place] < limits.lightest)
-  }
-
-  claim result.grams_short == max(limits.total - baked.sum(), 0)
-  claim result.missing_loaves == max(4 - baked.size, 0)
+  claim result.are_true_of(baked, limits)
 
   var light_places = List<Int>()
   for place, grams in baked {
