@@ -8,7 +8,11 @@ import ./oven { Heat }
 const grams_per_penny = 10
 
 // To the nearest penny.
-pub fn dough_cost(grams: Int) -> Int { (grams + grams_per_penny / 2) / grams_per_penny }
+pub fn dough_cost(grams: Int) -> Int {
+  claim if grams >= 0 { grams - 5 < result * 10 <= grams + 5 }
+
+  (grams + grams_per_penny / 2) / grams_per_penny
+}
 
 pub type BakedTray {
   pub readonly bread: Bread,
@@ -30,12 +34,20 @@ spec fn BakedTray.is_from(self, bench: Bench, bread: Bread, lightest: Percent, h
 
 fn bake_tray(bench: Bench, bread: Bread, lightest: Percent, heat: Heat) -> BakedTray {
   claim result.is_from(bench, bread, lightest, heat)
+  claim 0 <= result.loaves.sum() <= bench.tray(bread).sum()
   claim if result.findings.has_passed() {
     result.given_away() == result.loaves.sum() - result.limits.total
   }
 
   claim if oven.tray_outlook(bench.tray(bread), result.limits) is :safe {
     result.findings.fine() == 0
+  }
+
+  // However a tray fails, it would have been cheaper to cut four loaves to the advised weight.
+  claim if not result.findings.has_passed() {
+    result.findings.fine() * 10 > 4 * oven.safe_cut(result.limits) - bench.tray(bread).sum()
+  } by {
+    cases bread
   }
 
   limits = bread.limits(lightest)
@@ -48,6 +60,7 @@ pub fn BakedTray.total(self) -> Int { @loaves.sum() }
 
 pub fn BakedTray.fine(self) -> Int {
   claim (result == 0) == meets_limits(@loaves, @limits)
+  claim result == 0 or result == 100 + max(@limits.total - @loaves.sum(), 0).ceil_div(5)
 
   @findings.fine()
 }
@@ -78,15 +91,15 @@ pub spec fn Account.has_trays_of(self, bench: Bench, lightest: Percent, heats: [
 
 // Whether each gram is on the right line. Customers pay for a loaf's nominal weight, and no more.
 pub spec fn Account.has_weights_of(self, bench: Bench) -> Bool {
-  out_of_mixer = bench.rope[..min(bench.travel, bench.rope.size)]
+  end = min(bench.travel, bench.rope.size)
   baked = @trays.sum(tray => tray.loaves.sum())
   extra = @trays.sum(tray => max(tray.loaves.sum() - tray.loaves.size * tray.bread.grams, 0))
-  @mixed == grams_in(out_of_mixer)
+  @mixed == grams_in(bench.rope[..end])
     and @given_away == extra
     and @sold == baked - extra
     and @lost_in_oven == bench.trays.sum(raw => raw.sum()) - baked
     and @binned == bench.binned
-    and @leftover == grams_in(out_of_mixer[bench.tip..]) + grams_in(bench.board)
+    and @leftover == grams_in(bench.rope[bench.tip..end]) + grams_in(bench.board)
 }
 
 pub fn Account.close(bench: Bench, lightest: Percent, heats: [Heat; 3]) -> Account {
@@ -95,6 +108,9 @@ pub fn Account.close(bench: Bench, lightest: Percent, heats: [Heat; 3]) -> Accou
   claim result.mixed == bench.tally().mixed
   claim result.mixed
     == result.sold + result.given_away + result.lost_in_oven + result.binned + result.leftover
+
+  // No line hides dough by being negative.
+  claim result.sold >= 0 and result.lost_in_oven >= 0
 
   tally = bench.tally()
   trays = [
@@ -116,7 +132,11 @@ pub fn Account.close(bench: Bench, lightest: Percent, heats: [Heat; 3]) -> Accou
 
 pub fn Account.sales(self) -> Int { @trays.sum(tray => tray.sales()) }
 
-pub fn Account.fines(self) -> Int { @trays.sum(tray => tray.fine()) }
+pub fn Account.fines(self) -> Int {
+  claim (result == 0) == every tray in @trays { meets_limits(tray.loaves, tray.limits) }
+
+  @trays.sum(tray => tray.fine())
+}
 
 // Each cost is rounded by itself, so that the account adds up as it's printed.
 pub fn Account.profit(self) -> Int {

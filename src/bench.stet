@@ -59,6 +59,7 @@ pub fn Bench.tally(self) -> Tally {
   claim result.mixed == grams_in(@rope[..min(@travel, @rope.size)])
   claim result.mixed == result.on_trays + result.binned + result.on_bench
   claim result.on_trays == grams_on(@trays) and result.binned == @binned
+  claim result.on_bench == grams_in(@rope[@tip..min(@travel, @rope.size)]) + grams_in(@board)
 
   Tally {
     mixed: weigh(@rope[..@slices_mixed()]),
