@@ -109,6 +109,12 @@ pub fn Account.close(bench: Bench, lightest: Percent, heats: [Heat; 3]) -> Accou
   claim result.mixed
     == result.sold + result.given_away + result.lost_in_oven + result.binned + result.leftover
 
+  claim every bread: Bread {
+    if oven.tray_outlook(bench.tray(bread), bread.limits(lightest)) is :safe {
+      result.trays[Int(bread)].findings.has_passed()
+    }
+  }
+
   // No line hides dough by being negative.
   claim result.sold >= 0 and result.lost_in_oven >= 0
 

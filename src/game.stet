@@ -19,6 +19,14 @@ pub type Stage =
   | account
   | week_over
 
+spec fn Stage.is_after_baking(self) -> Bool { self is :inspection | :account | :week_over }
+
+spec fn is_judged_by(account: Account, day: Day) -> Bool {
+  every bread: Bread {
+    account.trays[Int(bread)].limits == bread.limits(day.lightest)
+  }
+}
+
 pub type Game {
   pub readonly seed: u32,
   pub readonly day: Day,
@@ -30,6 +38,22 @@ pub type Game {
   pub readonly accounts: List<Account> = [],
   heats: [Heat; 3],
 }
+  // Each day is baked once, in order, and is judged by that day's limits.
+  claim @accounts.size == Int(@day) + if @stage.is_after_baking() { 1 } else { 0 }
+  claim every day: Day {
+    if Int(day) < @accounts.size { is_judged_by(@accounts[Int(day)], day) }
+  }
+
+  // The inspection and the account are about the dough that the player has just cut.
+  claim if @stage.is_after_baking() {
+    today = @accounts[Int(@day)]
+    today.has_trays_of(@bench, @day.lightest, @heats) and today.has_weights_of(@bench)
+  }
+
+  claim if @stage is :week_over { @day is :friday }
+
+  // The belt doesn't start again after a thirteenth loaf, so a pause then could never be ended.
+  claim if @stage is :title | :rolling | :paused { not @bench.has_used_thirteenth }
 
 pub fn Game.new(seed: u32) -> Game {
   (bench, heats) = prepare(seed, :monday)
@@ -91,6 +115,9 @@ pub fn Game.can_bake(self) -> Bool {
 
 // Goes on to the next stage, if this one is finished.
 pub fn Game.advance(edit self) {
+  // A closed account is never changed.
+  claim @accounts[..(old @accounts).size] == old @accounts
+
   match @stage {
     :title => @stage = :stopped
     :stopped | :rolling => if @can_bake() { @bake() }
@@ -101,12 +128,23 @@ pub fn Game.advance(edit self) {
 }
 
 fn Game.bake(edit self) {
+  proved require @can_bake()
+
+  // A tray that looked safe on the bench isn't fined.
+  claim every bread: Bread {
+    if oven.tray_outlook(@bench.tray(bread), bread.limits(@day.lightest)) is :safe {
+      @latest_account().trays[Int(bread)].fine() == 0
+    }
+  }
+
   @accounts.push(Account.close(@bench, @day.lightest, @heats))
   @refusal = none
   @stage = :inspection
 }
 
 fn Game.start_next_day(edit self) {
+  proved require @stage is :account
+
   @day = @day.next() else {
     @stage = :week_over
     return
