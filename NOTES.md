@@ -16,7 +16,7 @@
 
 ## Other rules
 - Cobs, bloomers and farmhouses are sold as 400, 600 and 800 g, for 70p, £1 and £1.30. A tray's posted total is four times that weight.
-- The lightest loaf may be 80% of its weight on Monday, rising to 90% on Friday. A weight exactly at a limit meets it.
+- The lightest loaf may be 80% of its weight on Monday, then 82, 85 and 88%, and 90% on Friday. A weight exactly at a limit meets it.
 - A failed tray is fined £1, and 1p for each 5 g or part of 5 g that its total is short. Its loaves are still sold.
 - Dough costs 1p for 10 g, rounded on each line of the account. Binned scraps cost the same, and scraps left on the bench are free.
 - Dough given away is counted after baking, tray by tray. One tray can't make up for another.

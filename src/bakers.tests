@@ -13,9 +13,13 @@ pub type Baker =
   | generous  // adds a quarter to every loaf
   | mean      // takes a quarter off every loaf
 
+fn past_knife(game: Game) -> [Slice] {
+  game.bench.rope[game.bench.tip..game.bench.slices_past_knife()]
+}
+
 pub fn Baker.would_chop(self, game: Game, bread: Bread) -> Bool {
   limits = bread.limits(game.day.lightest)
-  piece = game.bench.rope[game.bench.tip..game.bench.slices_past_knife()]
+  piece = past_knife(game)
   aim = oven.safe_cut(limits)
   match self {
     :exact => weigh(piece) >= aim - oven.grams_ahead(game.bench.tray(bread), limits)
@@ -25,14 +29,22 @@ pub fn Baker.would_chop(self, game: Game, bread: Bread) -> Bool {
   }
 }
 
-pub fn Baker.cut_loaf(self, edit game: Game, bread: Bread) {
-  while not @would_chop(game, bread) {
+fn cut_when(edit game: Game, bread: Bread, is_ready: fn(Game) -> Bool) {
+  while not is_ready(game) {
     expect game.stage is :rolling and not game.bench.has_run_out()
     game.tick()
   }
 
   expect game.play(:chop)
   expect game.play(:flick(bread))
+}
+
+pub fn cut_to(edit game: Game, bread: Bread, grams: Int) {
+  cut_when(edit game, bread, now => weigh(past_knife(now)) >= grams)
+}
+
+pub fn Baker.cut_loaf(self, edit game: Game, bread: Bread) {
+  cut_when(edit game, bread, now => @would_chop(now, bread))
 }
 
 pub fn Baker.cut_dozen(self, edit game: Game) {
@@ -51,6 +63,12 @@ pub fn Baker.play_day(self, edit game: Game) {
 pub fn monday_morning(seed: u32) -> Game {
   var game = Game(seed)
   game.advance()
+  game
+}
+
+pub fn morning_of(day: Day, seed: u32) -> Game {
+  var game = monday_morning(seed)
+  for _ in 0..Int(day) { Baker.exact.play_day(edit game) }
   game
 }
 

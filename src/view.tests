@@ -1,6 +1,7 @@
 // These tests play the game through its keys and its screen, with no terminal.
-import ./bakers { Baker, monday_morning }
+import ./bakers { Baker, cut_to, monday_morning, morning_of }
 import ./bread { Bread }
+import ./day { Day }
 
 type Player { app: App, session: ui.Session }
 
@@ -155,6 +156,76 @@ test "a week is played from the title to the book, and then another begins" {
   (key, seed) = each(("r", 7), ("n", 8))
   player.press(key)
   expect player.app.game.seed == seed and player.app.game.accounts.is_empty()
+}
+
+// The columns of the screen that one tray takes up, with the inspector's remarks below it.
+fn Player.look_at(edit self, bread: Bread) -> Text {
+  left = Int(bread) * 27
+  var strip = ""
+  for line in @look().lines() {
+    for column, char in line.char_list() {
+      if left <= column < left + 26 { strip.push_char(char) }
+    }
+
+    strip.add("\n")
+  }
+
+  strip
+}
+
+test "each day's limits are posted in the bakery, and are the same at the inspection" {
+  (day, lightest) = each(
+    (Day.monday, [320, 480, 640]),
+    (Day.tuesday, [328, 492, 656]),
+    (Day.wednesday, [340, 510, 680]),
+    (Day.thursday, [352, 528, 704]),
+    (Day.friday, [360, 540, 720]),
+  )
+
+  totals = ["1,600", "2,400", "3,200"]
+  posted = List.filled_by(3, tray => "each {lightest[tray]}   total {totals[tray]}")
+
+  var player = Player(morning_of(day, 1))
+  for tray, bread in Bread.all { expect player.look_at(bread).contains(posted[tray]) }
+
+  player.cut_dozen(:mean)
+  player.press("\r")
+  for tray, bread in Bread.all {
+    shown = player.look_at(bread)
+    expect shown.contains(posted[tray]) and shown.contains("FAIL")
+  }
+}
+
+// A loaf's raw weight, as a percentage of the weight that it's sold as. About 116 is right.
+type Share = Int where 90 <= it <= 140
+
+test "what the bakery says of a tray comes true at the inspection" (
+  seed: u32,
+  day: Day,
+  shares: [[Share; 4]; 3],
+) {
+  var player = Player(morning_of(day, seed))
+  player.press(" ")
+  for tray, bread in Bread.all {
+    for share in shares[tray] {
+      cut_to(edit player.app.game, bread, bread.grams * share / 100)
+    }
+  }
+
+  forecasts = Bread.all.map(bread => player.look_at(bread))
+  player.press("\r")
+  for tray, bread in Bread.all {
+    (before, after) = (forecasts[tray], player.look_at(bread))
+    if before.contains("Safe") { expect after.contains("PASS") }
+    if before.contains("too light") { expect after.contains("FAIL") }
+    expect after.contains("FAIL") != after.contains("PASS")
+    expect after.contains("FAIL") == after.contains("Fined")
+    expect after.contains("FAIL") == after.contains(" g < ")
+
+    (light, risky) = (before.count("g light"), before.count("g risky"))
+    expect light <= after.count("g light") <= light + risky
+    expect after.count("g light") == after.count("Loaf ")
+  }
 }
 
 test "a thirteenth loaf rescues a tray that would have failed" {
