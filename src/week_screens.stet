@@ -92,6 +92,3 @@ fn standing(pence: Int) -> (Text, Text) {
 
   ("In the pillory", "At least the loaves that they throw are light.")
 }
-
-expect standing(1500).0 == "Master baker" and standing(1499).0 == "Journeyman"
-expect standing(0).0 == "Floor sweeper" and standing(-1).0 == "In the pillory"

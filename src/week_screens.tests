@@ -1,0 +1,61 @@
+import ./bakers { Baker, account_for, monday_morning }
+import ./paint { money }
+
+test "the book's figures are the trays passed, the dough given away, the fines and the profit" {
+  close = account_for([[22, 22, 22, 23], [33, 33, 34, 34], [44, 44, 45, 45]], binned_slices: 5)
+  fined = account_for([[22, 22, 22, 22], [40, 40, 40, 40], [44, 44, 45, 45]], binned_slices: 5)
+  expect figures([fined]) == ["2 of 3", "484 g", "£1.04", "£2.35"]
+  expect figures([fined, close, fined]) == ["7 of 9", "986 g", "£2.08", "£8.58"]
+}
+
+// No two of its days have the same figures.
+fn uneven_week() -> Game {
+  var game = monday_morning(1)
+  for baker in [Baker.exact, :generous, :mean, :chalk, :exact] { baker.play_day(edit game) }
+  game
+}
+
+// Each line of the frame, with one space between its words.
+fn rows_of(frame: Frame) -> List<Text> {
+  frame.text().lines().map(line => line.words().list().join(" "))
+}
+
+test "each day has its own row in the book, and the week's row adds them up" {
+  game = uneven_week()
+  var frame = Frame.new((paint.width, paint.height))
+  draw_summary(edit frame, game)
+  rows = rows_of(frame)
+  expect rows.has("Trays passed Given away Fines Profit")
+
+  var passed = 0, given_away = 0, fines = 0, profit = 0
+  for index, title in ["Monday", "Tuesday", "Wednesday", "Thursday", "Friday"] {
+    day = game.accounts[index]
+    unfined = day.trays.count(tray => tray.fine() == 0)
+    pence = "{money(day.fines())} {money(day.profit())}"
+    expect rows.has("{title} {unfined} of 3 {day.given_away.with_commas()} g {pence}")
+
+    passed += unfined
+    given_away += day.given_away
+    fines += day.fines()
+    profit += day.profit()
+  }
+
+  pence = "{money(fines)} {money(profit)}"
+  expect rows.has("The week {passed} of 15 {given_away.with_commas()} g {pence}")
+  expect game.till() == profit and rows.has(standing(profit).0)
+}
+
+test "the header has the day, and the profit so far" {
+  var game = monday_morning(1), frame = Frame.new((paint.width, paint.height))
+  for baker in [Baker.exact, :mean] { baker.play_day(edit game) }
+  draw_header(edit frame, game)
+  till = money(game.accounts[0].profit() + game.accounts[1].profit())
+  expect rows_of(frame)[0] == "An Honest Dozen Wednesday, day 3 of 5 Till {till}"
+}
+
+test "the rank changes at £0, £8, £12 and £15" {
+  ranks = ["In the pillory", "Floor sweeper", "Apprentice", "Journeyman", "Master baker"]
+  for below, pence in [0, 800, 1200, 1500] {
+    expect standing(pence - 1).0 == ranks[below] and standing(pence).0 == ranks[below + 1]
+  }
+}
