@@ -1,7 +1,7 @@
 // A week at the bakery, and what the player can do at each stage of it.
 import random
 import ./account { Account }
-import ./bench { Bench, Refusal }
+import ./bench { Bench, Refusal, grams_in }
 import ./bread { Bread }
 import ./day { Day }
 import ./oven { Heat, random_heat }
@@ -50,6 +50,7 @@ pub type Game {
     today.has_trays_of(@bench, @day.lightest, @heats) and today.has_weights_of(@bench)
   }
 
+  claim grams_in(@bench.rope) >= 12_000
   claim if @stage is :week_over { @day is :friday }
 
   // The belt doesn't start again after a thirteenth loaf, so a pause then could never be ended.

@@ -1,4 +1,4 @@
-import ./bakers { Baker, monday_morning }
+import ./bakers { Baker, monday_morning, morning_of }
 
 test "every day can be passed at a profit" (seed: u32) {
   game = Baker.exact.play_week(seed)
@@ -12,6 +12,45 @@ test "a good eye beats the chalk marks, generosity and meanness" {
   for baker in [Baker.chalk, Baker.generous, Baker.mean] {
     expect baker.play_week(seed).till() < best - 200
   }
+}
+
+test "each day starts with a whole batch, with that day's lumps and bubbles" (seed: u32, day: Day) {
+  bench = copy morning_of(day, seed).bench
+  expect bench == Bench(bench.rope)
+  expect 12_000 <= bench.rope.sum(slice => slice.grams) < 12_800
+
+  // A bubble is seven slices long.
+  (swell, bubbles) = [(5, 1), (8, 2), (8, 7), (10, 4), (10, 5)][Int(day)]
+  expect bench.rope.count(slice => slice.air > 0) == bubbles * 7
+  expect bench.rope.all(slice => (slice.girth() - 20).abs() <= swell)
+}
+
+test "the dough gets lumpier during the week" {
+  swells = Day.all.filter_map(day => {
+    morning_of(day, 1).bench.rope.map(slice => (slice.girth() - 20).abs()).max()
+  })
+
+  expect swells == [5, 8, 8, 10, 10]
+}
+
+test "each day of each week has its own dough, and each tray its own heat" {
+  var ropes = List<List<rope.Slice>>(), heats = List<Heat>()
+  for seed in [u32(1), 2] {
+    for day in Day.all {
+      game = morning_of(day, seed)
+      ropes.push_unique(game.bench.rope)
+      for heat in game.heats { heats.push_unique(heat) }
+    }
+  }
+
+  expect (ropes.size, heats.size) == (10, 30)
+}
+
+test "how Monday was played doesn't change Tuesday's luck" (seed: u32, baker: Baker) {
+  var game = monday_morning(seed)
+  baker.play_day(edit game)
+  other = morning_of(:tuesday, seed)
+  expect game.bench == other.bench and game.heats == other.heats
 }
 
 test "nothing moves and nothing is cut during a pause" {

@@ -4,6 +4,18 @@ test "each loaf loses what its place in the oven takes" {
   expect bake([500, 500, 499], [10, 14, 12, 11]) == [450, 430, 440]
 }
 
+test "each place in the oven takes each loss about equally often, whatever the others take" {
+  var rng = random.new(1), heats = List<Heat>()
+  for _ in 0..10_000 { heats.push(random_heat(edit rng)) }
+  for place in 0..4 {
+    for loss in 10..=14 {
+      expect 1850 <= heats.count(heat => heat[place] == loss) <= 2150
+    }
+  }
+
+  expect Set.of(heats).size == 5 * 5 * 5 * 5
+}
+
 test "a loaf's outlook changes where the oven could make the difference" {
   expect [398, 399, 417, 418].map(raw => loaf_outlook(raw, posted))
     == [:short, :risky, :risky, :safe]

@@ -23,13 +23,20 @@ const bubble_shape = [4, 7, 9, 9, 9, 7, 4]
 
 // Returns a rope that weighs at least `grams`, with the slice that leaves the mixer first at 0.
 pub fn mix(grams: Int, swell: Swell, bubbles: Size, edit rng: Rng) -> List<Slice> {
+  claim weigh(result) >= grams
+
   var rope = solid_rope(grams + bubbles * bubble_shape.sum(), swell, edit rng)
 
   // Each bubble has a stretch of the rope to itself, so that no two overlap.
   for index in 0..bubbles {
+    invariant weigh(rope) >= grams + (bubbles - index) * bubble_shape.sum()
+
     stretch = rope.size / bubbles
     start = index * stretch + rng.between(0, stretch - bubble_shape.size)
     for offset, air in bubble_shape {
+      invariant weigh(rope) + bubble_shape[..offset].sum()
+        >= grams + (bubbles - index) * bubble_shape.sum()
+
       edit slice = rope[start + offset]
       slice = Slice { grams: slice.grams - air, air }
     }
@@ -41,6 +48,8 @@ pub fn mix(grams: Int, swell: Swell, bubbles: Size, edit rng: Rng) -> List<Slice
 // The girth eases from one random value to the next, over stretches about as long as a small loaf.
 // Much shorter ones would average out, and every loaf could be cut by its length alone.
 fn solid_rope(grams: Int, swell: Swell, edit rng: Rng) -> List<Slice> {
+  claim weigh(result) >= grams
+
   var rope = List<Slice>(), from = even_girth
   while weigh(rope) < grams {
     to = even_girth + rng.between(-swell, swell)

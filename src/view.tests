@@ -45,6 +45,18 @@ test "the belt waits for Space, and then moves a slice at each beat" {
   expect player.app.game.bench.slices_past_knife() == 7
 }
 
+test "the belt is quicker each day" {
+  index = each(0..5)
+  var player = Player(morning_of(Day.all[index], 1))
+  player.press(" ")
+  for _ in 0..40 {
+    player.session.advance(50ms)
+    _ = player.look()
+  }
+
+  expect player.app.game.bench.slices_past_knife() == [20, 22, 23, 28, 30][index]
+}
+
 test "a digit or an arrow flicks the piece to its tray" {
   (key, tray) = each(("1", 0), ("2", 1), ("3", 2), ("\x1b[D", 0), ("\x1b[B", 1), ("\x1b[C", 2))
   var player = rolling_for(3)
