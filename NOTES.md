@@ -21,6 +21,7 @@
 - Dough costs 1p for 10 g, rounded on each line of the account. Binned scraps cost the same, and scraps left on the bench are free.
 - Dough given away is counted after baking, tray by tray. One tray can't make up for another.
 - The weight to aim for, and what there is to make up, assume the oven's greatest loss.
+- If a tray has more in hand than the next loaf can spare, it gives that loaf's lightest safe weight instead. A loaf that's marked risky stays so, whatever is made up after it.
 - The knife doesn't fall while a piece is on the board, and the belt doesn't wait. Dough that reaches its end falls into the bin.
 - A loaf can't be taken off a tray, except by the thirteenth, which sends it to the bin.
 - A batch is about 12 kg. Unfilled trays can be baked only once it has run out.

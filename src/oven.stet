@@ -72,6 +72,13 @@ pub fn safe_cut(limits: Limits) -> Int {
   (Int(limits.total) * 100).ceil_div((100 - most_loss) * loaves_per_tray)
 }
 
+// The least that one raw loaf can weigh and still be heavy enough in the fiercest oven.
+pub fn lightest_safe_cut(limits: Limits) -> Int {
+  claim every raw: Size { (loaf_outlook(raw, limits) is :safe) == (raw >= result) }
+
+  (Int(limits.lightest) - 1) * 100 / (100 - most_loss) + 1
+}
+
 // How many raw grams these loaves are above that aim. If it's negative, the next have to make it
 // up.
 pub fn grams_ahead(raw: [Size], limits: Limits) -> Int {

@@ -1,6 +1,7 @@
 // The three trays, side by side, each with its posted limits.
 import extra/tui { Frame, Style }
 import ./account { BakedTray }
+import ./advice { advise }
 import ./bread { Bread }
 import ./inspector { Limits, loaves_per_tray }
 import ./oven
@@ -51,7 +52,7 @@ pub fn draw_raw(edit frame: Frame, top: Int, bread: Bread, raw: [Size], limits: 
   gap = "·".repeat(loaf_shape(oven.safe_cut(limits)).char_count())
   for place in raw.size..loaves_per_tray { frame.put(left, top + 1 + place, gap, paint.faint) }
 
-  (text, style) = advice(raw, limits)
+  (text, style) = advice_line(raw, limits)
   frame.put(left, top + status_row, text, style)
 }
 
@@ -64,26 +65,17 @@ fn loaf_remark(raw: Size, limits: Limits) -> (Text, Style) {
   }
 }
 
-fn advice(raw: [Size], limits: Limits) -> (Text, Style) {
-  if raw.is_empty() {
-    return ("Aim for {paint.grams(oven.safe_cut(limits))} raw", paint.plain)
+fn advice_line(raw: [Size], limits: Limits) -> (Text, Style) {
+  match advise(raw, limits) {
+    :aim_for(grams) => ("Aim for {paint.grams(grams)} raw", paint.plain)
+    :make_up(grams) => ("Make up {paint.grams(grams)}", paint.doubtful)
+    :in_hand(grams) => ("{paint.grams(grams)} in hand", paint.good)
+    :cut_at_least(grams) => ("Cut at least {paint.grams(grams)}", paint.good)
+    :loaf_too_light => ("A loaf is too light", paint.bad)
+    :full(:safe) => ("Safe", paint.good)
+    :full(:risky) => ("At the oven's mercy", paint.doubtful)
+    :full(:short) => ("The total is too light", paint.bad)
   }
-
-  if raw.any(grams => oven.loaf_outlook(grams, limits) is :short) {
-    return ("A loaf is too light", paint.bad)
-  }
-
-  if raw.size == loaves_per_tray {
-    return match oven.tray_outlook(raw, limits) {
-      :safe => ("Safe", paint.good)
-      :risky => ("At the oven's mercy", paint.doubtful)
-      :short => ("The total is too light", paint.bad)
-    }
-  }
-
-  ahead = oven.grams_ahead(raw, limits)
-  if ahead < 0 { return ("Make up {paint.grams(-ahead)}", paint.doubtful) }
-  ("{paint.grams(ahead)} in hand", paint.good)
 }
 
 pub fn draw_baked(edit frame: Frame, top: Int, tray: BakedTray) {

@@ -1,3 +1,5 @@
+import ./day { Day }
+
 const posted = Limits { lightest: 360, total: 1600 }
 
 test "a raw tray shows each weight, what to make up and the limits" {
@@ -17,10 +19,52 @@ test "a raw tray shows each weight, what to make up and the limits" {
 }
 
 test "the advice follows the tray" {
-  expect advice([], posted).0 == "Aim for 466 g raw"
-  expect advice([500], posted).0 == "34 g in hand"
-  expect advice([900, 300], posted).0 == "A loaf is too light"
-  expect advice([466, 466, 466, 466], posted).0 == "Safe"
-  expect advice([455, 455, 455, 455], posted).0 == "At the oven's mercy"
-  expect advice([440, 440, 440, 440], posted).0 == "The total is too light"
+  expect advice_line([], posted).0 == "Aim for 466 g raw"
+  expect advice_line([500], posted).0 == "34 g in hand"
+  expect advice_line([900, 300], posted).0 == "A loaf is too light"
+  expect advice_line([466, 466, 466, 466], posted).0 == "Safe"
+  expect advice_line([455, 455, 455, 455], posted).0 == "At the oven's mercy"
+  expect advice_line([440, 440, 440, 440], posted).0 == "The total is too light"
+}
+
+test "no more is said to be in hand than the next loaf can spare" {
+  expect advice_line([482, 482, 482], posted).0 == "48 g in hand"
+  expect advice_line([482, 482, 483], posted).0 == "Cut at least 418 g"
+  expect advice_line([1063, 1331, 1331], Bread.farmhouse.limits(90)).0 == "Cut at least 837 g"
+}
+
+// What a player who reads the advice would cut next. It's none if the advice has no weight in it.
+fn next_cut(raw: [Size], limits: Limits) -> Int? {
+  aim = oven.safe_cut(limits)
+  text = advice_line(raw, limits).0.replace(",", "")
+  match text.words().list()[..] {
+    ["Aim", "for", grams, ..] | ["Cut", "at", "least", grams, ..] => grams.to_int()
+    ["Make", "up", grams, ..] => aim + try grams.to_int()
+    [grams, "g", "in", "hand"] => aim - try grams.to_int()
+    else => none
+  }
+}
+
+type Miss = Int where -250 <= it <= 400
+type Misses = List<Miss> where it.size <= 3
+
+test "a baker who follows the advice is safe, unless an earlier loaf was marked" (
+  day: Day,
+  bread: Bread,
+  misses: Misses,
+) {
+  limits = bread.limits(day.lightest)
+  var raw = List<Size>()
+  for miss in misses { raw.push(oven.safe_cut(limits) + miss) }
+  remarks = raw.map(grams => loaf_remark(grams, limits).0)
+
+  while next_cut(raw, limits) is some(grams) { raw.push(grams) }
+  expect advice_line(raw, limits).0
+    == if remarks.has("light") {
+      "A loaf is too light"
+    } else if remarks.has("risky") {
+      "At the oven's mercy"
+    } else {
+      "Safe"
+    }
 }

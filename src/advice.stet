@@ -1,0 +1,55 @@
+// What the baker is told about a tray that hasn't been baked yet. Weights are in raw grams.
+import ./inspector { Limits, loaves_per_tray }
+import ./oven { Outlook, grams_ahead, loaf_outlook, safe_cut, tray_outlook }
+
+pub type Advice =
+  | aim_for(Int)
+  | make_up(Int)
+  | in_hand(Int)
+  | cut_at_least(Int)  // there's more in hand than one loaf can spare
+  | loaf_too_light
+  | full(Outlook)
+
+// What a baker who does exactly as advised cuts next.
+spec fn Advice.next_cut(self, limits: Limits) -> Int? {
+  match self {
+    :aim_for(grams) | :cut_at_least(grams) => grams
+    :make_up(grams) => safe_cut(limits) + grams
+    :in_hand(grams) => safe_cut(limits) - grams
+    :loaf_too_light | :full(_) => none
+  }
+}
+
+pub fn advise(raw: [Size], limits: Limits) -> Advice {
+  require raw.size <= loaves_per_tray
+
+  claim (result is :loaf_too_light) == raw.any(grams => loaf_outlook(grams, limits) is :short)
+  claim if result is not :loaf_too_light { (result is :full(_)) == (raw.size == 4) }
+  claim if result is :full(outlook) { outlook == tray_outlook(raw, limits) }
+
+  // A loaf that's cut as advised, or heavier, is safe, and so is the total if it's the last.
+  claim every next: Size {
+    if result.next_cut(limits) is some(advised) and next >= advised {
+      loaf_outlook(next, limits) is :safe
+        and (raw.size < 3 or (raw.sum() + next) * 86 >= Int(limits.total) * 100)
+    }
+  }
+
+  if raw.any(grams => loaf_outlook(grams, limits) is :short) { return :loaf_too_light }
+  if raw.size == loaves_per_tray { return :full(tray_outlook(raw, limits)) }
+
+  ahead = grams_ahead(raw, limits)
+  lightest = oven.lightest_safe_cut(limits)
+  if safe_cut(limits) - ahead < lightest { return :cut_at_least(lightest) }
+  if raw.is_empty() { return :aim_for(safe_cut(limits)) }
+  if ahead < 0 { :make_up(-ahead) } else { :in_hand(ahead) }
+}
+
+// After any three loaves that are safe by themselves, the advice leads to a tray that passes.
+pub proof fn following_advice_passes(raw: [Size], limits: Limits, heat: oven.Heat) {
+  require raw.size == 4
+  require every grams in raw[..3] { loaf_outlook(grams, limits) is :safe }
+
+  claim advise(raw[..3], limits).next_cut(limits) is some(advised)
+    and (raw[3] < advised or inspector.meets_limits(oven.bake(raw, heat), limits))
+}
