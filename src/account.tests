@@ -1,4 +1,4 @@
-import ./bakers { account_for }
+import ./bakers { RawTray, account_for, bench_with }
 
 test "a close day's account has every gram and every penny" {
   account = account_for([[22, 22, 22, 23], [33, 33, 34, 34], [44, 44, 45, 45]], binned_slices: 5)
@@ -24,4 +24,32 @@ test "only the loaves that were baked are sold" {
   account = account_for([[50], [], []])
   expect (account.sales(), account.sold, account.given_away) == (70, 400, 500)
   expect account.fines() == 240 + 580 + 740
+}
+
+test "the money agrees with a plain reading of the rules" (
+  trays: [RawTray; 3],
+  lightest: Percent,
+  heats: [Heat; 3],
+) {
+  var sales = 0, fines = 0, sold = 0, given_away = 0, lost = 0
+  for index, (weight, price) in [(400, 70), (600, 100), (800, 130)] {
+    var total = 0, is_light = false
+    for place, raw in trays[index] {
+      loss = raw * heats[index][place] / 100
+      if (raw - loss) * 100 < weight * lightest { is_light = true }
+      total += raw - loss
+      lost += loss
+      sales += price
+    }
+
+    (count, short) = (trays[index].size, max(4 * weight - total, 0))
+    if is_light or short > 0 or count < 4 { fines += 100 + (short + 4) / 5 }
+    sold += min(total, count * weight)
+    given_away += max(total - count * weight, 0)
+  }
+
+  account = Account.close(bench_with(trays), lightest, heats)
+  dough = (sold + 5) / 10 + (given_away + 5) / 10 + (lost + 5) / 10
+  expect (account.sales(), account.fines()) == (sales, fines)
+  expect account.profit() == sales - fines - dough
 }

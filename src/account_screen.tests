@@ -27,3 +27,9 @@ test "both columns add up" (cuts: [Cuts; 3], binned: Cut) {
   expect above.filter_map(line => line.grams).sum() == below[0].grams
   expect above.filter_map(line => line.pence).sum() == below[1].pence
 }
+
+test "a day that loses money says so" {
+  generous = account_for([[35, 35, 35, 35], [50, 50, 50, 50], [66, 66, 66, 66]])
+  last = totals(generous)[1]
+  expect last.title == "Loss" and last.pence == -8
+}

@@ -78,6 +78,12 @@ pub fn Baker.play_week(self, seed: u32) -> Game {
   game
 }
 
+fn cut_slices(edit bench: Bench, bread: Bread, slices: Int) {
+  for _ in 0..slices { bench.roll() }
+  bench.chop()
+  bench.flick(bread)
+}
+
 pub type Cut = Int where 1 <= it <= knife_to_end
 pub type Cuts = List<Cut> where it.size <= 4
 
@@ -85,11 +91,7 @@ pub type Cuts = List<Cut> where it.size <= 4
 pub fn account_for(cuts: [Cuts; 3], binned_slices: Int = 0) -> Account {
   var bench = Bench(List.filled(1200, Slice { grams: 20 }))
   for bread in Bread.all {
-    for slices in cuts[Int(bread)] {
-      for _ in 0..slices { bench.roll() }
-      bench.chop()
-      bench.flick(bread)
-    }
+    for slices in cuts[Int(bread)] { cut_slices(edit bench, bread, slices) }
   }
 
   for _ in 0..binned_slices {
@@ -99,4 +101,25 @@ pub fn account_for(cuts: [Cuts; 3], binned_slices: Int = 0) -> Account {
   }
 
   Account.close(bench, 90, [[10; 4]; 3])
+}
+
+// Up to a whole belt of the thickest dough.
+pub type RawLoaf = Size where 1 <= it <= knife_to_end * 30
+pub type RawTray = List<RawLoaf> where it.size <= 4
+
+// A bench whose loaves have exactly these raw weights, with no dough left over.
+pub fn bench_with(trays: [RawTray; 3]) -> Bench {
+  var dough = List<Slice>()
+  for tray in trays {
+    for grams in tray {
+      for done in 0..grams by 30 { dough.push(Slice { grams: min(grams - done, 30) }) }
+    }
+  }
+
+  var bench = Bench(dough)
+  for bread in Bread.all {
+    for grams in trays[Int(bread)] { cut_slices(edit bench, bread, grams.ceil_div(30)) }
+  }
+
+  bench
 }
