@@ -1,4 +1,4 @@
-import ./bakers { Cuts, account_for }
+import ./bakers { Cuts, RawTray, account_for, bench_with }
 
 fn screen_for(account: Account) -> Text {
   var frame = Frame.new((paint.width, paint.height))
@@ -40,4 +40,35 @@ test "every weight under its limit is on the screen, and no other is blamed" (cu
   }
 
   expect screen.count(" g < ") == blamed
+}
+
+test "one gram decides a verdict, and each weight is shown beside its own loaf" {
+  bench = bench_with([[500, 398, 500, 399], [666, 666, 666, 665], [888, 888, 888, 888]])
+  screen = screen_for(Account.close(bench, 90, [[10; 4]; 3]))
+  lines = screen.lines()[trays_top..complaints_top + 2].map(line => Text(line.trim_end()))
+  expect lines.join("\n") == """
+    ╭ 1 Cobs ────────────────╮ ╭ 2 Bloomers ────────────╮ ╭ 3 Farmhouses ──────────╮
+    │ ▄▆▆▄       450 g       │ │ ▄▆▆▆▆▄     600 g       │ │ ▄▆▆▆▆▆▆▄   800 g       │
+    │ ▄▆▄        359 g light │ │ ▄▆▆▆▆▄     600 g       │ │ ▄▆▆▆▆▆▆▄   800 g       │
+    │ ▄▆▆▄       450 g       │ │ ▄▆▆▆▆▄     600 g       │ │ ▄▆▆▆▆▆▆▄   800 g       │
+    │ ▄▆▄        360 g       │ │ ▄▆▆▆▄      599 g       │ │ ▄▆▆▆▆▆▆▄   800 g       │
+    │ Total    1,619 g  FAIL │ │ Total    2,399 g  FAIL │ │ Total    3,200 g  PASS │
+    ├ at least, once baked ──┤ ├ at least, once baked ──┤ ├ at least, once baked ──┤
+    │ each 360   total 1,600 │ │ each 540   total 2,400 │ │ each 720   total 3,200 │
+    ╰────────────────────────╯ ╰────────────────────────╯ ╰────────────────────────╯
+      Loaf 2 is 359 g < 360      Total is 2,399 g < 2,400   0 g given away
+      Fined £1.00                Fined £1.01
+    """
+  expect screen.contains("Once is an accident")
+}
+
+test "there's room for every complaint about a tray, and its fine" {
+  count = each(0..=4)
+  crumbs: RawTray = List.filled(count, 1)
+  screen = screen_for(Account.close(bench_with([crumbs; 3]), 90, [[10; 4]; 3]))
+
+  // The last row is for the keys.
+  shown = screen.lines().first_items(paint.height - 1).join("\n")
+  expect shown.count(" g < ") == 3 * (count + 1) and shown.count("Fined £") == 3
+  expect shown.count("Only {count} of 4 loaves") == if count < 4 { 3 } else { 0 }
 }
