@@ -1,7 +1,16 @@
+import ./bakers { monday_morning }
+
 test "a piece lies on the board the way it lay on the belt, with its tip to the right" {
   var frame = Frame.new((paint.width, paint.height))
   draw_board(edit frame, List.filled(4, Slice { grams: 10 }) + List.filled(4, Slice { grams: 16 }))
   expect frame.text().contains("█▅")
+}
+
+fn eighths_in(picture: Str) -> Int {
+  // A blister is drawn in reverse, so it fills its cell with dough.
+  var eighths = 8 * picture.count("°")
+  for index, block in "▁▂▃▄▅▆▇█".char_list() { eighths += (index + 1) * picture.count("{block}") }
+  eighths
 }
 
 // The player has only the picture to go by. Each column may round away half an eighth of a cell.
@@ -10,11 +19,65 @@ test "the rope's area on the screen is its bulk" (seed: u32, beats: u8) {
   for _ in 0..beats { bench.roll() }
   draw_rope(edit frame, bench)
 
-  // A blister is drawn in reverse, so it fills its cell with dough.
-  picture = frame.text().replace("°", "█")
-  var eighths = 0
-  for index, block in "▁▂▃▄▅▆▇█".char_list() { eighths += (index + 1) * picture.count("{block}") }
   on_belt = bench.rope[bench.tip..bench.slices_mixed()]
-  unseen = on_belt.sum(slice => slice.grams + slice.air) - eighths * 2
+  unseen = on_belt.sum(slice => slice.grams + slice.air) - eighths_in(frame.text()) * 2
   expect 0 <= unseen <= on_belt.size.ceil_div(2)
+}
+
+fn picture_of(game: Game) -> Text {
+  var frame = Frame.new((paint.width, paint.height))
+  draw(edit frame, game)
+  frame.text()
+}
+
+fn rolled(seed: u32, beats: Int) -> Game {
+  var game = monday_morning(seed)
+  game.start_belt()
+  for _ in 0..beats { game.tick() }
+  game
+}
+
+test "the piece that's cut is the dough that was drawn past the blade" (seed: u32, beats: u8) {
+  var game = rolled(seed, 1 + Int(beats)), past_blade = ""
+  rows = picture_of(game).lines().map(line => line.char_list())
+  blade = rows[2].find('▌') else panic("the knife isn't drawn")
+  for row in rows[3..belt_row] {
+    for column in blade..row.size { past_blade.push_char(row[column]) }
+  }
+
+  expect game.play(:chop)
+  piece = game.bench.board
+  unseen = piece.sum(slice => slice.grams + slice.air) - eighths_in(past_blade) * 2
+  expect 0 <= unseen <= piece.size.ceil_div(2)
+}
+
+test "an even rope is as long as a chalk mark when it has that tray's weight" {
+  // These are the fewest 20 g slices that make 466, 698 and 931 g.
+  (tray, slices) = each(('1', 24), ('2', 35), ('3', 47))
+  var bench = Bench(List.filled(200, Slice { grams: 20 }))
+  for _ in 0..slices { bench.roll() }
+
+  var frame = Frame.new((paint.width, paint.height))
+  draw_rope(edit frame, bench)
+  draw_chalk_marks(edit frame, Game(1))
+  rows = frame.text().lines().map(line => line.char_list())
+  tip = rows[belt_row - 1].find_last_where(char => char != ' ') else panic("no rope is drawn")
+  expect rows[belt_row + 1].find(Char(tray)) == tip + 1 and rows[belt_row + 1][tip] == '↑'
+}
+
+test "a bubble is out of sight well before it reaches the knife" {
+  pictures = [Slice { grams: 20 }, Slice { grams: 11, air: 9 }].map(slice => {
+    var frame = Frame.new((paint.width, paint.height))
+    draw_rope(edit frame, Bench(List.filled(26, slice) + List.filled(100, Slice { grams: 20 })))
+    frame.text()
+  })
+
+  expect pictures[0] == pictures[1]
+}
+
+test "every rope looks the same during a pause" (seed: u32, beats: u8) {
+  var game = rolled(seed, Int(beats)), other = rolled(seed +% 1, Int(beats))
+  game.pause()
+  other.pause()
+  expect picture_of(game).lines()[..belt_row] == picture_of(other).lines()[..belt_row]
 }
