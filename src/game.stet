@@ -76,6 +76,9 @@ pub fn Game.latest_account(self) -> read Account {
 }
 
 pub fn Game.tick(edit self) {
+  claim identical(self, Game { ..old self, bench: @bench })
+  claim if @stage is not :rolling { identical(self, old self) }
+
   if @stage is :rolling { @bench.roll() }
 }
 
@@ -91,6 +94,10 @@ pub type Move = chop | flick(Bread) | scrap
 
 // Returns whether the move was made.
 pub fn Game.play(edit self, move: Move) -> Bool {
+  claim @accounts == old @accounts
+  claim if old @stage is not :rolling { identical(self, old self) }
+  claim if not result { identical(@bench, old @bench) }
+
   if @stage is not :rolling { return false }
 
   {

@@ -42,6 +42,17 @@ test "a seed that's out of range is refused" {
   expect main() == 2 and Log.lines.any(line => line.contains("--seed"))
 }
 
+test "the dough is that of the seed that's given, or else of a random one" {
+  run_as_written()
+  seed = u32(each(7, 8))
+  is_given = each(true, false)
+  if is_given { Env.arguments = ["--seed", "{seed}"] } else { Random.below.answer_next(seed) }
+  Stdin.after(1s, "\r")
+  Stdin.after(2s, "q")
+  expect main() == 0
+  expect Stdout.out.contains("Mixed {Game(seed).bench.tally().mixed.with_commas()} g")
+}
+
 test "a baker who walks away comes back to three failed trays" {
   run_as_written()
   set_time_limit(120s)

@@ -14,6 +14,7 @@ test "a rope has the dough that was asked for, in one piece" (
   expect 10_000 <= weigh(rope) < 11_000
   expect rope.all(slice => slice.grams > 0 and (slice.girth() - even_girth).abs() <= swell)
   expect rope.count(slice => slice.air > 0) == bubbles * bubble_shape.size
+  expect rope.sum(slice => slice.air) == bubbles * 49
 }
 
 test "the outline is smooth, so it doesn't give a bubble away" (seed: u32, swell: Swell) {

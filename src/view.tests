@@ -1,7 +1,7 @@
 // These tests play the game through its keys and its screen, with no terminal.
 import ./bakers { Baker, cut_to, monday_morning, morning_of }
 import ./bread { Bread }
-import ./day { Day }
+import ./day { Day, news }
 
 type Player { app: App, session: ui.Session }
 
@@ -99,7 +99,7 @@ test "a bubble shows by the mixer, hides on the belt, and shows again when it's 
 
 test "a pause covers the dough" {
   var player = rolling_for(3)
-  player.press("p")
+  player.press(each("p", "P", "\x1b"))
   player.wait(5)
   expect player.look().contains("▚▚▚")
   expect player.app.game.bench.slices_past_knife() == 3
@@ -121,6 +121,13 @@ test "a terminal that's too small pauses the game" {
   player.session.resize((80, 24))
   player.wait(5)
   expect player.app.game.stage is :paused and player.app.game.bench.slices_past_knife() == 3
+}
+
+test "Q still quits when the terminal is too small" {
+  var player = rolling_for(3)
+  player.session.resize((40, 10))
+  player.press(each("q", "Q"))
+  expect player.session.has_quit()
 }
 
 test "a screen of any size can be drawn" (columns: u8, rows: u8) {
@@ -158,6 +165,7 @@ test "a week is played from the title to the book, and then another begins" {
     expect player.look().count("PASS") == 3
     player.press("\r")
     expect player.look().contains("The closing account")
+    expect player.look().contains(paint.grams(player.app.game.bench.tally().mixed))
   }
 
   // An Enter too many leaves the book open.
@@ -198,6 +206,7 @@ test "each day's limits are posted in the bakery, and are the same at the inspec
   posted = List.filled_by(3, tray => "each {lightest[tray]}   total {totals[tray]}")
 
   var player = Player(morning_of(day, 1))
+  expect player.look().contains("The oven takes 10-14%") and player.look().contains(news(day))
   for tray, bread in Bread.all { expect player.look_at(bread).contains(posted[tray]) }
 
   player.cut_dozen(:mean)
@@ -257,6 +266,38 @@ test "a thirteenth loaf rescues a tray that would have failed" {
   expect player.look().count("PASS") == 3
 }
 
+test "a thirteenth loaf can be binned, tried again and given up" {
+  var player = Player(monday_morning(1))
+  player.cut_dozen(:exact)
+  player.press(" ")
+  player.wait(2)
+  player.press(" x")
+  player.wait(2)
+  expect player.look().contains("Enter bakes without it.")
+  player.press(" 1")
+  expect player.look().contains("no heavier than the tray's lightest. X bins it. Enter bakes.")
+  player.press("\r")
+  expect player.look().count("PASS") == 3
+
+  // Monday's refusal is forgotten by Tuesday.
+  player.press("\r\r ")
+  expect player.app.game.stage is :rolling and not player.look().contains("no heavier")
+}
+
+test "the end of the rope can still be used once the dough has run out" {
+  var player = rolling_for(0)
+  for _ in 0..1000 { player.app.game.tick() }
+  expect player.look().contains("That's all the dough.")
+  player.press(" 3\r")
+  expect player.look_at(:farmhouse).contains("Only 1 of 4 loaves")
+}
+
+test "the seed after the last is 0" {
+  var player = Player(Baker.exact.play_week(u32.max_value()))
+  player.press("N")
+  expect player.app.game.seed == 0
+}
+
 test "N and R don't throw away a week that's under way" {
   var player = rolling_for(3)
   player.press("nr")
@@ -273,11 +314,22 @@ table Stroke | keys: Str {
   enter      | "\r"
 }
 
-test "any keys at any moments leave a screen that can be drawn" (steps: List<(u8, Stroke)>) {
+// Whatever has left the mixer, and isn't on a tray or in the bin, has to be on the bench.
+fn plain_tally(game: Game) -> Text {
+  mixed = game.bench.rope.first_items(game.bench.travel).sum(slice => slice.grams)
+  (trays, bin) = (game.bench.trays.sum(tray => tray.sum()), game.bench.binned)
+  "Mixed {mixed.with_commas()} g = trays {trays.with_commas()} g + bin {bin.with_commas()} g"
+    + " + bench {(mixed - trays - bin).with_commas()} g"
+}
+
+test "any keys at any moments leave a screen with a true tally" (steps: List<(u8, Stroke)>) {
   var player = rolling_for(0)
   for (beats, stroke) in steps {
     for _ in 0..beats { player.app.game.tick() }
     player.press(stroke.keys)
+    if player.app.game.stage is :stopped | :rolling | :paused {
+      expect player.look().contains(plain_tally(player.app.game))
+    }
   }
 
   expect player.look().contains("Q quit")
