@@ -21,6 +21,8 @@ test "a raw tray shows each weight, what to make up and the limits" {
 test "the advice follows the tray" {
   expect advice_line([], posted).0 == "Aim for 466 g raw"
   expect advice_line([500], posted).0 == "34 g in hand"
+  expect advice_line([466], posted).0 == "0 g in hand"
+  expect advice_line([465], posted).0 == "Make up 1 g"
   expect advice_line([900, 300], posted).0 == "A loaf is too light"
   expect advice_line([466, 466, 466, 466], posted).0 == "Safe"
   expect advice_line([455, 455, 455, 455], posted).0 == "At the oven's mercy"
