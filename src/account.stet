@@ -46,8 +46,6 @@ fn bake_tray(bench: Bench, bread: Bread, lightest: Percent, heat: Heat) -> Baked
   // However a tray fails, it would have been cheaper to cut four loaves to the advised weight.
   claim if not result.findings.has_passed() {
     result.findings.fine() * 10 > 4 * oven.safe_cut(result.limits) - bench.tray(bread).sum()
-  } by {
-    cases bread
   }
 
   limits = bread.limits(lightest)

@@ -29,7 +29,7 @@ pub fn bake(raw: [Size], heat: Heat) -> List<Int> {
 
   claim result.size == raw.size
   claim every place in 0..raw.size { result[place] == baked_weight(raw[place], heat[place]) }
-  claim raw.sum() * 86 <= result.sum() * 100 <= raw.sum() * 100 by { cases raw.size }
+  claim raw.sum() * 86 <= result.sum() * 100 <= raw.sum() * 100
 
   List.filled_by(raw.size, place => baked_weight(raw[place], heat[place]))
 }
