@@ -13,6 +13,7 @@
 5. I'm fined only for a tray that failed, and the fine is more than the dough that I saved.
 6. The closing account has every gram in it, including those that I gave away.
 7. Every batch has enough dough to pass all three trays at a profit.
+8. A loaf that I cut as a tray advises is never too light, and if it's the fourth, neither is the total.
 
 ## Other rules
 - Cobs, bloomers and farmhouses are sold as 400, 600 and 800 g, for 70p, £1 and £1.30. A tray's posted total is four times that weight.

@@ -31,15 +31,23 @@ It needs a UTF-8 terminal of at least 80 by 24.
 The chalk marks are right for an even rope, so cut sooner where it swells and later where it thins. A bubble shows as a blister near the mixer, and then hides until the piece is cut. After the twelfth loaf you may cut a thirteenth, which replaces the lightest on one tray.
 
 ## What's proved
-- After any moves, the dough on the trays, in the bin and on the bench is exactly the dough that left the mixer. The closing account's five weights add up to it too.
-- A tray passes exactly when it has four loaves, and each of them and their total meet its limits. The inspector finds every loaf that's too light, blames none that isn't, and gets the shortfall right.
-- The oven takes 10 to 14% off a loaf, to the gram. A tray that's judged safe beforehand passes however it bakes, and one that's judged short fails.
-- A tray is fined exactly when it fails, and the fine is more than the dough missing from its total would have cost.
-- What a passing tray gives away is exactly its weight over the posted total.
-- A thirteenth loaf never replaces a heavier one.
+The proofs are about the game's figures, and stop where those are drawn.
+
+- **The dough.** Every batch has at least 12 kg. After any moves, the dough on the trays, in the bin and on the bench is exactly the dough that left the mixer.
+- **The moves.** A chop takes all the dough past the knife, and a flick puts the whole piece on the chosen tray. A tray with room takes any piece. A full one takes only a thirteenth, once, in place of its lightest loaf, and only if it's heavier. A move that's refused leaves the dough where it was, and nothing is cut while the belt is stopped or paused.
+- **The oven** takes 10 to 14% off a loaf, to the gram. A tray that's judged safe beforehand passes however it bakes, and one that's judged short fails.
+- **The advice.** A loaf that's cut as advised, or heavier, is never too light. After three loaves that are each safe, such a fourth makes the tray pass.
+- **The inspection.** Each day is baked once. The inspector weighs the loaves that were on that day's trays, against that day's limits. A tray passes exactly when it has four loaves, and each of them and their total meet its limits. The inspector finds every loaf that's too light, blames none that isn't, and gets the shortfall right.
+- **The fines.** A tray is fined exactly when it fails: £1, and 1p for each 5 g or part that its total is short. That's more than the dough missing from its total would have cost, and more than was saved by not cutting four loaves of the weight to aim for.
+- **The closing account.** Each of its five weights is the right one, none is negative, and they add up to the dough that left the mixer. What a passing tray gives away is exactly its weight over the posted total.
 
 ## What's only tested
-- Which moves are allowed and where they send the dough, the keys, the stages of a week, the profit, and all that's drawn. That includes printing the weights behind a failure, the advice on a tray, and a rope whose picture matches its bulk.
-- The rope's shape, and that every batch has enough dough to pass at a profit. Simulated bakers play whole weeks on generated seeds.
+- All that's drawn. That includes posting the limits that the inspector uses, printing the advice, the tally and the weights behind a failure, the week's book, and a rope whose picture matches its bulk and lines up with the knife and the chalk marks.
+- The keys, that each makes its own move, and when the belt stops or a stage ends.
+- The numbers for each day and kind of bread: limits, prices, belt speed, lumps and bubbles.
+- The sales, the sum of the fines, the profit, the till and the rank. A day's money is compared with a plain model.
+- That the advice asks for no more dough than it should, and that the oven's losses are spread evenly.
+- The rope's shape, and that every batch can be cut to pass at a profit. Simulated bakers play whole weeks on generated seeds.
 
-Indexes and arithmetic that the compiler couldn't prove safe are checked at run time.
+## What's checked at run time
+Indexes, ranges and arithmetic that the compiler couldn't prove safe, and that a tray given to the oven or the advice has at most four loaves. The proofs cover calls that return, so they don't rule out a panic.
