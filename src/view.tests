@@ -97,6 +97,21 @@ test "a bubble shows by the mixer, hides on the belt, and shows again when it's 
   expect player.look().contains("A bubble!")
 }
 
+test "the day's first bubble isn't cut without warning" {
+  var player = Player(monday_morning(26))
+  bubble = player.app.game.bench.rope.find_where(slice => slice.air > 0) else panic("no bubble")
+  var was_warned = player.look().contains("°")
+  player.press(" ")
+  for _ in 0..=bubble {
+    player.wait(1)
+    if player.look().contains("°") { was_warned = true }
+  }
+
+  player.press(" ")
+  expect player.look().contains("A bubble!")
+  expect was_warned
+}
+
 test "a pause covers the dough" {
   var player = rolling_for(3)
   player.press(each("p", "P", "\x1b"))
