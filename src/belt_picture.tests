@@ -1,4 +1,5 @@
-import ./bakers { monday_morning }
+import ./bakers { monday_morning, morning_of }
+import ./day { Day }
 
 test "a piece lies on the board the way it lay on the belt, with its tip to the right" {
   var frame = Frame.new((paint.width, paint.height))
@@ -63,6 +64,32 @@ test "an even rope is as long as a chalk mark when it has that tray's weight" {
   rows = frame.text().lines().map(line => line.char_list())
   tip = rows[belt_row - 1].find_last_where(char => char != ' ') else panic("no rope is drawn")
   expect rows[belt_row + 1].find(Char(tray)) == tip + 1 and rows[belt_row + 1][tip] == '↑'
+}
+
+test "every bubble shows as a blister before the knife, and nothing else does" (
+  seed: u32,
+  day: Day,
+) {
+  var bench = copy morning_of(day, seed).bench
+  var is_shown = List.filled(bench.rope.size, false)
+  while not bench.has_run_out() {
+    var frame = Frame.new((paint.width, belt_row))
+    draw_rope(edit frame, bench)
+    for line in frame.text().lines() {
+      for column, char in line.char_list() {
+        if char != '°' { continue }
+
+        end = bench.travel - (column - belt_left) * slices_per_column
+        (from, to) = (max(end - slices_per_column, 0), min(end, bench.rope.size))
+        expect column < knife_column and bench.rope[from..to].any(slice => slice.air > 0)
+        for at in from..to { is_shown[at] = true }
+      }
+    }
+
+    bench.roll()
+  }
+
+  for at, slice in bench.rope { expect slice.air == 0 or is_shown[at] }
 }
 
 test "a bubble is out of sight well before it reaches the knife" {
