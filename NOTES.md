@@ -26,6 +26,7 @@
 - The knife doesn't fall while a piece is on the board, and the belt doesn't wait. Dough that reaches its end falls into the bin.
 - A loaf can't be taken off a tray, except by the thirteenth, which sends it to the bin.
 - A batch is about 12 kg. Unfilled trays can be baked only once it has run out.
+- The dough that starts the day on the belt has no bubbles, so each one is seen leaving the mixer.
 - A pause hides the rope. A terminal that becomes too small pauses the game.
 - The week's rank goes by its profit, with steps at £0, £8, £12 and £15. A loss doesn't end the week early.
 - Nothing is saved. A new week uses the next seed.

@@ -47,7 +47,7 @@ The proofs are about the game's figures, and stop where those are drawn.
 - The numbers for each day and kind of bread: limits, prices, belt speed, lumps and bubbles.
 - The sales, the sum of the fines, the profit, the till and the rank. A day's money is compared with a plain model.
 - That the advice asks for no more dough than it should, and that the oven's losses are spread evenly.
-- The rope's shape, and that every batch can be cut to pass at a profit. Simulated bakers play whole weeks on generated seeds.
+- The rope's shape, that every bubble shows as a blister, and that every batch can be cut to pass at a profit. Simulated bakers play whole weeks on generated seeds.
 
 ## What's checked at run time
 Indexes, ranges and arithmetic that the compiler couldn't prove safe, and that a tray given to the oven or the advice has at most four loaves. The proofs cover calls that return, so they don't rule out a panic.

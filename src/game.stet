@@ -1,7 +1,7 @@
 // A week at the bakery, and what the player can do at each stage of it.
 import random
 import ./account { Account }
-import ./bench { Bench, Refusal, grams_in }
+import ./bench { Bench, Refusal, grams_in, mixer_to_knife }
 import ./bread { Bread }
 import ./day { Day }
 import ./oven { Heat, random_heat }
@@ -64,7 +64,9 @@ pub fn Game.new(seed: u32) -> Game {
 // All of a day's luck is drawn here, so nothing that the player does can change it.
 fn prepare(seed: u32, day: Day) -> (Bench, [Heat; 3]) {
   var rng = random.stream(seed, Int(day))
-  bench = Bench(rope.mix(batch_grams, day.swell, day.bubbles, edit rng))
+
+  // A bubble shows only as it leaves the mixer, so the dough that starts on the belt has none.
+  bench = Bench(rope.mix(batch_grams, day.swell, day.bubbles, solid_lead: mixer_to_knife, edit rng))
   (bench, [random_heat(edit rng), random_heat(edit rng), random_heat(edit rng)])
 }
 

@@ -22,7 +22,14 @@ pub fn weigh(slices: [Slice]) -> Int { slices.sum(slice => slice.grams) }
 const bubble_shape = [4, 7, 9, 9, 9, 7, 4]
 
 // Returns a rope that weighs at least `grams`, with the slice that leaves the mixer first at 0.
-pub fn mix(grams: Int, swell: Swell, bubbles: Size, edit rng: Rng) -> List<Slice> {
+// Its first `solid_lead` slices have no bubbles.
+pub fn mix(
+  grams: Int,
+  swell: Swell,
+  bubbles: Size,
+  solid_lead: Size,
+  edit rng: Rng,
+) -> List<Slice> {
   claim weigh(result) >= grams
 
   var rope = solid_rope(grams + bubbles * bubble_shape.sum(), swell, edit rng)
@@ -31,8 +38,8 @@ pub fn mix(grams: Int, swell: Swell, bubbles: Size, edit rng: Rng) -> List<Slice
   for index in 0..bubbles {
     invariant weigh(rope) >= grams + (bubbles - index) * bubble_shape.sum()
 
-    stretch = rope.size / bubbles
-    start = index * stretch + rng.between(0, stretch - bubble_shape.size)
+    stretch = (rope.size - solid_lead) / bubbles
+    start = solid_lead + index * stretch + rng.between(0, stretch - bubble_shape.size)
     for offset, air in bubble_shape {
       invariant weigh(rope) + bubble_shape[..offset].sum()
         >= grams + (bubbles - index) * bubble_shape.sum()

@@ -1,6 +1,6 @@
 fn rope_from(seed: u32, swell: Swell, bubbles: Size) -> List<Slice> {
   var rng = random.new(seed)
-  mix(10_000, swell, bubbles, edit rng)
+  mix(10_000, swell, bubbles, solid_lead: 40, edit rng)
 }
 
 type Bubbles = Size where it <= 20
@@ -15,6 +15,7 @@ test "a rope has the dough that was asked for, in one piece" (
   expect rope.all(slice => slice.grams > 0 and (slice.girth() - even_girth).abs() <= swell)
   expect rope.count(slice => slice.air > 0) == bubbles * bubble_shape.size
   expect rope.sum(slice => slice.air) == bubbles * 49
+  expect rope[..40].all(slice => slice.air == 0)
 }
 
 test "the outline is smooth, so it doesn't give a bubble away" (seed: u32, swell: Swell) {
