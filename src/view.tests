@@ -86,6 +86,22 @@ test "a second chop says why it did nothing" {
   expect player.look().contains("Flick that piece first")
 }
 
+test "the screen stops saying that there's no dough once some has passed the knife" {
+  var player = rolling_for(0)
+  player.press(" ")
+  expect player.look().contains("no dough past the knife")
+  player.wait(each(1, 50))
+  expect not player.look().contains("no dough past the knife")
+}
+
+test "a chop after the rope's last piece doesn't promise more dough" {
+  var player = rolling_for(0)
+  player.wait(player.app.game.bench.rope.size)
+  player.press(" x ")
+  player.wait(5)
+  expect player.look().contains("There's no dough past the knife. Enter bakes.")
+}
+
 test "a bubble shows by the mixer, hides on the belt, and shows again when it's cut" {
   var player = rolling_for(0)
   bubble = player.app.game.bench.rope.find_where(slice => slice.air > 0) else panic("no bubble")
