@@ -27,6 +27,19 @@ spec fn is_judged_by(account: Account, day: Day) -> Bool {
   }
 }
 
+spec fn is_true_of(refusal: Refusal, bench: Bench) -> Bool {
+  match refusal {
+    :nothing_to_cut => bench.tip == bench.travel - mixer_to_knife
+    :board_taken => not bench.board.is_empty()
+    :board_empty => bench.board.is_empty()
+    :tray_full => any bread: Bread { bench.trays[Int(bread)].size == 4 }
+    :no_heavier => any bread: Bread {
+      bench.trays[Int(bread)].size == 4
+        and bench.trays[Int(bread)].all(grams => grams >= grams_in(bench.board))
+    }
+  }
+}
+
 pub type Game {
   pub readonly seed: u32,
   pub readonly day: Day,
@@ -48,6 +61,11 @@ pub type Game {
   claim if @stage.is_after_baking() {
     today = @accounts[Int(@day)]
     today.has_trays_of(@bench, @day.lightest, @heats) and today.has_weights_of(@bench)
+  }
+
+  // The reason that's shown for a refused move is still true.
+  claim if @refusal is some(refusal) {
+    @stage is :rolling | :paused and is_true_of(refusal, @bench)
   }
 
   claim grams_in(@bench.rope) >= 12_000
