@@ -24,6 +24,7 @@
 - The weight to aim for, and what there is to make up, assume the oven's greatest loss.
 - If a tray has more in hand than the next loaf can spare, it gives that loaf's lightest safe weight instead. A loaf that's marked risky stays so, whatever is made up after it.
 - The knife doesn't fall while a piece is on the board, and the belt doesn't wait. Dough that reaches its end falls into the bin.
+- The reason for a refused move stays up until the next move, or until it's no longer true.
 - A loaf can't be taken off a tray, except by the thirteenth, which sends it to the bin.
 - A batch is about 12 kg. Unfilled trays can be baked only once it has run out.
 - The dough that starts the day on the belt has no bubbles, so each one is seen leaving the mixer.

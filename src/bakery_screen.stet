@@ -48,7 +48,7 @@ fn prompt(game: Game) -> Text {
 }
 
 table explain(refusal: Refusal) -> Str {
-  :nothing_to_cut => "There's no dough past the knife yet."
+  :nothing_to_cut => "There's no dough past the knife."
   :board_taken    => "Flick that piece first: 1, 2, 3, or X for the bin."
   :board_empty    => "Chop a piece first, with Space."
   :tray_full      => "That tray is full."

@@ -44,6 +44,8 @@ pub fn Bench.slices_mixed(self) -> Size { min(@travel, @rope.size) }
 
 pub fn Bench.slices_past_knife(self) -> Size { max(@travel - mixer_to_knife, 0) }
 
+pub fn Bench.has_dough_to_cut(self) -> Bool { @slices_past_knife() > @tip }
+
 pub fn Bench.has_run_out(self) -> Bool { @slices_past_knife() == @rope.size }
 
 pub fn Bench.tray(self, bread: Bread) -> [Size] { @trays[Int(bread)] }
@@ -97,10 +99,10 @@ pub fn Bench.chop(edit self) {
 
   claim identical(self, Bench { ..old self, tip: @tip, board: @board })
 
-  cut = @slices_past_knife()
   if not @board.is_empty() { fail Refusal.board_taken }
-  if cut == @tip { fail Refusal.nothing_to_cut }
+  if not @has_dough_to_cut() { fail Refusal.nothing_to_cut }
 
+  cut = @slices_past_knife()
   @board = copy @rope[@tip..cut]
   @tip = cut
 }

@@ -45,7 +45,7 @@ pub type Game {
   pub readonly day: Day,
   pub readonly stage: Stage = :title,
   pub readonly bench: Bench,
-  // Why the player's last move did nothing.
+  // Why the player's last move did nothing, for as long as that's still true.
   pub readonly refusal: Refusal? = none,
   // One for each day that has been baked.
   pub readonly accounts: List<Account> = [],
@@ -96,10 +96,15 @@ pub fn Game.latest_account(self) -> read Account {
 }
 
 pub fn Game.tick(edit self) {
-  claim identical(self, Game { ..old self, bench: @bench })
+  claim identical(self, Game { ..old self, bench: @bench, refusal: @refusal })
   claim if @stage is not :rolling { identical(self, old self) }
+  claim if old @refusal is some(refusal) and is_true_of(refusal, @bench) { @refusal == refusal }
+  claim @refusal is none or @refusal == old @refusal
 
-  if @stage is :rolling { @bench.roll() }
+  if @stage is not :rolling { return }
+
+  @bench.roll()
+  if @refusal == :nothing_to_cut and @bench.has_dough_to_cut() { @refusal = none }
 }
 
 pub fn Game.start_belt(edit self) {
