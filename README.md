@@ -35,7 +35,7 @@ The proofs are about the game's figures, and stop where those are drawn.
 
 - **The dough.** Every batch has at least 12 kg. After any moves, the dough on the trays, in the bin and on the bench is exactly the dough that left the mixer.
 - **The moves.** A chop takes all the dough past the knife, and a flick puts the whole piece on the chosen tray. A tray with room takes any piece. A full one takes only a thirteenth, once, in place of its lightest loaf, and only if it's heavier. A move that's refused leaves the dough where it was, and nothing rolls or is cut during a pause. If the reason was that there's no dough to cut, or that the board is empty or taken, it's kept only while that's so.
-- **The oven** takes 10 to 14% off a loaf, to the gram. A tray that's judged safe beforehand passes however it bakes, and one that's judged short fails.
+- **The oven** takes 10 to 14% off a loaf, to the gram. A tray that's judged safe beforehand passes however it bakes, and one that's judged short fails. A loaf or a tray is judged risky only if the oven's loss could decide it.
 - **The advice.** A loaf that's cut as advised, or heavier, is never too light. After three loaves that are each safe, such a fourth makes the tray pass.
 - **The inspection.** Each day is baked once. The inspector weighs the loaves that were on that day's trays, against that day's limits. A tray passes exactly when it has four loaves, and each of them and their total meet its limits. The inspector finds every loaf that's too light, blames none that isn't, and gets the shortfall right.
 - **The fines.** A tray is fined exactly when it fails: £1, and 1p for each 5 g or part that its total is short. That's more than the dough missing from its total would have cost, and more than was saved by not cutting four loaves of the weight to aim for.

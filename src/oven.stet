@@ -46,6 +46,10 @@ pub fn loaf_outlook(raw: Size, limits: Limits) -> Outlook {
     if result is :short { baked_weight(raw, loss) < limits.lightest }
   }
 
+  claim if result is :risky {
+    baked_weight(raw, 14) < limits.lightest <= baked_weight(raw, 10)
+  }
+
   if baked_weight(raw, most_loss) >= limits.lightest { return :safe }
   if baked_weight(raw, least_loss) >= limits.lightest { :risky } else { :short }
 }
@@ -65,6 +69,11 @@ pub proof fn outlook_comes_true(raw: [Size], limits: Limits, heat: Heat) {
 
   claim if tray_outlook(raw, limits) is :safe { meets_limits(bake(raw, heat), limits) }
   claim if tray_outlook(raw, limits) is :short { not meets_limits(bake(raw, heat), limits) }
+
+  // A tray is called risky only if one oven would pass it and another would fail it.
+  claim if tray_outlook(raw, limits) is :risky {
+    meets_limits(bake(raw, [10; 4]), limits) and not meets_limits(bake(raw, [14; 4]), limits)
+  }
 }
 
 // The raw weight to aim for. A tray of such loaves makes its total in the fiercest oven.
