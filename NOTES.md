@@ -4,6 +4,10 @@
 - **Is the dozen on each tray, or on all three?** It's taken to be on all three, with four loaves on each, so that a day lasts under a minute.
 - **Can a tray with too few loaves pass?** SPEC.md names only two limits, and one giant loaf would meet both. So the count of four is posted too, and a tray without it fails.
 - **What is the uncut rope?** It has left the mixer, but isn't yet a piece or a scrap. During the day it's counted as "on the bench". When the trays go into the oven, it becomes scraps.
+- **What does a tray with too few loaves owe?** It's fined under "short weight" even if both its weights meet the limits. One giant loaf can be fined for the tray's short total and also be counted as giving dough away, since it sells as one loaf.
+- **Should a tray with a risky loaf still show dough "in hand"?** It does, in green, because that line is about the total. Only the loaf is marked risky until the tray is full.
+- **Should the chalk marks be safe to cut at?** A column is two slices, so an even rope reaches the cob's mark a beat early, at 460 g against an aim of 466 g. Four such cobs fail in about one oven in 18.
+- **May a player study a rope that's standing still?** A pause hides it, but tapping P and Space faster than a beat holds the belt with the rope in view. It's also in view before the first cut and after the twelfth.
 
 ## Rules that must always hold
 1. No dough appears or vanishes: my pieces and scraps add up to exactly what left the mixer.

@@ -43,7 +43,7 @@ The proofs are about the game's figures, and stop where those are drawn.
 
 ## What's only tested
 - All that's drawn. That includes posting the limits that the inspector uses, printing the advice, the tally and the weights behind a failure, the week's book, and a rope whose picture matches its bulk and lines up with the knife and the chalk marks.
-- The keys, that each makes its own move, and when the belt stops or a stage ends.
+- The keys, and that each one's move reaches the bench, whose moves are the ones that are proved. Also that the belt rolls at each beat, and when it stops or a stage ends.
 - The numbers for each day and kind of bread: limits, prices, belt speed, lumps and bubbles.
 - The sales, the sum of the fines, the profit, the till and the rank. A day's money is compared with a plain model.
 - That the advice asks for no more dough than it should, and that the oven's losses are spread evenly.
