@@ -1,13 +1,7 @@
 # Notes
 
 ## Open questions
-- **Is the dozen on each tray, or on all three?** It's taken to be on all three, with four loaves on each, so that a day lasts under a minute.
-- **Can a tray with too few loaves pass?** SPEC.md names only two limits, and one giant loaf would meet both. So the count of four is posted too, and a tray without it fails.
-- **What is the uncut rope?** It has left the mixer, but isn't yet a piece or a scrap. During the day it's counted as "on the bench". When the trays go into the oven, it becomes scraps.
-- **What does a tray with too few loaves owe?** It's fined under "short weight" even if both its weights meet the limits. One giant loaf can be fined for the tray's short total and also be counted as giving dough away, since it sells as one loaf.
-- **Should a tray with a risky loaf still show dough "in hand"?** It does, in green, because that line is about the total. Only the loaf is marked risky until the tray is full.
-- **Should the chalk marks be safe to cut at?** A column is two slices, so an even rope reaches the cob's mark a beat early, at 460 g against an aim of 466 g. Four such cobs fail in about one oven in 18.
-- **May a player study a rope that's standing still?** A pause hides it, but tapping P and Space faster than a beat holds the belt with the rope in view. It's also in view before the first cut and after the twelfth.
+None.
 
 ## Rules that must always hold
 1. No dough appears or vanishes: my pieces and scraps add up to exactly what left the mixer.
@@ -20,9 +14,12 @@
 8. A loaf that I cut as a tray advises is never too light, and if it's the fourth, neither is the total.
 
 ## Other rules
+- The dozen is spread over three trays, with four loaves on each.
 - Cobs, bloomers and farmhouses are sold as 400, 600 and 800 g, for 70p, £1 and £1.30. A tray's posted total is four times that weight.
 - The lightest loaf may be 80% of its weight on Monday, then 82, 85 and 88%, and 90% on Friday. A weight exactly at a limit meets it.
 - A failed tray is fined £1, and 1p for each 5 g or part of 5 g that its total is short. Its loaves are still sold.
+- A tray with too few loaves is fined under "short weight", even if both its weights meet the limits. A giant loaf sells as one loaf, so its tray can be fined for a short total and also give dough away.
+- Rope that has left the mixer and isn't cut yet is "on the bench". When the trays go into the oven, it becomes scraps.
 - Dough costs 1p for 10 g, rounded on each line of the account. Binned scraps cost the same, and scraps left on the bench are free.
 - Dough given away is counted after baking, tray by tray. One tray can't make up for another.
 - The weight to aim for, and what there is to make up, assume the oven's greatest loss.
@@ -32,6 +29,7 @@
 - A loaf can't be taken off a tray, except by the thirteenth, which sends it to the bin.
 - A batch is about 12 kg. Unfilled trays can be baked only once it has run out.
 - The dough that starts the day on the belt has no bubbles, so each one is seen leaving the mixer.
-- A pause hides the rope. A terminal that becomes too small pauses the game.
+- The chalk marks are only about right. An even rope reaches the cob's at 460 g, against an aim of 466 g, and one column further would cost more in dough than it saves in fines.
+- A player may study a rope that's standing still, but a pause hides it. A terminal that becomes too small pauses the game.
 - The week's rank goes by its profit, with steps at £0, £8, £12 and £15. A loss doesn't end the week early.
 - Nothing is saved. A new week uses the next seed.
