@@ -28,7 +28,7 @@ It needs a UTF-8 terminal of at least 80 by 24.
 | Q | Quits. While the belt runs, it pauses first |
 | N, R | After the week, starts a new one or repeats it |
 
-The chalk marks are right for an even rope, so cut sooner where it swells and later where it thins. A bubble shows as a blister near the mixer, and then hides until the piece is cut. After the twelfth loaf you may cut a thirteenth, which replaces the lightest on one tray.
+The chalk marks are about right for an even rope, so cut sooner where it swells and later where it thins. A bubble shows as a blister near the mixer, and then hides until the piece is cut. After the twelfth loaf you may cut a thirteenth, which replaces the lightest on one tray.
 
 ## What's proved
 The proofs are about the game's figures, and stop where those are drawn.

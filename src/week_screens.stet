@@ -18,9 +18,9 @@ pub fn draw_title(edit frame: Frame) {
     Space drops the knife. Then 1, 2 or 3 flicks the piece to a tray,
     where you learn what it weighs, or X throws it in the bin.
 
-    The chalk marks are right for an even rope. Cut sooner where it
-    swells and later where it thins. A blister (°) by the mixer is a
-    bubble, which sinks out of sight and weighs nothing.
+    The chalk marks are about right for an even rope. Cut sooner where
+    it swells and later where it thins. A blister (°) by the mixer is
+    a bubble, which sinks out of sight and weighs nothing.
 
     Loaves lose weight in the oven. The inspector then fines a tray
     if its lightest loaf or its total is under the posted limit.

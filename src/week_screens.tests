@@ -1,6 +1,12 @@
 import ./bakers { Baker, account_for, monday_morning }
 import ./paint { money }
 
+test "the title promises only that the chalk marks are about right" {
+  var frame = Frame.new((paint.width, paint.height))
+  draw_title(edit frame)
+  expect frame.text().contains("The chalk marks are about right for an even rope.")
+}
+
 test "the book's figures are the trays passed, the dough given away, the fines and the profit" {
   close = account_for([[22, 22, 22, 23], [33, 33, 34, 34], [44, 44, 45, 45]], binned_slices: 5)
   fined = account_for([[22, 22, 22, 22], [40, 40, 40, 40], [44, 44, 45, 45]], binned_slices: 5)
