@@ -16,8 +16,10 @@ fn Player.look(edit self) -> Text {
   @session.render((edit provider) => with ui.View = edit provider { show(edit app) }).text()
 }
 
+fn Player.bottom_line(edit self) -> Text { @look().lines()[23].trim() }
+
 fn Player.press(edit self, keys: Str) {
-  @session.send_keys(keys)
+  @session.send_keys(keys, uses_alt: false)  // as main reads them
   _ = @look()
 }
 
@@ -141,6 +143,52 @@ test "while the belt runs, it takes two presses of Q to quit" {
   player.press("q")
   expect not player.session.has_quit()
   player.press("q")
+  expect player.session.has_quit()
+}
+
+const question = "Give up the week? Y quits, and any other key stays."
+
+test "Q on a stopped belt asks first, and only Y gives up the week" {
+  var player = Player(morning_of(:tuesday, 1))
+  before = player.look()
+  player.press(each("q", "Q"))
+  expect not player.session.has_quit() and player.bottom_line() == question
+  player.press(each("q", " "))
+  expect not player.session.has_quit() and player.look() == before
+  expect player.app.game.stage is :stopped
+  player.press(each("qy", "qY"))
+  expect player.session.has_quit()
+}
+
+test "Q and then Enter leave the account open" {
+  var player = Player(monday_morning(1))
+  player.cut_dozen(:exact)
+  player.press("\r\rq")
+  expect not player.session.has_quit() and player.bottom_line() == question
+  player.press("\r")
+  expect player.look().contains("The closing account") and player.look().contains("Monday")
+  expect player.bottom_line() == "Enter go on   Q quit"
+}
+
+test "Q or Alt+Q pauses a running belt, and the next key only puts the question away" {
+  var player = rolling_for(20)
+  player.press(" ")
+  before = copy player.app.game
+  player.press(each("q", "\x1bq"))
+  expect not player.session.has_quit() and player.bottom_line() == question
+  expect player.look().contains("▚▚▚")
+
+  player.press("1")
+  player.wait(5)
+  expect player.bottom_line() != question and player.look().contains(plain_tally(before))
+  expect player.app.game.stage is :paused and player.app.game.bench == before.bench
+  player.press(" ")
+  expect player.app.game == before
+}
+
+test "one Q quits at the title and at the week's book" {
+  var player = Player(each(Game(1), Baker.exact.play_week(1)))
+  player.press(each("q", "Q"))
   expect player.session.has_quit()
 }
 
