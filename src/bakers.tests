@@ -78,6 +78,44 @@ pub fn Baker.play_week(self, seed: u32) -> Game {
   game
 }
 
+// Each kind of moment in a day at which a key may be pressed, in the order that they come.
+pub type Scene =
+  | morning
+  | piece_on_board
+  | paused
+  | dozen_cut
+  | thirteenth_rolling
+  | out_of_dough
+  | thirteenth_cut
+  | inspection
+  | account
+
+pub fn game_at(scene: Scene, day: Day) -> Game {
+  var game = morning_of(day, 1)
+  for step in Scene.all[..Int(scene) + 1] {
+    match step {
+      :morning => {}
+      :piece_on_board => {
+        game.start_belt()
+        for _ in 0..20 { game.tick() }
+        expect game.play(:chop)
+      }
+      :paused => game.pause()
+      :dozen_cut => {
+        game.start_belt()
+        expect game.play(:flick(:cob))
+        Baker.exact.cut_dozen(edit game)
+      }
+      :thirteenth_rolling => game.start_belt()
+      :out_of_dough => for _ in 0..game.bench.rope.size { game.tick() }
+      :thirteenth_cut => Baker.generous.cut_loaf(edit game, :cob)
+      :inspection | :account => game.advance()
+    }
+  }
+
+  game
+}
+
 fn cut_slices(edit bench: Bench, bread: Bread, slices: Int) {
   for _ in 0..slices { bench.roll() }
   bench.chop()

@@ -1,5 +1,5 @@
 // These tests play the game through its keys and its screen, with no terminal.
-import ./bakers { Baker, cut_to, monday_morning, morning_of }
+import ./bakers { Baker, Scene, cut_to, game_at, monday_morning, morning_of }
 import ./bread { Bread }
 import ./day { Day, news }
 
@@ -184,6 +184,77 @@ test "Q or Alt+Q pauses a running belt, and the next key only puts the question 
   expect player.app.game.stage is :paused and player.app.game.bench == before.bench
   player.press(" ")
   expect player.app.game == before
+}
+
+// A byte that a key can send, apart from Ctrl-C's.
+type KeyByte = u8 where it < 128 and it != 3
+
+type AnyKey =
+  | q
+  | capital_q
+  | y
+  | capital_y
+  | space
+  | enter
+  | escape
+  | left
+  | shift_left
+  | other(KeyByte)
+
+fn AnyKey.bytes(self) -> Text {
+  match self {
+    :q => "q"
+    :capital_q => "Q"
+    :y => "y"
+    :capital_y => "Y"
+    :space => " "
+    :enter => "\r"
+    :escape => "\x1b"
+    :left => "\x1b[D"
+    :shift_left => "\x1b[1;2D"
+    :other(byte) => "{Char(byte)}"
+  }
+}
+
+test "a week that's under way ends by key only after Q and then Y" (
+  scene: Scene,
+  day: Day,
+  keys: List<AnyKey>,
+) {
+  var player = Player(game_at(scene, day)), was_asked = false
+  for key in keys {
+    if player.app.game.stage is :week_over { return }
+
+    before = copy player.app.game
+    player.press(key.bytes())
+    letter = key.bytes().lower_ascii()
+    expect player.session.has_quit() == (was_asked and letter == "y")
+    if player.session.has_quit() { return }
+    if was_asked { expect player.app.game == before }
+
+    was_asked = not was_asked and letter == "q"
+    expect (player.bottom_line() == question) == was_asked
+    if was_asked { expect player.app.game.stage is not :rolling }
+  }
+}
+
+test "any key but Y only puts the question away" {
+  var player = Player(game_at(each(Scene.all), :monday))
+  player.press("p")
+  (game, shown) = (copy player.app.game, player.look())
+  bytes = List.filled_by(128, byte => "{Char(u8(byte))}")
+  for key in bytes + ["é", "\x1b[A", "\x1b[1;2D", "\x1b[Z", "\x1bOP"] {
+    if key is "y" | "Y" | "\x03" { continue }
+
+    player.press("q{key}")
+    expect not player.session.has_quit() and player.app.game == game and player.look() == shown
+  }
+}
+
+test "Ctrl-C quits at once, even while the question is up" {
+  var player = Player(game_at(each(Scene.all), :monday))
+  player.press(each("\x03", "q\x03"))
+  expect player.session.has_quit()
 }
 
 test "one Q quits at the title and at the week's book" {
