@@ -25,7 +25,7 @@ It needs a UTF-8 terminal of at least 80 by 24.
 | X | Throws the piece in the bin |
 | Enter | Bakes the dozen, or goes on to the next screen |
 | P or Esc | Pauses |
-| Q | Quits. While the belt runs, it pauses first |
+| Q | Quits. During a week it pauses and asks first: Y quits, and any other key stays |
 | N, R | After the week, starts a new one or repeats it |
 
 The chalk marks are about right for an even rope, so cut sooner where it swells and later where it thins. A bubble shows as a blister near the mixer, and then hides until the piece is cut. After the twelfth loaf you may cut a thirteenth, which replaces the lightest on one tray.

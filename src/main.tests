@@ -10,11 +10,11 @@ with Env = FakeEnv.new(),
   Stdout, Console = FakeStdout.new(),
   Terminal = FakeTerminal.new()
 
-test "q quits, and the terminal is put back" {
-  // If the q were lost, the program would rightly keep running.
+test "Q and then Y quit, and the terminal is put back" {
+  // If a key were lost, the program would rightly keep running.
   run_as_written()
   Stdin.after(1s, "\r")
-  Stdin.after(2s, "q")
+  Stdin.after(2s, "qy")
   expect main() == 0 and Terminal.mode is :normal
   expect Stdout.out.contains("MIXER")
 }
@@ -48,7 +48,7 @@ test "the dough is that of the seed that's given, or else of a random one" {
   is_given = each(true, false)
   if is_given { Env.arguments = ["--seed", "{seed}"] } else { Random.below.answer_next(seed) }
   Stdin.after(1s, "\r")
-  Stdin.after(2s, "q")
+  Stdin.after(2s, "qy")
   expect main() == 0
   expect Stdout.out.contains("Mixed {Game(seed).bench.tally().mixed.with_commas()} g")
 }
@@ -59,6 +59,6 @@ test "a baker who walks away comes back to three failed trays" {
   Env.arguments = ["--seed", "4294967295"]
   Stdin.after(1s, "\r ")
   Stdin.after(5m, "\r")
-  Stdin.after(6m, "q")
+  Stdin.after(6m, "qy")
   expect main() == 0 and Stdout.out.utf8_lossy().count("Only 0 of 4 loaves") == 3
 }

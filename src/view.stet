@@ -1,6 +1,6 @@
 // Which screen is shown, and what each key does.
 import extra/term_ui as ui
-import extra/tui { Frame, Key }
+import extra/tui { Frame, Key, Mods, Style }
 import ./account_screen
 import ./bakery_screen
 import ./game { Game, Move, Stage }
@@ -9,14 +9,14 @@ import ./motion { Motion }
 import ./paint
 import ./week_screens
 
-pub data App { game: Game, motion: Motion? = none }
+pub data App { game: Game, motion: Motion? = none, is_asking_to_quit: Bool = false }
 
 // This runs again after every key or timer, so it changes the state only inside a handler.
 pub fn show(edit app: App) {
   ui.with_size((columns, rows) => {
     if columns < paint.width or rows < paint.height { return ask_for_room(edit app) }
 
-    ui.intercept_keys(event => event is :key(key, :plain) and press(edit app, key))
+    ui.intercept_keys(event => event is :key(key, mods) and handle_key(edit app, key, mods))
     if app.game.stage is :rolling and ui.every("belt", app.game.day.beat) { app.game.tick() }
     if app.motion is some(moving) and ui.every("motion", motion.frame_time) {
       app.motion = moving.next()
@@ -35,6 +35,16 @@ fn ask_for_room(edit app: App) {
   if ui.is_pressed(:char('q')) or ui.is_pressed(:char('Q')) { ui.quit() }
 }
 
+// Returns whether the key is used up. Ctrl-C, Ctrl-Z and Ctrl-L have to go on to term_ui.
+fn handle_key(edit app: App, key: Key, mods: Mods) -> Bool {
+  is_answer = replace(edit app.is_asking_to_quit, false)
+  if mods is not :plain { return false }
+  if not is_answer { return press(edit app, key) }
+
+  if key is :char('y' | 'Y') { ui.quit() }
+  true
+}
+
 // Returns whether the key is one of the game's.
 fn press(edit app: App, key: Key) -> Bool {
   is_rolling = app.game.stage is :rolling
@@ -49,9 +59,13 @@ fn press(edit app: App, key: Key) -> Bool {
     :enter => app.game.advance()
     :char('r' | 'R') if is_over => app.game = Game(app.game.seed)
     :char('n' | 'N') if is_over => app.game = Game(app.game.seed +% 1)
+    :char('q' | 'Q') if app.game.stage is :title | :week_over => ui.quit()
 
     // Q is next to 1 and 2, so one slip of a finger mustn't end the week.
-    :char('q' | 'Q') => if is_rolling { app.game.pause() } else { ui.quit() }
+    :char('q' | 'Q') => {
+      app.game.pause()
+      app.is_asking_to_quit = true
+    }
     else => return false
   }
 
@@ -77,8 +91,17 @@ fn screen(app: App) -> Frame {
   }
 
   if game.stage is not :title | :week_over { week_screens.draw_header(edit frame, game) }
-  paint.centered(edit frame, paint.height - 1, key_help(game.stage), paint.steel)
+  (text, style) = bottom_line(app)
+  paint.centered(edit frame, paint.height - 1, text, style)
   frame
+}
+
+fn bottom_line(app: App) -> (Text, Style) {
+  if app.is_asking_to_quit {
+    ("Give up the week? Y quits, and any other key stays.", paint.doubtful)
+  } else {
+    (key_help(app.game.stage), paint.steel)
+  }
 }
 
 table key_help(stage: Stage) -> Str {

@@ -138,11 +138,11 @@ test "a pause covers the dough" {
   expect player.app.game.bench.slices_past_knife() == 3
 }
 
-test "while the belt runs, it takes two presses of Q to quit" {
+test "while the belt runs, it takes Q and then Y to quit" {
   var player = rolling_for(3)
   player.press("q")
   expect not player.session.has_quit()
-  player.press("q")
+  player.press("y")
   expect player.session.has_quit()
 }
 

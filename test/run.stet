@@ -39,7 +39,8 @@ fn main() {
   wait_for(terminal, edit screen, "A loaf is too light")
   terminal.add("q".bytes)
   wait_for(terminal, edit screen, "The dough is resting")
-  terminal.add("q".bytes)
+  wait_for(terminal, edit screen, "Give up the week?")
+  terminal.add("y".bytes)
 
   // Read to the end, since it can't end while the terminal's buffer is full.
   while tasks.limit_waits(10s, () => terminal.next()) is not none {}
