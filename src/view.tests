@@ -328,6 +328,18 @@ test "a week is played from the title to the book, and then another begins" {
   expect player.app.game.seed == seed and player.app.game.accounts.is_empty()
 }
 
+test "a held Enter stops at the inspection, and a held Space at the account" {
+  var player = Player(monday_morning(1))
+  player.cut_dozen(:exact)
+  player.press("\r".repeat(20))
+  expect player.look().contains("The town inspector weighs the trays.")
+  expect player.bottom_line() == "Space see the account   Q quit"
+  player.press(" ".repeat(20))
+  expect player.look().contains("The closing account") and player.look().contains("Monday")
+  player.press("\r")
+  expect player.look().contains("Tuesday") and player.app.game.stage is :stopped
+}
+
 // The columns of the screen that one tray takes up, with the inspector's remarks below it.
 fn Player.look_at(edit self, bread: Bread) -> Text {
   left = Int(bread) * 27
