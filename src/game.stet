@@ -151,6 +151,10 @@ pub fn Game.advance(edit self) {
   // A closed account is never changed.
   claim @accounts[..(old @accounts).size] == old @accounts
 
+  // However often it's called, a day that it bakes goes as far as the inspection and stays there.
+  claim if @accounts.size > (old @accounts).size { @stage is :inspection }
+  claim if old @stage is :inspection { identical(self, old self) }
+
   match @stage {
     :title => @stage = :stopped
     :stopped | :rolling => if @can_bake() { @bake() }

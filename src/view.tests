@@ -340,6 +340,23 @@ test "a held Enter stops at the inspection, and a held Space at the account" {
   expect player.look().contains("Tuesday") and player.app.game.stage is :stopped
 }
 
+test "no held key takes me past an inspection, unless it's Space pressed there" {
+  game = game_at(each(Scene.all), each(Day.monday, Day.friday))
+  for key in ["\r", " ", "1", "2", "3", "x", "p", "q", "y", "n", "r", "\x1b"] {
+    if key == " " and game.stage is :inspection { continue }
+
+    var player = Player(game)
+    for _ in 0..5 {
+      player.press(key)
+      expect inspections_left_behind(player.app.game) == inspections_left_behind(game)
+    }
+  }
+}
+
+fn inspections_left_behind(game: Game) -> Int {
+  game.accounts.size - if game.stage is :inspection { 1 } else { 0 }
+}
+
 // The columns of the screen that one tray takes up, with the inspector's remarks below it.
 fn Player.look_at(edit self, bread: Bread) -> Text {
   left = Int(bread) * 27
