@@ -13,6 +13,7 @@ None.
 7. Every batch has enough dough to pass all three trays at a profit.
 8. A loaf that I cut as a tray advises is never too light, and if it's the fourth, neither is the total.
 9. While the game fits my terminal, a week that's under way ends early by key only after Q and then Y, or by Ctrl-C.
+10. However long I hold Enter, it never takes me past an inspection.
 
 ## Other rules
 - The dozen is spread over three trays, with four loaves on each.

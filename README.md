@@ -20,10 +20,10 @@ It needs a UTF-8 terminal of at least 80 by 24.
 
 | Key | What it does |
 |-|-|
-| Space | Starts the belt, and then drops the knife |
+| Space | Starts the belt, and then drops the knife. At the inspection, goes on to the account |
 | 1 2 3, or ← ↓ → | Flicks the piece to a tray, where you learn its weight |
 | X | Throws the piece in the bin |
-| Enter | Bakes the dozen, or goes on to the next screen |
+| Enter | Bakes the dozen, or goes on to the next screen. It does nothing at the inspection |
 | P or Esc | Pauses |
 | Q | Quits. During a week it pauses and asks first: Y quits, and any other key stays |
 | N, R | After the week, starts a new one or repeats it |

@@ -57,7 +57,9 @@ pub fn Baker.cut_dozen(self, edit game: Game) {
 // Plays from one morning to the next.
 pub fn Baker.play_day(self, edit game: Game) {
   @cut_dozen(edit game)
-  for _ in 0..3 { game.advance() }
+  game.advance()
+  game.leave_inspection()
+  game.advance()
 }
 
 pub fn monday_morning(seed: u32) -> Game {
@@ -109,7 +111,8 @@ pub fn game_at(scene: Scene, day: Day) -> Game {
       :thirteenth_rolling => game.start_belt()
       :out_of_dough => for _ in 0..game.bench.rope.size { game.tick() }
       :thirteenth_cut => Baker.generous.cut_loaf(edit game, :cob)
-      :inspection | :account => game.advance()
+      :inspection => game.advance()
+      :account => game.leave_inspection()
     }
   }
 

@@ -158,10 +158,14 @@ pub fn Game.advance(edit self) {
   match @stage {
     :title => @stage = :stopped
     :stopped | :rolling => if @can_bake() { @bake() }
-    :inspection => @stage = :account
     :account => @start_next_day()
-    :paused | :week_over => {}
+    :paused | :inspection | :week_over => {}
   }
+}
+
+// This is apart from `advance`, so that holding the key that bakes can't skip the inspection.
+pub fn Game.leave_inspection(edit self) {
+  if @stage is :inspection { @stage = :account }
 }
 
 fn Game.bake(edit self) {

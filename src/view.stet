@@ -47,10 +47,13 @@ fn handle_key(edit app: App, key: Key, mods: Mods) -> Bool {
 
 // Returns whether the key is one of the game's.
 fn press(edit app: App, key: Key) -> Bool {
-  is_rolling = app.game.stage is :rolling
   is_over = app.game.stage is :week_over
   match key {
-    :char(' ') => if is_rolling { play(edit app, :chop) } else { app.game.start_belt() }
+    :char(' ') => match app.game.stage {
+      :rolling => play(edit app, :chop)
+      :inspection => app.game.leave_inspection()
+      else => app.game.start_belt()
+    }
     :char('1') | :left => play(edit app, :flick(:cob))
     :char('2') | :down => play(edit app, :flick(:bloomer))
     :char('3') | :right => play(edit app, :flick(:farmhouse))
@@ -105,7 +108,8 @@ fn bottom_line(app: App) -> (Text, Style) {
 }
 
 table key_help(stage: Stage) -> Str {
-  :stopped or :rolling or :paused   => "Space chop   1 2 3 or ← ↓ → flick   X bin   P pause   Q quit"
-  :title or :inspection or :account => "Enter go on   Q quit"
-  :week_over                        => "N new week   R same dough again   Q quit"
+  :stopped or :rolling or :paused => "Space chop   1 2 3 or ← ↓ → flick   X bin   P pause   Q quit"
+  :inspection                     => "Space see the account   Q quit"
+  :title or :account              => "Enter go on   Q quit"
+  :week_over                      => "N new week   R same dough again   Q quit"
 }

@@ -163,7 +163,7 @@ test "Q on a stopped belt asks first, and only Y gives up the week" {
 test "Q and then Enter leave the account open" {
   var player = Player(monday_morning(1))
   player.cut_dozen(:exact)
-  player.press("\r\rq")
+  player.press("\r q")
   expect not player.session.has_quit() and player.bottom_line() == question
   player.press("\r")
   expect player.look().contains("The closing account") and player.look().contains("Monday")
@@ -313,7 +313,7 @@ test "a week is played from the title to the book, and then another begins" {
     expect player.look().count("Safe") == 3
     player.press("\r")
     expect player.look().count("PASS") == 3
-    player.press("\r")
+    player.press(" ")
     expect player.look().contains("The closing account")
     expect player.look().contains(paint.grams(player.app.game.bench.tally().mixed))
   }
@@ -459,7 +459,7 @@ test "a thirteenth loaf can be binned, tried again and given up" {
   expect player.look().count("PASS") == 3
 
   // Monday's refusal is forgotten by Tuesday.
-  player.press("\r\r ")
+  player.press(" \r ")
   expect player.app.game.stage is :rolling and not player.look().contains("no heavier")
 }
 
