@@ -35,6 +35,42 @@ test "no more is said to be in hand than the next loaf can spare" {
   expect advice_line([1063, 1331, 1331], Bread.farmhouse.limits(90)).0 == "Cut at least 837 g"
 }
 
+// The top of a raw tray's border, and its advice, as they're drawn.
+data DrawnTray { top: Text, advice: Text, advice_style: Style }
+
+fn drawn(bread: Bread, raw: [Size], day: Day) -> DrawnTray {
+  var frame = Frame.new((paint.width, 9))
+  draw_raw(edit frame, 0, bread, raw, bread.limits(day.lightest))
+  runs =
+    frame.runs()[status_row].filter(run => run.style != paint.faint and not run.text.is_blank())
+  expect runs.size == 1
+  DrawnTray {
+    top: frame.text().lines()[0].trim(),
+    advice: runs[0].text,
+    advice_style: runs[0].style,
+  }
+}
+
+test "an unfilled tray with a risky loaf is headed as at risk, and its advice is amber" {
+  (usual, at_risk) = ("╭ 1 Cobs ────────────────╮", "╭ 1 Cobs: at risk ───────╮")
+  cases: List<(List<Size>, Str, Str, Style)> = [
+    ([410, 530], at_risk, "8 g in hand", paint.doubtful),
+    ([417, 530], at_risk, "15 g in hand", paint.doubtful),
+    ([418, 530], usual, "16 g in hand", paint.good),
+    ([410, 600], at_risk, "Cut at least 418 g", paint.doubtful),
+    ([410, 398], usual, "A loaf is too light", paint.bad),
+    ([410, 530, 466, 466], usual, "At the oven's mercy", paint.doubtful),
+  ]
+
+  for (raw, top, advice, advice_style) in cases {
+    expect drawn(:cob, raw, :friday) == DrawnTray { top, advice, advice_style }
+  }
+}
+
+test "the longest heading fits within its tray's border" {
+  expect drawn(:farmhouse, [836], :friday).top == "╭ 3 Farmhouses: at risk ─╮"
+}
+
 // What a player who reads the advice would cut next. It's none if the advice has no weight in it.
 fn next_cut(raw: [Size], limits: Limits) -> Int? {
   aim = oven.safe_cut(limits)
