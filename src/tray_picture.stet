@@ -66,6 +66,13 @@ fn loaf_remark(raw: Size, limits: Limits) -> (Text, Style) {
 }
 
 fn advice_line(raw: [Size], limits: Limits) -> (Text, Style) {
+  // The advice is green only if no oven could make any of the tray's loaves too light.
+  claim if result.1.color == paint.good.color {
+    every grams in raw {
+      every loss: oven.Loss { oven.baked_weight(grams, loss) >= limits.lightest }
+    }
+  }
+
   match advise(raw, limits) {
     :aim_for(grams) => ("Aim for {paint.grams(grams)} raw", paint.plain)
     :make_up(grams) => ("Make up {paint.grams(grams)}", paint.doubtful)

@@ -71,6 +71,31 @@ test "the longest heading fits within its tray's border" {
   expect drawn(:farmhouse, [836], :friday).top == "╭ 3 Farmhouses: at risk ─╮"
 }
 
+// A raw loaf's weight, as a percentage of the posted lightest. About 111 to 116 is risky.
+type Margin = Int where 108 <= it <= 180
+type Margins = List<Margin> where it.size <= 3
+
+test "a tray's heading and the color of its advice follow its worst loaf" (
+  day: Day,
+  bread: Bread,
+  others: Margins,
+  place: u8,
+) {
+  limits = bread.limits(day.lightest)
+  for margin in 108..120 {
+    var margins: List<Margin> = copy others
+    margins.insert(place % (others.size + 1), margin)
+    raw: List<Size> = margins.map(percent => Size(limits.lightest * percent / 100))
+    may_fail = raw.any(grams => oven.baked_weight(grams, 14) < limits.lightest)
+    must_fail = raw.any(grams => oven.baked_weight(grams, 10) < limits.lightest)
+
+    tray = drawn(bread, raw, day)
+    expect tray.top.contains(": at risk") == (raw.size < 4 and may_fail and not must_fail)
+    if tray.top.contains(": at risk") { expect tray.advice_style == paint.doubtful }
+    if may_fail { expect tray.advice_style.color != paint.good.color }
+  }
+}
+
 // What a player who reads the advice would cut next. It's none if the advice has no weight in it.
 fn next_cut(raw: [Size], limits: Limits) -> Int? {
   aim = oven.safe_cut(limits)
