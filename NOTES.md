@@ -14,6 +14,7 @@ None.
 8. A loaf that I cut as a tray advises is never too light, and if it's the fourth, neither is the total.
 9. While the game fits my terminal, a week that's under way ends early by key only after Q and then Y, or by Ctrl-C.
 10. However long I hold Enter, it never takes me past an inspection.
+11. No tray with a risky or light loaf shows its advice in green.
 
 ## Other rules
 - The dozen is spread over three trays, with four loaves on each.
@@ -26,6 +27,7 @@ None.
 - Dough given away is counted after baking, tray by tray. One tray can't make up for another.
 - The weight to aim for, and what there is to make up, assume the oven's greatest loss.
 - If a tray has more in hand than the next loaf can spare, it gives that loaf's lightest safe weight instead. A loaf that's marked risky stays so, whatever is made up after it.
+- An unfilled tray with a risky loaf and no light one is headed like "1 Cobs: at risk". Its advice has the usual words and figures, in amber.
 - The knife doesn't fall while a piece is on the board, and the belt doesn't wait. Dough that reaches its end falls into the bin.
 - The reason for a refused move stays up until the next move, or until it's no longer true.
 - A loaf can't be taken off a tray, except by the thirteenth, which sends it to the bin.

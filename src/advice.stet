@@ -45,6 +45,13 @@ pub fn advise(raw: [Size], limits: Limits) -> Advice {
   if ahead < 0 { :make_up(-ahead) } else { :in_hand(ahead) }
 }
 
+// Whether the oven may fail an unfilled tray, however well the rest of its loaves are cut.
+pub fn is_at_risk(raw: [Size], limits: Limits) -> Bool {
+  raw.size < loaves_per_tray
+    and raw.any(grams => loaf_outlook(grams, limits) is :risky)
+    and not raw.any(grams => loaf_outlook(grams, limits) is :short)
+}
+
 // After any three loaves that are safe by themselves, the advice leads to a tray that passes.
 pub proof fn following_advice_passes(raw: [Size], limits: Limits, heat: oven.Heat) {
   require raw.size == 4

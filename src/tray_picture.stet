@@ -1,7 +1,7 @@
 // The three trays, side by side, each with its posted limits.
 import extra/tui { Frame, Style }
 import ./account { BakedTray }
-import ./advice { advise }
+import ./advice { advise, is_at_risk }
 import ./bread { Bread }
 import ./inspector { Limits, loaves_per_tray }
 import ./oven
@@ -15,7 +15,7 @@ const status_row = 1 + loaves_per_tray
 // The first column inside a tray.
 pub fn left_of(bread: Bread) -> Int { Int(bread) * spacing + 2 }
 
-fn draw_outline(edit frame: Frame, top: Int, bread: Bread, limits: Limits) {
+fn draw_outline(edit frame: Frame, top: Int, bread: Bread, title: Str, limits: Limits) {
   left = left_of(bread)
   rule = "─".repeat(text_width + 2)
   for row in 1..=status_row + 2 {
@@ -23,7 +23,7 @@ fn draw_outline(edit frame: Frame, top: Int, bread: Bread, limits: Limits) {
   }
 
   frame.put(left - 2, top, "╭{rule}╮", paint.faint)
-  frame.put(left - 1, top, " {Int(bread) + 1} {bread.title} ", paint.heading)
+  frame.put(left - 1, top, " {Int(bread) + 1} {title} ", paint.heading)
   frame.put(left - 2, top + status_row + 1, "├{rule}┤", paint.faint)
   frame.put(left - 1, top + status_row + 1, " at least, once baked ", paint.faint)
   frame.put(left, top + status_row + 2, "each {limits.lightest}", paint.plain)
@@ -41,7 +41,8 @@ fn draw_loaf(edit frame: Frame, left: Int, row: Int, grams: Int, style: Style) {
 }
 
 pub fn draw_raw(edit frame: Frame, top: Int, bread: Bread, raw: [Size], limits: Limits) {
-  draw_outline(edit frame, top, bread, limits)
+  warning = if is_at_risk(raw, limits) { ": at risk" } else { "" }
+  draw_outline(edit frame, top, bread, "{bread.title}{warning}", limits)
   left = left_of(bread)
   for place, grams in raw {
     draw_loaf(edit frame, left, top + 1 + place, grams, paint.dough)
@@ -73,11 +74,13 @@ fn advice_line(raw: [Size], limits: Limits) -> (Text, Style) {
     }
   }
 
+  // Dough in hand helps the total, but can't make up for a risky loaf.
+  ahead_style = if is_at_risk(raw, limits) { paint.doubtful } else { paint.good }
   match advise(raw, limits) {
     :aim_for(grams) => ("Aim for {paint.grams(grams)} raw", paint.plain)
     :make_up(grams) => ("Make up {paint.grams(grams)}", paint.doubtful)
-    :in_hand(grams) => ("{paint.grams(grams)} in hand", paint.good)
-    :cut_at_least(grams) => ("Cut at least {paint.grams(grams)}", paint.good)
+    :in_hand(grams) => ("{paint.grams(grams)} in hand", ahead_style)
+    :cut_at_least(grams) => ("Cut at least {paint.grams(grams)}", ahead_style)
     :loaf_too_light => ("A loaf is too light", paint.bad)
     :full(:safe) => ("Safe", paint.good)
     :full(:risky) => ("At the oven's mercy", paint.doubtful)
@@ -86,7 +89,7 @@ fn advice_line(raw: [Size], limits: Limits) -> (Text, Style) {
 }
 
 pub fn draw_baked(edit frame: Frame, top: Int, tray: BakedTray) {
-  draw_outline(edit frame, top, tray.bread, tray.limits)
+  draw_outline(edit frame, top, tray.bread, tray.bread.title, tray.limits)
   left = left_of(tray.bread)
   right = left + text_width
   for place, grams in tray.loaves {

@@ -6,7 +6,7 @@ test "a raw tray shows each weight, what to make up and the limits" {
   var frame = Frame.new((26, 9))
   draw_raw(edit frame, 0, :cob, [480, 410, 450], posted)
   expect frame.text().trim() == """
-    ╭ 1 Cobs ────────────────╮
+    ╭ 1 Cobs: at risk ───────╮
     │ ▄▆▆▄       480 g   +14 │
     │ ▄▆▆▄       410 g risky │
     │ ▄▆▆▄       450 g   -16 │
