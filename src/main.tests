@@ -25,6 +25,16 @@ test "Ctrl-C isn't a success" {
   expect main() == 130
 }
 
+test "Ctrl-Z suspends the program, and a running belt comes back paused" {
+  run_as_written()
+  Stdin.after(1s, "\r ")
+  Stdin.after(2s, "\x1a")
+  Stdin.after(3s, "\x03")
+  _ = main()
+  expect Terminal.set_input_mode.calls.count(call => call.args.mode is :stopped) == 1
+  expect Stdout.out.contains("The dough is resting.")
+}
+
 test "the terminal is put back after SIGTERM" {
   run_as_written()  // If the signal were lost, the program would rightly keep running.
   Signals.after(1s, :term)

@@ -263,6 +263,19 @@ test "one Q quits at the title and at the week's book" {
   expect player.session.has_quit()
 }
 
+const ctrl_z = "\x1a"
+
+test "after Ctrl-Z the rope is hidden, and the tally stays still until Space" {
+  var player = rolling_for(3)
+  tally = plain_tally(player.app.game)
+  player.press(ctrl_z)
+  player.wait(5)
+  expect player.look().contains("▚▚▚") and player.look().contains(tally)
+  player.press(" ")
+  player.wait(1)
+  expect not player.look().contains("▚▚▚") and player.app.game.bench.slices_past_knife() == 4
+}
+
 test "a terminal that's too small pauses the game" {
   var player = rolling_for(3)
   player.session.resize(each((79, 24), (80, 23)))
