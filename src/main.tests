@@ -28,7 +28,7 @@ test "Ctrl-C isn't a success" {
 test "Ctrl-Z suspends the program, and a running belt comes back paused" {
   run_as_written()
   Stdin.after(1s, "\r ")
-  Stdin.after(2s, "\x1a")
+  Stdin.after(2s, each("\x1a", "q\x1a"))
   Stdin.after(3s, "\x03")
   _ = main()
   expect Terminal.set_input_mode.calls.count(call => call.args.mode is :stopped) == 1

@@ -276,6 +276,30 @@ test "after Ctrl-Z the rope is hidden, and the tally stays still until Space" {
   expect not player.look().contains("▚▚▚") and player.app.game.bench.slices_past_knife() == 4
 }
 
+test "after any keys, Ctrl-Z leaves the game as it was, but with a running belt paused" (
+  day: Day,
+  keys: List<AnyKey>,
+) {
+  for scene in Scene.all {
+    var player = Player(game_at(scene, day))
+    for key in keys { player.press(key.bytes()) }
+    if player.session.has_quit() { continue }
+
+    var expected = copy player.app.game
+    expected.pause()
+    player.press(ctrl_z)
+    player.wait(2)
+    expect player.app.game == expected and not player.session.has_quit()
+  }
+}
+
+test "a game that's suspended at the inspection comes back there" {
+  var player = Player(game_at(:inspection, :monday))
+  before = player.look()
+  player.press(ctrl_z)
+  expect player.look() == before and before.contains("The town inspector weighs the trays.")
+}
+
 test "a terminal that's too small pauses the game" {
   var player = rolling_for(3)
   player.session.resize(each((79, 24), (80, 23)))
