@@ -34,7 +34,7 @@ None.
 - A batch is about 12 kg. Unfilled trays can be baked only once it has run out.
 - The dough that starts the day on the belt has no bubbles, so each one is seen leaving the mixer.
 - The chalk marks are only about right. An even rope reaches the cob's at 460 g, against an aim of 466 g, and one column further would cost more in dough than it saves in fines.
-- A player may study a rope that's standing still, but a pause hides it. A terminal that becomes too small pauses the game.
+- A player may study a rope that's standing still, but a pause hides it. A terminal that becomes too small pauses the game, and so does Ctrl-Z.
 - Q quits at once at the title, at the week's book and when the terminal is too small.
 - A key that puts away "Give up the week?" does nothing else in the game, so a belt that Q paused stays paused. Ctrl-C still quits there, Ctrl-Z still suspends and Ctrl-L still redraws.
 - The week's rank goes by its profit, with steps at £0, £8, £12 and £15. A loss doesn't end the week early.

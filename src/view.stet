@@ -38,6 +38,7 @@ fn ask_for_room(edit app: App) {
 // Returns whether the key is used up. Ctrl-C, Ctrl-Z and Ctrl-L have to go on to term_ui.
 fn handle_key(edit app: App, key: Key, mods: Mods) -> Bool {
   is_answer = replace(edit app.is_asking_to_quit, false)
+  if key is :char('z') and mods is :ctrl { app.game.pause() }
   if mods is not :plain { return false }
   if not is_answer { return press(edit app, key) }
 

@@ -18,9 +18,17 @@ fn Player.look(edit self) -> Text {
 
 fn Player.bottom_line(edit self) -> Text { @look().lines()[23].trim() }
 
+const ctrl_z = "\x1a"
+
 fn Player.press(edit self, keys: Str) {
   @session.send_keys(keys, uses_alt: false)  // as main reads them
   _ = @look()
+
+  // A Session takes no more keys once it's suspended, so a new one stands in for `fg`.
+  if keys.ends_with(ctrl_z) and not @session.has_quit() {
+    @session = ui.Session.new((80, 24))
+    _ = @look()
+  }
 }
 
 fn Player.wait(edit self, beats: Int) {
@@ -246,7 +254,9 @@ test "any key but Y only puts the question away" {
   for key in bytes + ["é", "\x1b[A", "\x1b[1;2D", "\x1b[Z", "\x1bOP"] {
     if key is "y" | "Y" | "\x03" { continue }
 
-    player.press("q{key}")
+    player.press("q")
+    expect player.bottom_line() == question
+    player.press(key)
     expect not player.session.has_quit() and player.app.game == game and player.look() == shown
   }
 }
@@ -262,8 +272,6 @@ test "one Q quits at the title and at the week's book" {
   player.press(each("q", "Q"))
   expect player.session.has_quit()
 }
-
-const ctrl_z = "\x1a"
 
 test "after Ctrl-Z the rope is hidden, and the tally stays still until Space" {
   var player = rolling_for(3)
