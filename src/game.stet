@@ -101,6 +101,11 @@ pub fn Game.tick(edit self) {
   claim if old @refusal is some(refusal) and is_true_of(refusal, @bench) { @refusal == refusal }
   claim @refusal is none or @refusal == old @refusal
 
+  // The belt doesn't wait for the player. It moves a slice at each beat, until the rope ends.
+  claim if @stage is :rolling {
+    @bench.travel == min((old @bench).travel + 1, (old @bench).rope.size + mixer_to_knife)
+  }
+
   if @stage is not :rolling { return }
 
   @bench.roll()

@@ -347,6 +347,26 @@ fn Player.cut_dozen(edit self, baker: Baker) {
   }
 }
 
+// The belt is running, with four cobs on their tray and a piece of about 200 g on the board.
+fn with_cobs_full() -> Player {
+  var player = rolling_for(0)
+  for _ in 0..4 { player.cut_loaf(:exact, :cob) }
+  player.wait(10)
+  player.press(" ")
+  player
+}
+
+test "the belt doesn't wait for a piece on the board, or after a refusal" {
+  var player = with_cobs_full()
+  start = player.app.game.bench.travel
+  player.wait(10)
+  expect player.app.game.bench.travel == start + 10
+  player.press("1")
+  expect player.app.game.refusal == :tray_full
+  player.wait(10)
+  expect player.app.game.bench.travel == start + 20
+}
+
 test "a week is played from the title to the book, and then another begins" {
   var player = Player(Game(7))
   expect player.look().contains("Cut a dozen loaves a day")
