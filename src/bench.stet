@@ -116,33 +116,36 @@ spec fn replaces_lightest(before: [Size], piece: Int, after: [Size]) -> Bool {
   }
 }
 
+// A tray with room takes any piece. A full one takes only a thirteenth that's an improvement.
+pub spec fn takes_piece(bench: Bench, bread: Bread) -> Bool {
+  tray = bench.trays[Int(bread)]
+  may_replace = is_dozen(bench.trays) and not bench.has_used_thirteenth
+  not bench.board.is_empty()
+    and (tray.size < 4 or (may_replace and tray.any(grams => grams < grams_in(bench.board))))
+}
+
+// The whole piece lands on the chosen tray, and no other tray changes.
+pub spec fn lands_on_tray(before: Bench, bread: Bread, after: Bench) -> Bool {
+  had = before.trays[Int(bread)]
+  weight = grams_in(before.board)
+  after.board.is_empty()
+    and every other: Bread {
+      other == bread or after.trays[Int(other)] == before.trays[Int(other)]
+    }
+    and if had.size < 4 {
+      after.trays[Int(bread)] == had + [weight] and not after.has_used_thirteenth
+    } else {
+      after.has_used_thirteenth and replaces_lightest(had, weight, after.trays[Int(bread)])
+    }
+}
+
 // Once the dozen is cut, a thirteenth loaf may push its tray's lightest into the bin.
 pub fn Bench.flick(edit self, bread: Bread) {
   claim if fails { identical(self, old self) }
   claim every place, grams in (old @trays)[Int(bread)] { @trays[Int(bread)][place] >= grams }
-
-  // A tray with room takes any piece. A full one takes only a thirteenth that's an improvement.
-  spec had = (old @trays)[Int(bread)]
-  spec weight = grams_in(old @board)
-  spec may_replace = is_dozen(old @trays) and not old @has_used_thirteenth
-  claim succeeds
-    == (not (old @board).is_empty()
-      and (had.size < 4 or (may_replace and had.any(grams => grams < weight))))
-
-  // The whole piece lands on the chosen tray, and no other tray changes.
-  claim if succeeds { @board.is_empty() }
+  claim succeeds == takes_piece(old self, bread)
+  claim if succeeds { lands_on_tray(old self, bread, self) }
   claim @rope == old @rope and @travel == old @travel and @tip == old @tip
-  claim every other: Bread {
-    other == bread or @trays[Int(other)] == (old @trays)[Int(other)]
-  }
-
-  claim if succeeds and had.size < 4 {
-    @trays[Int(bread)] == had + [weight] and not @has_used_thirteenth
-  }
-
-  claim if succeeds and had.size == 4 {
-    @has_used_thirteenth and replaces_lightest(had, weight, @trays[Int(bread)])
-  }
 
   if @board.is_empty() { fail Refusal.board_empty }
 

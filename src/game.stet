@@ -1,7 +1,7 @@
 // A week at the bakery, and what the player can do at each stage of it.
 import random
 import ./account { Account }
-import ./bench { Bench, Refusal, grams_in, mixer_to_knife }
+import ./bench { Bench, Refusal, grams_in, lands_on_tray, mixer_to_knife, takes_piece }
 import ./bread { Bread }
 import ./day { Day }
 import ./oven { Heat, random_heat }
@@ -122,11 +122,34 @@ pub fn Game.pause(edit self) {
 
 pub type Move = chop | flick(Bread) | scrap
 
+spec fn Move.is_allowed(self, bench: Bench) -> Bool {
+  match self {
+    :chop => bench.board.is_empty() and bench.tip < bench.travel - mixer_to_knife
+    :flick(bread) => takes_piece(bench, bread)
+    :scrap => not bench.board.is_empty()
+  }
+}
+
+spec fn Move.is_made(self, before: Bench, after: Bench) -> Bool {
+  match self {
+    :chop => after.trays == before.trays
+      and after.board == before.rope[before.tip..before.travel - mixer_to_knife]
+    :flick(bread) => lands_on_tray(before, bread, after)
+    :scrap => after.trays == before.trays
+      and after.board.is_empty()
+      and after.binned == before.binned + grams_in(before.board)
+  }
+}
+
 // Returns whether the move was made.
 pub fn Game.play(edit self, move: Move) -> Bool {
   claim @accounts == old @accounts
   claim if old @stage is not :rolling { identical(self, old self) }
   claim if not result { identical(@bench, old @bench) }
+
+  // While the belt runs, any move that's allowed is made, and the dough goes where it was sent.
+  claim result == (old @stage is :rolling and move.is_allowed(old @bench))
+  claim if result { move.is_made(old @bench, @bench) }
 
   if @stage is not :rolling { return false }
 

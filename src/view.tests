@@ -528,6 +528,29 @@ test "a thirteenth loaf can be binned, tried again and given up" {
   expect player.app.game.stage is :rolling and not player.look().contains("no heavier")
 }
 
+test "a thirteenth goes where I send it" {
+  (day, bread) = each((Day.monday, Bread.bloomer), (Day.tuesday, Bread.farmhouse))
+  var player = Player(morning_of(day, 1))
+  player.cut_dozen(:exact)
+  player.press(" ")
+  player.wait(10)
+  player.press(" ")
+  cut = copy player.app.game.bench
+  player.press("x")
+  scrapped = copy player.app.game.bench
+  expect cut.board.size == 10 and scrapped.board.is_empty()
+  expect scrapped.binned == cut.binned + cut.board.sum(slice => slice.grams)
+
+  player.wait(70)
+  player.press(" ")
+  var expected = copy cut.trays
+  place = cut.tray(bread).find_min_by(grams => grams) else panic("the tray is empty")
+  expected[Int(bread)][place] = player.app.game.bench.board.sum(slice => slice.grams)
+  player.press("{Int(bread) + 1}")
+  expect player.app.game.bench.trays == expected and player.app.game.bench.board.is_empty()
+  expect player.app.game.bench.binned == scrapped.binned + cut.tray(bread)[place]
+}
+
 test "the end of the rope can still be used once the dough has run out" {
   var player = rolling_for(0)
   for _ in 0..1000 { player.app.game.tick() }
