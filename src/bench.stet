@@ -116,12 +116,15 @@ spec fn replaces_lightest(before: [Size], piece: Int, after: [Size]) -> Bool {
   }
 }
 
+spec fn may_replace(bench: Bench) -> Bool {
+  is_dozen(bench.trays) and not bench.has_used_thirteenth
+}
+
 // A tray with room takes any piece. A full one takes only a thirteenth that's an improvement.
 pub spec fn takes_piece(bench: Bench, bread: Bread) -> Bool {
   tray = bench.trays[Int(bread)]
-  may_replace = is_dozen(bench.trays) and not bench.has_used_thirteenth
   not bench.board.is_empty()
-    and (tray.size < 4 or (may_replace and tray.any(grams => grams < grams_in(bench.board))))
+    and (tray.size < 4 or (may_replace(bench) and tray.any(grams => grams < grams_in(bench.board))))
 }
 
 // The whole piece lands on the chosen tray, and no other tray changes.
@@ -139,12 +142,26 @@ pub spec fn lands_on_tray(before: Bench, bread: Bread, after: Bench) -> Bool {
     }
 }
 
+// Whether this is the true reason that a flick to the chosen tray is refused.
+pub spec fn Refusal.explains_flick(self, bench: Bench, bread: Bread) -> Bool {
+  tray = bench.trays[Int(bread)]
+  has_piece = not bench.board.is_empty()
+  match self {
+    :board_empty => not has_piece
+    :tray_full => has_piece and tray.size == 4 and not may_replace(bench)
+    :no_heavier =>
+      has_piece and may_replace(bench) and tray.all(grams => grams >= grams_in(bench.board))
+    :nothing_to_cut | :board_taken => false
+  }
+}
+
 // Once the dozen is cut, a thirteenth loaf may push its tray's lightest into the bin.
 pub fn Bench.flick(edit self, bread: Bread) {
   claim if fails { identical(self, old self) }
   claim every place, grams in (old @trays)[Int(bread)] { @trays[Int(bread)][place] >= grams }
   claim succeeds == takes_piece(old self, bread)
   claim if succeeds { lands_on_tray(old self, bread, self) }
+  claim if fails Refusal(reason) { reason.explains_flick(old self, bread) }
   claim @rope == old @rope and @travel == old @travel and @tip == old @tip
 
   if @board.is_empty() { fail Refusal.board_empty }

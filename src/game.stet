@@ -141,6 +141,14 @@ spec fn Move.is_made(self, before: Bench, after: Bench) -> Bool {
   }
 }
 
+spec fn Move.is_refused_for(self, reason: Refusal, bench: Bench) -> Bool {
+  match self {
+    :chop => reason is :board_taken | :nothing_to_cut and is_true_of(reason, bench)
+    :flick(bread) => reason.explains_flick(bench, bread)
+    :scrap => reason is :board_empty and is_true_of(reason, bench)
+  }
+}
+
 // Returns whether the move was made.
 pub fn Game.play(edit self, move: Move) -> Bool {
   claim @accounts == old @accounts
@@ -150,6 +158,11 @@ pub fn Game.play(edit self, move: Move) -> Bool {
   // While the belt runs, any move that's allowed is made, and the dough goes where it was sent.
   claim result == (old @stage is :rolling and move.is_allowed(old @bench))
   claim if result { move.is_made(old @bench, @bench) }
+
+  // A refusal gives the true reason for the move, and the tray, that the player chose.
+  claim if old @stage is :rolling and not result {
+    @refusal is some(reason) and move.is_refused_for(reason, @bench)
+  }
 
   if @stage is not :rolling { return false }
 

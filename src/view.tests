@@ -351,7 +351,7 @@ fn Player.cut_dozen(edit self, baker: Baker) {
 fn with_cobs_full() -> Player {
   var player = rolling_for(0)
   for _ in 0..4 { player.cut_loaf(:exact, :cob) }
-  player.wait(10)
+  player.wait(8)
   player.press(" ")
   player
 }
@@ -365,6 +365,15 @@ test "the belt doesn't wait for a piece on the board, or after a refusal" {
   expect player.app.game.refusal == :tray_full
   player.wait(10)
   expect player.app.game.bench.travel == start + 20
+}
+
+test "a full tray says that it's full, however light the piece is" {
+  var player = with_cobs_full()
+  before = copy player.app.game.bench
+  expect before.tray(:cob).all(grams => grams > 400)
+  expect 150 < before.board.sum(slice => slice.grams) < 250
+  player.press("1")
+  expect player.look().contains("That tray is full.") and player.app.game.bench == before
 }
 
 test "a week is played from the title to the book, and then another begins" {
