@@ -34,16 +34,18 @@ The chalk marks are about right for an even rope, so cut sooner where it swells 
 The proofs are about the game's figures, and stop where those are drawn.
 
 - **The dough.** Every batch has at least 12 kg. After any moves, the dough on the trays, in the bin and on the bench is exactly the dough that left the mixer.
-- **The moves.** A chop takes all the dough past the knife, and a flick puts the whole piece on the chosen tray. A tray with room takes any piece. A full one takes only a thirteenth, once, in place of its lightest loaf, and only if it's heavier. A move that's refused leaves the dough where it was, and nothing rolls or is cut during a pause. If the reason was that there's no dough to cut, or that the board is empty or taken, it's kept only while that's so.
+- **The belt.** While it runs, each beat moves it by one slice until the rope ends, whatever is on the board or was refused.
+- **The moves.** While the belt runs, any move that's allowed is made. A chop takes all the dough past the knife, a flick puts the whole piece on the chosen tray, and binning adds just that piece to the bin. A tray with room takes any piece. A full one takes only a thirteenth, once, in place of its lightest loaf, and only if it's heavier. A move that's refused leaves the dough where it was, and nothing rolls or is cut during a pause. A refusal's reason is true of the move and the tray that were chosen. If it was that there's no dough to cut, or that the board is empty or taken, it's kept only while that's so.
 - **The oven** takes 10 to 14% off a loaf, to the gram. A tray that's judged safe beforehand passes however it bakes, and one that's judged short fails. A loaf or a tray is judged risky only if the oven's loss could decide it.
-- **The advice.** A loaf that's cut as advised, or heavier, is never too light. After three loaves that are each safe, such a fourth makes the tray pass.
-- **The inspection.** Each day is baked once. The inspector weighs the loaves that were on that day's trays, against that day's limits. A tray passes exactly when it has four loaves, and each of them and their total meet its limits. The inspector finds every loaf that's too light, blames none that isn't, and gets the shortfall right.
+- **The advice.** A loaf that's cut as advised, or heavier, is never too light. After three loaves that are each safe, such a fourth makes the tray pass. Green is never chosen for the advice of a tray with a loaf that the oven could leave too light.
+- **The inspection.** Each day is baked once, and the step that bakes it never goes past the inspection, however often it's repeated. The inspector weighs the loaves that were on that day's trays, against that day's limits. A tray passes exactly when it has four loaves, and each of them and their total meet its limits. The inspector finds every loaf that's too light, blames none that isn't, and gets the shortfall right.
 - **The fines.** A tray is fined exactly when it fails: £1, and 1p for each 5 g or part that its total is short. That's more than the dough missing from its total would have cost, and more than was saved by not cutting four loaves of the weight to aim for.
 - **The closing account.** Each of its five weights is the right one, none is negative, and they add up to the dough that left the mixer. What a passing tray gives away is exactly its weight over the posted total.
 
 ## What's only tested
-- All that's drawn. That includes posting the limits that the inspector uses, printing the advice, the tally and the weights behind a failure, the week's book, and a rope whose picture matches its bulk and lines up with the knife and the chalk marks.
-- The keys, and that each one's move reaches the bench, whose moves are the ones that are proved. Also that the belt rolls at each beat, and when it stops or a stage ends.
+- All that's drawn. That includes posting the limits that the inspector uses, printing the advice in its color, the "at risk" heading, the words for a refusal, the tally and the weights behind a failure, the week's book, and a rope whose picture matches its bulk and lines up with the knife and the chalk marks.
+- The keys: which move or step each one asks for, that only Space leaves the inspection, that Ctrl-Z pauses, and that no keys end a week but Q and then Y, or Ctrl-C, while the game fits the terminal.
+- That the beats come on time, and when the belt starts or stops or a stage ends.
 - The numbers for each day and kind of bread: limits, prices, belt speed, lumps and bubbles.
 - The sales, the sum of the fines, the profit, the till and the rank. A day's money is compared with a plain model.
 - That the advice asks for no more dough than it should, and that the oven's losses are spread evenly.
