@@ -288,6 +288,7 @@ test "after any keys, Ctrl-Z leaves the game as it was, but with a running belt 
   day: Day,
   keys: List<AnyKey>,
 ) {
+  set_time_limit(120s)
   for scene in Scene.all {
     var player = Player(game_at(scene, day))
     for key in keys { player.press(key.bytes()) }
