@@ -15,6 +15,9 @@ None.
 9. While the game fits my terminal, a week that's under way ends early by key only after Q and then Y, or by Ctrl-C.
 10. However long I hold Enter, it never takes me past an inspection.
 11. No tray with a risky or light loaf shows its advice in green.
+12. I'm paid for exactly the orders that I took and met, and charged for exactly those that I took and missed.
+13. An order that's called sure is always met, and one that's called lost is never met with those loaves.
+14. If I cut all four loaves within the advised ranges, the order is sure.
 
 ## Other rules
 - The dozen is spread over three trays, with four loaves on each.
@@ -37,5 +40,15 @@ None.
 - A player may study a rope that's standing still, but a pause hides it. A terminal that becomes too small pauses the game, and so does Ctrl-Z.
 - Q quits at once at the title, at the week's book and when the terminal is too small.
 - A key that puts away "Give up the week?" does nothing else in the game, so a belt that Q paused stays paused. Ctrl-C still quits there, Ctrl-Z still suspends and Ctrl-L still redraws.
-- The week's rank goes by its profit, with steps at £0, £8, £12 and £15. A loss doesn't end the week early.
+- The week's rank goes by its profit, with steps at £0, £8, £12, £19 and £24. A loss doesn't end the week early.
 - Nothing is saved. A new week uses the next seed.
+- A loaf's picture stops growing at 800 g, which leaves a space before a four-digit weight.
+- Each day offers each of the three orders once, one to a tray, dealt by the seed and the day. Two days may happen to have the same deal.
+- Orders are taken or dropped only until the day's belt first starts. Untaken offers then vanish. An offer's payment is written like all money, so 30p is "£0.30".
+- On an ordered tray, a raw loaf is "heavy" if every oven leaves it over the maximum, and "plump" if only some do. A loaf exactly at the maximum isn't over it.
+- A full tray's order is "sure" if it's met however each loaf bakes, "lost" if it can't be met, and otherwise "at risk".
+- An unfilled tray's order is "lost" with a light or heavy loaf, "at risk" with a risky or plump one or an empty range, and otherwise "open", even once the dough has run out.
+- An unfilled, ordered tray advises a range, unless that's empty or the order is lost. Its low end is what the tray lacks of four times the weight to aim for, shared among the loaves to come and rounded up, but at least the lightest safe weight. Its high end is the heaviest loaf that's neither plump nor heavy. It's plain while the order is open, and amber while it's at risk.
+- A "Safe" tray with a plump or heavy loaf takes a thirteenth only in place of its heaviest loaf, and only if the order is then sure, so one with two such loaves takes none. The prompt mentions this while the thirteenth is rolling out.
+- On any other tray a thirteenth replaces the lightest loaf, even if that spoils a sure order.
+- At the inspection, loaves over the maximum and the order's result come after the tray's usual lines, and aren't a reason for its fine. The tray's bottom border is bare there.
