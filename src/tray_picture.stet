@@ -32,8 +32,8 @@ fn draw_outline(edit frame: Frame, top: Int, bread: Bread, title: Str, limits: L
   frame.put(left - 2, top + status_row + 3, "╰{rule}╯", paint.faint)
 }
 
-// A loaf is drawn longer the more it weighs, as far as there's room.
-fn loaf_shape(grams: Int) -> Text { "▄{"▆".repeat((grams / 100 - 2).clamp(0, 7))}▄" }
+// A loaf is drawn longer the more it weighs, as far as there's room beside a four-digit weight.
+fn loaf_shape(grams: Int) -> Text { "▄{"▆".repeat((grams / 100 - 2).clamp(0, 6))}▄" }
 
 fn draw_loaf(edit frame: Frame, left: Int, row: Int, grams: Int, style: Style) {
   frame.put(left, row, loaf_shape(grams), style)

@@ -18,6 +18,13 @@ test "a raw tray shows each weight, what to make up and the limits" {
     """
 }
 
+test "a space parts a loaf's picture from a four-digit weight" {
+  (grams, row) = each((1000, "│ ▄▆▆▆▆▆▆▄ 1,000 g  +534 │"), (2520, "│ ▄▆▆▆▆▆▆▄ 2,520 g +2054 │"))
+  var frame = Frame.new((26, 9))
+  draw_raw(edit frame, 0, :cob, [grams], posted)
+  expect frame.text().lines()[1] == row
+}
+
 test "the advice follows the tray" {
   expect advice_line([], posted).0 == "Aim for 466 g raw"
   expect advice_line([500], posted).0 == "34 g in hand"
