@@ -5,6 +5,7 @@ import ./bench { Refusal }
 import ./bread { Bread }
 import ./day
 import ./game { Game }
+import ./order { miss_charge }
 import ./oven
 import ./paint
 import ./tray_picture
@@ -19,7 +20,11 @@ pub fn draw(edit frame: Frame, game: Game) {
   frame.put(0, 10, "off every loaf.", paint.faint)
   for bread in Bread.all {
     limits = bread.limits(game.day.lightest)
-    tray_picture.draw_raw(edit frame, trays_top, bread, game.bench.tray(bread), limits)
+    order = game.orders[Int(bread)]
+    tray_picture.draw_raw(edit frame, trays_top, bread, game.bench.tray(bread), limits, order)
+    if game.stage is :morning and order is none {
+      tray_picture.draw_offer(edit frame, trays_top, bread, game.offers[Int(bread)])
+    }
   }
 
   if game.stage is :rolling and game.refusal is some(refusal) {
@@ -35,12 +40,11 @@ pub fn draw(edit frame: Frame, game: Game) {
 fn prompt(game: Game) -> Text {
   bench = game.bench
   match game.stage {
+    :morning => "1 2 3 takes or drops an order. A miss costs {miss_charge}p. Space starts the belt."
     :paused => "The dough is resting. Space carries on, and Q quits."
     :stopped if bench.has_used_thirteenth => "That's a baker's dozen. Enter bakes."
     _ if bench.has_run_out() => "That's all the dough. Use what you can, then Enter bakes."
-    :stopped if bench.has_dozen() =>
-      "That's the dozen. Enter bakes, or Space rolls out a thirteenth."
-    :stopped => "Space starts the belt."
+    :stopped => "That's the dozen. Enter bakes, or Space rolls out a thirteenth."
     _ if bench.has_dozen() =>
       "The thirteenth replaces a tray's lightest loaf. Enter bakes without it."
     else => if bench.board.is_empty() { "" } else { "← 1      ↓ 2      3 →" }

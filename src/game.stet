@@ -4,6 +4,7 @@ import ./account { Account }
 import ./bench { Bench, Refusal, grams_in, lands_on_tray, mixer_to_knife, takes_piece }
 import ./bread { Bread }
 import ./day { Day }
+import ./order { Order, deal_offers }
 import ./oven { Heat, random_heat }
 import ./rope
 
@@ -12,7 +13,8 @@ const batch_grams = 12_000
 
 pub type Stage =
   | title
-  | stopped  // before the first cut, and after the last
+  | morning  // before the belt first starts
+  | stopped  // after the twelfth loaf, or the thirteenth
   | rolling
   | paused
   | inspection
@@ -45,6 +47,9 @@ pub type Game {
   pub readonly day: Day,
   pub readonly stage: Stage = :title,
   pub readonly bench: Bench,
+  // The day's offer for each tray, and those that the player has taken.
+  pub readonly offers: [Order; 3],
+  pub readonly orders: [Order?; 3] = [none; 3],
   // Why the player's last move did nothing, for as long as that's still true.
   pub readonly refusal: Refusal? = none,
   // One for each day that has been baked.
@@ -68,24 +73,34 @@ pub type Game {
     @stage is :rolling | :paused and is_true_of(refusal, @bench)
   }
 
+  // A tray's order is the one that was offered for it.
+  claim every bread: Bread {
+    @orders[Int(bread)] is none or @orders[Int(bread)] == @offers[Int(bread)]
+  }
+
   claim grams_in(@bench.rope) >= 12_000
   claim if @stage is :week_over { @day is :friday }
 
   // The belt doesn't start again after a thirteenth loaf, so a pause then could never be ended.
-  claim if @stage is :title | :rolling | :paused { not @bench.has_used_thirteenth }
+  claim if @stage is :title | :morning | :rolling | :paused { not @bench.has_used_thirteenth }
 
 pub fn Game.new(seed: u32) -> Game {
-  (bench, heats) = prepare(seed, :monday)
-  Game { seed, day: :monday, bench, heats }
+  claim result.orders == [none; 3]
+
+  (bench, heats, offers) = prepare(seed, :monday)
+  Game { seed, day: :monday, bench, heats, offers }
 }
 
 // All of a day's luck is drawn here, so nothing that the player does can change it.
-fn prepare(seed: u32, day: Day) -> (Bench, [Heat; 3]) {
+fn prepare(seed: u32, day: Day) -> (Bench, [Heat; 3], [Order; 3]) {
   var rng = random.stream(seed, Int(day))
 
   // A bubble shows only as it leaves the mixer, so the dough that starts on the belt has none.
   bench = Bench(rope.mix(batch_grams, day.swell, day.bubbles, solid_lead: mixer_to_knife, edit rng))
-  (bench, [random_heat(edit rng), random_heat(edit rng), random_heat(edit rng)])
+  heats = [random_heat(edit rng), random_heat(edit rng), random_heat(edit rng)]
+
+  // Anything that's drawn sooner would change the dough or the ovens of every seed.
+  (bench, heats, deal_offers(edit rng))
 }
 
 // The week's profit so far, in pence.
@@ -112,8 +127,22 @@ pub fn Game.tick(edit self) {
   if @refusal == :nothing_to_cut and @bench.has_dough_to_cut() { @refusal = none }
 }
 
+// Takes a tray's order, or drops it again.
+pub fn Game.toggle_order(edit self, bread: Bread) {
+  claim identical(self, Game { ..old self, orders: @orders })
+  claim every other: Bread {
+    (@orders[Int(other)] != (old @orders)[Int(other)]) == (other == bread and @stage is :morning)
+  }
+
+  if @stage is not :morning { return }
+
+  @orders[Int(bread)] = if @orders[Int(bread)] is none { @offers[Int(bread)] } else { none }
+}
+
 pub fn Game.start_belt(edit self) {
-  if @stage is :paused | :stopped and not @bench.has_used_thirteenth { @stage = :rolling }
+  if @stage is :morning | :paused | :stopped and not @bench.has_used_thirteenth {
+    @stage = :rolling
+  }
 }
 
 pub fn Game.pause(edit self) {
@@ -197,10 +226,10 @@ pub fn Game.advance(edit self) {
   claim if old @stage is :inspection { identical(self, old self) }
 
   match @stage {
-    :title => @stage = :stopped
+    :title => @stage = :morning
     :stopped | :rolling => if @can_bake() { @bake() }
     :account => @start_next_day()
-    :paused | :inspection | :week_over => {}
+    :morning | :paused | :inspection | :week_over => {}
   }
 }
 
@@ -232,6 +261,7 @@ fn Game.start_next_day(edit self) {
     return
   }
 
-  (@bench, @heats) = prepare(@seed, @day)
-  @stage = :stopped
+  (@bench, @heats, @offers) = prepare(@seed, @day)
+  @orders = [none; 3]
+  @stage = :morning
 }

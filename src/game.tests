@@ -46,11 +46,27 @@ test "each day of each week has its own dough, and each tray its own heat" {
   expect (ropes.size, heats.size) == (10, 30)
 }
 
-test "how Monday was played doesn't change Tuesday's luck" (seed: u32, baker: Baker) {
+test "how Monday was played doesn't change Tuesday's luck" (
+  seed: u32,
+  baker: Baker,
+  toggled: List<Bread>,
+) {
   var game = monday_morning(seed)
+  for bread in toggled { game.toggle_order(bread) }
   baker.play_day(edit game)
   other = morning_of(:tuesday, seed)
-  expect game.bench == other.bench and game.heats == other.heats
+  expect game.bench == other.bench and game.heats == other.heats and game.offers == other.offers
+}
+
+test "the deal changes with the seed and with the day" {
+  expect Set.of(List.filled_by(40, seed => Game(u32(seed)).offers)).size == 6
+  expect Set.of(Day.all.map(day => morning_of(day, 1).offers)).size > 1
+}
+
+test "a seed's dough and ovens are what they were before there were orders" {
+  game = morning_of(:friday, 7)
+  expect (game.bench.rope.size, game.bench.tally().mixed, game.till()) == (601, 986, 1437)
+  expect game.heats == [[12, 10, 11, 11], [12, 10, 12, 14], [14, 11, 10, 13]]
 }
 
 test "nothing moves and nothing is cut during a pause" {

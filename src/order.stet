@@ -4,6 +4,9 @@ import ./bread { Bread }
 import ./inspector { Limits, inspect, loaves_per_tray, meets_limits }
 import ./oven { Heat, Loss, bake, baked_weight, least_loss, loaf_outlook, most_loss }
 
+// What it costs to miss an order that was taken, in pence.
+pub const miss_charge = 50
+
 // No baked loaf on the tray may weigh more than `maximum` grams. The payment is in pence.
 pub data Order { maximum: u16, payment: u16 }
 

@@ -4,6 +4,7 @@ import ./account { BakedTray }
 import ./advice { advise, is_at_risk }
 import ./bread { Bread }
 import ./inspector { Limits, loaves_per_tray }
+import ./order { Order, Prospect }
 import ./oven
 import ./paint
 
@@ -11,6 +12,7 @@ const text_width = 22
 const weight_end = 16
 const spacing = 27
 const status_row = 1 + loaves_per_tray
+const bottom_row = status_row + 3
 
 // The first column inside a tray.
 pub fn left_of(bread: Bread) -> Int { Int(bread) * spacing + 2 }
@@ -29,7 +31,7 @@ fn draw_outline(edit frame: Frame, top: Int, bread: Bread, title: Str, limits: L
   frame.put(left, top + status_row + 2, "each {limits.lightest}", paint.plain)
   total = "total {Int(limits.total).with_commas()}"
   paint.right_aligned(edit frame, left + text_width, top + status_row + 2, total, paint.plain)
-  frame.put(left - 2, top + status_row + 3, "╰{rule}╯", paint.faint)
+  frame.put(left - 2, top + bottom_row, "╰{rule}╯", paint.faint)
 }
 
 // A loaf is drawn longer the more it weighs, as far as there's room beside a four-digit weight.
@@ -40,13 +42,20 @@ fn draw_loaf(edit frame: Frame, left: Int, row: Int, grams: Int, style: Style) {
   paint.right_aligned(edit frame, left + weight_end, row, paint.grams(grams), paint.plain)
 }
 
-pub fn draw_raw(edit frame: Frame, top: Int, bread: Bread, raw: [Size], limits: Limits) {
+pub fn draw_raw(
+  edit frame: Frame,
+  top: Int,
+  bread: Bread,
+  raw: [Size],
+  limits: Limits,
+  order: Order?,
+) {
   warning = if is_at_risk(raw, limits) { ": at risk" } else { "" }
   draw_outline(edit frame, top, bread, "{bread.title}{warning}", limits)
   left = left_of(bread)
   for place, grams in raw {
     draw_loaf(edit frame, left, top + 1 + place, grams, paint.dough)
-    (remark, style) = loaf_remark(grams, limits)
+    (remark, style) = loaf_remark(grams, limits, order)
     paint.right_aligned(edit frame, left + text_width, top + 1 + place, remark, style)
   }
 
@@ -55,9 +64,34 @@ pub fn draw_raw(edit frame: Frame, top: Int, bread: Bread, raw: [Size], limits: 
 
   (text, style) = advice_line(raw, limits)
   frame.put(left, top + status_row, text, style)
+  if order is some(taken) {
+    draw_order(edit frame, top, bread, taken, taken.prospect(raw, limits))
+  }
 }
 
-fn loaf_remark(raw: Size, limits: Limits) -> (Text, Style) {
+fn draw_order(edit frame: Frame, top: Int, bread: Bread, order: Order, prospect: Prospect) {
+  (label, style) = prospect_label(prospect)
+  text = " Max {paint.grams(order.maximum)}: {label} "
+  frame.put(left_of(bread) - 1, top + bottom_row, text, style)
+}
+
+pub fn draw_offer(edit frame: Frame, top: Int, bread: Bread, offer: Order) {
+  text = " Max {paint.grams(offer.maximum)} pays {paint.money(offer.payment)} "
+  frame.put(left_of(bread) - 1, top + bottom_row, text, paint.steel)
+}
+
+table prospect_label(prospect: Prospect) -> (Str, Style) {
+  :open    => ("open", paint.plain)
+  :sure    => ("sure", paint.good)
+  :at_risk => ("at risk", paint.doubtful)
+  :lost    => ("lost", paint.bad)
+}
+
+fn loaf_remark(raw: Size, limits: Limits, order: Order?) -> (Text, Style) {
+  fit = order?.fit(raw)
+  if fit == :plump { return ("plump", paint.doubtful) }
+  if fit == :heavy { return ("heavy", paint.bad) }
+
   over = raw - oven.safe_cut(limits)
   match oven.loaf_outlook(raw, limits) {
     :safe => (if over < 0 { "{over}" } else { "+{over}" }, paint.faint)

@@ -1,10 +1,12 @@
 import ./day { Day }
+import ./order { Tin }
 
 const posted = Limits { lightest: 360, total: 1600 }
+const tight_cobs = Tin.tight.order_for(:cob)
 
 test "a raw tray shows each weight, what to make up and the limits" {
   var frame = Frame.new((26, 9))
-  draw_raw(edit frame, 0, :cob, [480, 410, 450], posted)
+  draw_raw(edit frame, 0, :cob, [480, 410, 450], posted, none)
   expect frame.text().trim() == """
     ╭ 1 Cobs: at risk ───────╮
     │ ▄▆▆▄       480 g   +14 │
@@ -18,10 +20,26 @@ test "a raw tray shows each weight, what to make up and the limits" {
     """
 }
 
+test "an ordered tray marks its plump and heavy loaves, and has the order on its border" {
+  var frame = Frame.new((26, 9))
+  draw_raw(edit frame, 0, :cob, [488, 489, 511, 512], posted, tight_cobs)
+  expect frame.text().trim() == """
+    ╭ 1 Cobs ────────────────╮
+    │ ▄▆▆▄       488 g   +22 │
+    │ ▄▆▆▄       489 g plump │
+    │ ▄▆▆▆▄      511 g plump │
+    │ ▄▆▆▆▄      512 g heavy │
+    │ Safe                   │
+    ├ at least, once baked ──┤
+    │ each 360   total 1,600 │
+    ╰ Max 440 g: lost ───────╯
+    """
+}
+
 test "a space parts a loaf's picture from a four-digit weight" {
   (grams, row) = each((1000, "│ ▄▆▆▆▆▆▆▄ 1,000 g  +534 │"), (2520, "│ ▄▆▆▆▆▆▆▄ 2,520 g +2054 │"))
   var frame = Frame.new((26, 9))
-  draw_raw(edit frame, 0, :cob, [grams], posted)
+  draw_raw(edit frame, 0, :cob, [grams], posted, none)
   expect frame.text().lines()[1] == row
 }
 
@@ -47,7 +65,7 @@ data DrawnTray { top: Text, advice: Text, advice_style: Style }
 
 fn drawn(bread: Bread, raw: [Size], day: Day) -> DrawnTray {
   var frame = Frame.new((paint.width, 9))
-  draw_raw(edit frame, 0, bread, raw, bread.limits(day.lightest))
+  draw_raw(edit frame, 0, bread, raw, bread.limits(day.lightest), none)
   runs =
     frame.runs()[status_row].filter(run => run.style != paint.faint and not run.text.is_blank())
   expect runs.size == 1
@@ -126,7 +144,7 @@ test "a baker who follows the advice is safe, unless an earlier loaf was marked"
   limits = bread.limits(day.lightest)
   var raw = List<Size>()
   for miss in misses { raw.push(oven.safe_cut(limits) + miss) }
-  remarks = raw.map(grams => loaf_remark(grams, limits).0)
+  remarks = raw.map(grams => loaf_remark(grams, limits, none).0)
 
   while next_cut(raw, limits) is some(grams) { raw.push(grams) }
   expect advice_line(raw, limits).0

@@ -3,6 +3,7 @@ import extra/term_ui as ui
 import extra/tui { Frame, Key, Mods, Style }
 import ./account_screen
 import ./bakery_screen
+import ./bread { Bread }
 import ./game { Game, Move, Stage }
 import ./inspection_screen
 import ./motion { Motion }
@@ -55,9 +56,9 @@ fn press(edit app: App, key: Key) -> Bool {
       :inspection => app.game.leave_inspection()
       else => app.game.start_belt()
     }
-    :char('1') | :left => play(edit app, :flick(:cob))
-    :char('2') | :down => play(edit app, :flick(:bloomer))
-    :char('3') | :right => play(edit app, :flick(:farmhouse))
+    :char('1') | :left => choose_tray(edit app, :cob)
+    :char('2') | :down => choose_tray(edit app, :bloomer)
+    :char('3') | :right => choose_tray(edit app, :farmhouse)
     :char('x' | 'X') => play(edit app, :scrap)
     :char('p' | 'P') | :escape => app.game.pause()
     :enter => app.game.advance()
@@ -76,6 +77,14 @@ fn press(edit app: App, key: Key) -> Bool {
   true
 }
 
+fn choose_tray(edit app: App, bread: Bread) {
+  if app.game.stage is :morning {
+    app.game.toggle_order(bread)
+  } else {
+    play(edit app, :flick(bread))
+  }
+}
+
 fn play(edit app: App, move: Move) {
   if app.game.play(move) { app.motion = Motion { move } }
 }
@@ -85,7 +94,7 @@ fn screen(app: App) -> Frame {
   var frame = paint.blank(paint.width, paint.height)
   match game.stage {
     :title => week_screens.draw_title(edit frame)
-    :stopped | :rolling | :paused => {
+    :morning | :stopped | :rolling | :paused => {
       bakery_screen.draw(edit frame, game)
       if app.motion is some(moving) { moving.draw(edit frame) }
     }
@@ -108,9 +117,11 @@ fn bottom_line(app: App) -> (Text, Style) {
   }
 }
 
+const bakery_keys = "Space chop   1 2 3 or ← ↓ → flick   X bin   P pause   Q quit"
+
 table key_help(stage: Stage) -> Str {
-  :stopped or :rolling or :paused => "Space chop   1 2 3 or ← ↓ → flick   X bin   P pause   Q quit"
-  :inspection                     => "Space see the account   Q quit"
-  :title or :account              => "Enter go on   Q quit"
-  :week_over                      => "N new week   R same dough again   Q quit"
+  :morning or :stopped or :rolling or :paused => bakery_keys
+  :inspection                                 => "Space see the account   Q quit"
+  :title or :account                          => "Enter go on   Q quit"
+  :week_over                                  => "N new week   R same dough again   Q quit"
 }

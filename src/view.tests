@@ -163,7 +163,7 @@ test "Q on a stopped belt asks first, and only Y gives up the week" {
   expect not player.session.has_quit() and player.bottom_line() == question
   player.press(each("q", " "))
   expect not player.session.has_quit() and player.look() == before
-  expect player.app.game.stage is :stopped
+  expect player.app.game.stage is :morning
   player.press(each("qy", "qY"))
   expect player.session.has_quit()
 }
@@ -412,7 +412,7 @@ test "a held Enter stops at the inspection, and a held Space at the account" {
   player.press(" ".repeat(20))
   expect player.look().contains("The closing account") and player.look().contains("Monday")
   player.press("\r")
-  expect player.look().contains("Tuesday") and player.app.game.stage is :stopped
+  expect player.look().contains("Tuesday") and player.app.game.stage is :morning
 }
 
 test "no held key takes me past an inspection, unless it's Space pressed there" {
@@ -604,10 +604,70 @@ test "any keys at any moments leave a screen with a true tally" (steps: List<(u8
   for (beats, stroke) in steps {
     for _ in 0..beats { player.app.game.tick() }
     player.press(stroke.keys)
-    if player.app.game.stage is :stopped | :rolling | :paused {
+    if player.app.game.stage is :morning | :stopped | :rolling | :paused {
       expect player.look().contains(plain_tally(player.app.game))
     }
   }
 
   expect player.look().contains("Q quit")
+}
+
+// What's written on each tray's bottom border.
+fn Player.borders(edit self) -> List<Text> {
+  row = @look().lines()[21].replace("─", "").replace("╯", "")
+  row.split_text("╰").map(border => Text(border.trim()))[1..]
+}
+
+test "a tray's keys take its order or drop it, until the belt first starts" {
+  var player = Player(monday_morning(1))
+  offers = player.borders()
+  expect offers == ["Max 440 g pays £1.20", "Max 720 g pays £0.30", "Max 920 g pays £0.60"]
+  expect player.look().lines()[12].trim()
+    == "1 2 3 takes or drops an order. A miss costs 50p. Space starts the belt."
+
+  player.press("13\x1b[C\x1b[B")
+  expect player.borders() == ["Max 440 g: open", "Max 720 g: open", offers[2]]
+  player.press(" ")
+  expect player.borders() == ["Max 440 g: open", "Max 720 g: open", ""]
+}
+
+test "no key changes an order after the morning, and the next day starts with none" {
+  key = each("1", "2", "3", "\x1b[D", "\x1b[B", "\x1b[C")
+  var player = Player(monday_morning(1))
+  player.press("12")
+  taken = player.app.game.orders
+  for lead_in in [" ", "p"] {
+    player.press("{lead_in}{key}")
+    expect player.app.game.orders == taken
+  }
+
+  player.cut_dozen(:exact)
+  for lead_in in ["", "\r", " "] {
+    player.press("{lead_in}{key}")
+    expect player.app.game.orders == taken and not player.look().contains("pays")
+  }
+
+  player.press("\r")
+  expect player.look().contains("Tuesday") and player.look().count(" pays ") == 3
+}
+
+test "a key at the title, or one that answers Q, takes no order" {
+  var player = Player(Game(1))
+  player.press(each("1\r", "\rq1"))
+  expect player.look().count(" pays ") == 3
+}
+
+test "R offers the same orders on each day" {
+  var player = Player(Game(7)), shown = List<List<Text>>()
+  for _ in 0..2 {
+    player.press("\r")
+    for _ in Day.all {
+      shown.push(player.borders())
+      Baker.exact.play_day(edit player.app.game)
+    }
+
+    player.press("r")
+  }
+
+  expect shown[..5] == shown[5..]
 }
