@@ -1,5 +1,6 @@
 // What the baker is told about a tray that hasn't been baked yet. Weights are in raw grams.
 import ./inspector { Limits, loaves_per_tray }
+import ./order { CutRange, Order }
 import ./oven { Outlook, grams_ahead, loaf_outlook, safe_cut, tray_outlook }
 
 pub type Advice =
@@ -7,6 +8,7 @@ pub type Advice =
   | make_up(Int)
   | in_hand(Int)
   | cut_at_least(Int)  // there's more in hand than one loaf can spare
+  | cut_between(CutRange)
   | loaf_too_light
   | full(Outlook)
 
@@ -16,16 +18,24 @@ spec fn Advice.next_cut(self, limits: Limits) -> Int? {
     :aim_for(grams) | :cut_at_least(grams) => grams
     :make_up(grams) => safe_cut(limits) + grams
     :in_hand(grams) => safe_cut(limits) - grams
+    :cut_between(range) => range.low
     :loaf_too_light | :full(_) => none
   }
 }
 
-pub fn advise(raw: [Size], limits: Limits) -> Advice {
+pub fn advise(raw: [Size], limits: Limits, order: Order?) -> Advice {
   require raw.size <= loaves_per_tray
 
   claim (result is :loaf_too_light) == raw.any(grams => loaf_outlook(grams, limits) is :short)
   claim if result is not :loaf_too_light { (result is :full(_)) == (raw.size == 4) }
   claim if result is :full(outlook) { outlook == tray_outlook(raw, limits) }
+
+  // A range is advised for exactly the unfilled trays that have one, unless the order is lost.
+  claim (result is :cut_between(_))
+    == (raw.size < 4
+      and order is some(taken)
+      and taken.prospect(raw, limits) is not :lost
+      and taken.cut_range(raw, limits) is not none)
 
   // A loaf that's cut as advised, or heavier, is safe, and so is the total if it's the last.
   claim every next: Size {
@@ -37,6 +47,12 @@ pub fn advise(raw: [Size], limits: Limits) -> Advice {
 
   if raw.any(grams => loaf_outlook(grams, limits) is :short) { return :loaf_too_light }
   if raw.size == loaves_per_tray { return :full(tray_outlook(raw, limits)) }
+
+  if order is some(taken)
+      and taken.prospect(raw, limits) is not :lost
+      and taken.cut_range(raw, limits) is some(range) {
+    return :cut_between(range)
+  }
 
   ahead = grams_ahead(raw, limits)
   lightest = oven.lightest_safe_cut(limits)
@@ -53,10 +69,30 @@ pub fn is_at_risk(raw: [Size], limits: Limits) -> Bool {
 }
 
 // After any three loaves that are safe by themselves, the advice leads to a tray that passes.
-pub proof fn following_advice_passes(raw: [Size], limits: Limits, heat: oven.Heat) {
+pub proof fn following_advice_passes(raw: [Size], limits: Limits, order: Order?, heat: oven.Heat) {
   require raw.size == 4
   require every grams in raw[..3] { loaf_outlook(grams, limits) is :safe }
 
-  claim advise(raw[..3], limits).next_cut(limits) is some(advised)
+  claim advise(raw[..3], limits, order).next_cut(limits) is some(advised)
     and (raw[3] < advised or inspector.meets_limits(oven.bake(raw, heat), limits))
+}
+
+spec fn Advice.has_in_range(self, grams: Int) -> Bool {
+  self is :cut_between(range) and range.low <= grams <= range.high
+}
+
+pub proof fn following_ranges_is_sure(raw: [Size], limits: Limits, order: Order) {
+  require raw.size == 4
+  require every place in 0..4 { advise(raw[..place], limits, order).has_in_range(raw[place]) }
+
+  claim order.prospect(raw, limits) is :sure
+}
+
+// The ranges never lead to a dead end.
+pub proof fn following_a_range_stays_open(raw: [Size], limits: Limits, order: Order) {
+  require 1 <= raw.size < 4
+  require order.prospect(raw[..raw.size - 1], limits) is :open
+  require advise(raw[..raw.size - 1], limits, order).has_in_range(raw[raw.size - 1])
+
+  claim order.prospect(raw, limits) is :open and advise(raw, limits, order) is :cut_between(_)
 }

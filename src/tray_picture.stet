@@ -62,7 +62,7 @@ pub fn draw_raw(
   gap = "·".repeat(loaf_shape(oven.safe_cut(limits)).char_count())
   for place in raw.size..loaves_per_tray { frame.put(left, top + 1 + place, gap, paint.faint) }
 
-  (text, style) = advice_line(raw, limits)
+  (text, style) = advice_line(raw, limits, order)
   frame.put(left, top + status_row, text, style)
   if order is some(taken) {
     draw_order(edit frame, top, bread, taken, taken.prospect(raw, limits))
@@ -100,7 +100,7 @@ fn loaf_remark(raw: Size, limits: Limits, order: Order?) -> (Text, Style) {
   }
 }
 
-fn advice_line(raw: [Size], limits: Limits) -> (Text, Style) {
+fn advice_line(raw: [Size], limits: Limits, order: Order?) -> (Text, Style) {
   // The advice is green only if no oven could make any of the tray's loaves too light.
   claim if result.1.color == paint.good.color {
     every grams in raw {
@@ -110,11 +110,15 @@ fn advice_line(raw: [Size], limits: Limits) -> (Text, Style) {
 
   // Dough in hand helps the total, but can't make up for a risky loaf.
   ahead_style = if is_at_risk(raw, limits) { paint.doubtful } else { paint.good }
-  match advise(raw, limits) {
+  match advise(raw, limits, order) {
     :aim_for(grams) => ("Aim for {paint.grams(grams)} raw", paint.plain)
     :make_up(grams) => ("Make up {paint.grams(grams)}", paint.doubtful)
     :in_hand(grams) => ("{paint.grams(grams)} in hand", ahead_style)
     :cut_at_least(grams) => ("Cut at least {paint.grams(grams)}", ahead_style)
+    :cut_between(range) => {
+      style = if order?.prospect(raw, limits) == :open { paint.plain } else { paint.doubtful }
+      ("Cut {range.low.with_commas()} to {paint.grams(range.high)}", style)
+    }
     :loaf_too_light => ("A loaf is too light", paint.bad)
     :full(:safe) => ("Safe", paint.good)
     :full(:risky) => ("At the oven's mercy", paint.doubtful)

@@ -1,3 +1,4 @@
+import ./bread { Percent }
 import ./day { Day }
 import ./order { Tin }
 
@@ -44,28 +45,28 @@ test "a space parts a loaf's picture from a four-digit weight" {
 }
 
 test "the advice follows the tray" {
-  expect advice_line([], posted).0 == "Aim for 466 g raw"
-  expect advice_line([500], posted).0 == "34 g in hand"
-  expect advice_line([466], posted).0 == "0 g in hand"
-  expect advice_line([465], posted).0 == "Make up 1 g"
-  expect advice_line([900, 300], posted).0 == "A loaf is too light"
-  expect advice_line([466, 466, 466, 466], posted).0 == "Safe"
-  expect advice_line([455, 455, 455, 455], posted).0 == "At the oven's mercy"
-  expect advice_line([440, 440, 440, 440], posted).0 == "The total is too light"
+  expect advice_line([], posted, none).0 == "Aim for 466 g raw"
+  expect advice_line([500], posted, none).0 == "34 g in hand"
+  expect advice_line([466], posted, none).0 == "0 g in hand"
+  expect advice_line([465], posted, none).0 == "Make up 1 g"
+  expect advice_line([900, 300], posted, none).0 == "A loaf is too light"
+  expect advice_line([466, 466, 466, 466], posted, none).0 == "Safe"
+  expect advice_line([455, 455, 455, 455], posted, none).0 == "At the oven's mercy"
+  expect advice_line([440, 440, 440, 440], posted, none).0 == "The total is too light"
 }
 
 test "no more is said to be in hand than the next loaf can spare" {
-  expect advice_line([482, 482, 482], posted).0 == "48 g in hand"
-  expect advice_line([482, 482, 483], posted).0 == "Cut at least 418 g"
-  expect advice_line([1063, 1331, 1331], Bread.farmhouse.limits(90)).0 == "Cut at least 837 g"
+  expect advice_line([482, 482, 482], posted, none).0 == "48 g in hand"
+  expect advice_line([482, 482, 483], posted, none).0 == "Cut at least 418 g"
+  expect advice_line([1063, 1331, 1331], Bread.farmhouse.limits(90), none).0 == "Cut at least 837 g"
 }
 
 // The top of a raw tray's border, and its advice, as they're drawn.
 data DrawnTray { top: Text, advice: Text, advice_style: Style }
 
-fn drawn(bread: Bread, raw: [Size], day: Day) -> DrawnTray {
+fn drawn(bread: Bread, raw: [Size], day: Day, order: Order? = none) -> DrawnTray {
   var frame = Frame.new((paint.width, 9))
-  draw_raw(edit frame, 0, bread, raw, bread.limits(day.lightest), none)
+  draw_raw(edit frame, 0, bread, raw, bread.limits(day.lightest), order)
   runs =
     frame.runs()[status_row].filter(run => run.style != paint.faint and not run.text.is_blank())
   expect runs.size == 1
@@ -105,6 +106,7 @@ test "a tray's heading and the color of its advice follow its worst loaf" (
   bread: Bread,
   others: Margins,
   place: u8,
+  tin: Tin?,
 ) {
   limits = bread.limits(day.lightest)
   for margin in 108..120 {
@@ -114,7 +116,7 @@ test "a tray's heading and the color of its advice follow its worst loaf" (
     may_fail = raw.any(grams => oven.baked_weight(grams, 14) < limits.lightest)
     must_fail = raw.any(grams => oven.baked_weight(grams, 10) < limits.lightest)
 
-    tray = drawn(bread, raw, day)
+    tray = drawn(bread, raw, day, tin?.order_for(bread))
     expect tray.top.contains(": at risk") == (raw.size < 4 and may_fail and not must_fail)
     if tray.top.contains(": at risk") { expect tray.advice_style == paint.doubtful }
     if may_fail { expect tray.advice_style.color != paint.good.color }
@@ -124,7 +126,7 @@ test "a tray's heading and the color of its advice follow its worst loaf" (
 // What a player who reads the advice would cut next. It's none if the advice has no weight in it.
 fn next_cut(raw: [Size], limits: Limits) -> Int? {
   aim = oven.safe_cut(limits)
-  text = advice_line(raw, limits).0.replace(",", "")
+  text = advice_line(raw, limits, none).0.replace(",", "")
   match text.words().list()[..] {
     ["Aim", "for", grams, ..] | ["Cut", "at", "least", grams, ..] => grams.to_int()
     ["Make", "up", grams, ..] => aim + try grams.to_int()
@@ -147,7 +149,7 @@ test "a baker who follows the advice is safe, unless an earlier loaf was marked"
   remarks = raw.map(grams => loaf_remark(grams, limits, none).0)
 
   while next_cut(raw, limits) is some(grams) { raw.push(grams) }
-  expect advice_line(raw, limits).0
+  expect advice_line(raw, limits, none).0
     == if remarks.has("light") {
       "A loaf is too light"
     } else if remarks.has("risky") {
@@ -155,4 +157,68 @@ test "a baker who follows the advice is safe, unless an earlier loaf was marked"
     } else {
       "Safe"
     }
+}
+
+// The marks beside an ordered tray's loaves, and the words on its bottom border.
+fn marks_and_border(bread: Bread, raw: [Size], day: Day, order: Order) -> (Text, Text) {
+  var frame = Frame.new((paint.width, 9))
+  draw_raw(edit frame, 0, bread, raw, bread.limits(day.lightest), order)
+  text = frame.text()
+  marks = text.lines()[1..status_row]
+    .join(" ")
+    .words()
+    .filter(word => { word is "light" | "risky" | "plump" | "heavy" })
+    .join(" ")
+
+  (marks, text.lines()[bottom_row].replace("╰", "").replace("─", "").replace("╯", "").trim())
+}
+
+test "an ordered tray's marks, order and advice follow its loaves" {
+  cases: List<(List<Size>, Str, Str, Str, Style)> = [
+    ([], "", "open", "Cut 466 to 488 g", paint.plain),
+    ([430], "", "open", "Cut 478 to 488 g", paint.plain),
+    ([488, 488, 488], "", "open", "Cut 418 to 488 g", paint.plain),
+    ([466, 466, 444], "", "open", "Cut 488 to 488 g", paint.plain),
+    ([466, 466, 443], "", "at risk", "Make up 23 g", paint.doubtful),
+    ([489], "plump", "at risk", "Cut 459 to 488 g", paint.doubtful),
+    ([511], "plump", "at risk", "Cut 451 to 488 g", paint.doubtful),
+    ([512], "heavy", "lost", "46 g in hand", paint.good),
+    ([417], "risky", "at risk", "Cut 483 to 488 g", paint.doubtful),
+    ([398], "light", "lost", "A loaf is too light", paint.bad),
+    ([466, 466, 466, 488], "", "sure", "Safe", paint.good),
+    ([466, 466, 466, 489], "plump", "at risk", "Safe", paint.good),
+    ([430, 430, 430, 505], "plump", "at risk", "At the oven's mercy", paint.doubtful),
+    ([425, 425, 425, 505], "plump", "lost", "At the oven's mercy", paint.doubtful),
+  ]
+
+  for (raw, mark, prospect, advice, advice_style) in cases {
+    top = if raw == [417] { "╭ 1 Cobs: at risk ───────╮" } else { "╭ 1 Cobs ────────────────╮" }
+    expect drawn(:cob, raw, :friday, tight_cobs) == DrawnTray { top, advice, advice_style }
+    (marks, border) = marks_and_border(:cob, raw, :friday, tight_cobs)
+    expect marks == mark and border == "Max 440 g: {prospect}"
+  }
+}
+
+test "a range of four-digit weights fits its tray" {
+  order = Tin.roomy.order_for(:farmhouse)
+  expect drawn(:farmhouse, [850, 870], :monday, order).advice == "Cut 1,002 to 1,066 g"
+  expect marks_and_border(:farmhouse, [850, 870], :monday, order).1 == "Max 960 g: open"
+}
+
+test "four loaves that are cut within the ranges on the screen make the order sure" (
+  day: Day,
+  bread: Bread,
+  tin: Tin,
+  positions: [Percent; 4],
+) {
+  order = tin.order_for(bread)
+  var raw = List<Size>()
+  for position in positions {
+    expect marks_and_border(bread, raw, day, order).1.ends_with(": open")
+    text = drawn(bread, raw, day, order).advice.replace(",", "")
+    [low, high] = text.words().filter_map(word => word.to_int()) else panic("no range in {text}")
+    raw.push(low + (high - low) * position / 100)
+  }
+
+  expect marks_and_border(bread, raw, day, order).1.ends_with(": sure")
 }
