@@ -122,7 +122,7 @@ pub fn game_at(scene: Scene, day: Day) -> Game {
 fn cut_slices(edit bench: Bench, bread: Bread, slices: Int) {
   for _ in 0..slices { bench.roll() }
   bench.chop()
-  bench.flick(bread)
+  bench.flick(bread, bread.limits(90), none)
 }
 
 pub type Cut = Int where 1 <= it <= knife_to_end
@@ -148,13 +148,15 @@ pub fn account_for(cuts: [Cuts; 3], binned_slices: Int = 0) -> Account {
 pub type RawLoaf = Size where 1 <= it <= knife_to_end * 30
 pub type RawTray = List<RawLoaf> where it.size <= 4
 
+pub fn slices_of(grams: Int) -> List<Slice> {
+  List.filled_by(grams.ceil_div(30), index => Slice { grams: min(grams - index * 30, 30) })
+}
+
 // A bench whose loaves have exactly these raw weights, with no dough left over.
 pub fn bench_with(trays: [RawTray; 3]) -> Bench {
   var dough = List<Slice>()
   for tray in trays {
-    for grams in tray {
-      for done in 0..grams by 30 { dough.push(Slice { grams: min(grams - done, 30) }) }
-    }
+    for grams in tray { dough.append(slices_of(grams)) }
   }
 
   var bench = Bench(dough)

@@ -19,8 +19,7 @@ pub fn draw(edit frame: Frame, game: Game) {
   frame.put(0, 9, "The oven takes {oven.least_loss}-{oven.most_loss}%", paint.faint)
   frame.put(0, 10, "off every loaf.", paint.faint)
   for bread in Bread.all {
-    limits = bread.limits(game.day.lightest)
-    order = game.orders[Int(bread)]
+    (limits, order) = (game.limits(bread), game.order(bread))
     tray_picture.draw_raw(edit frame, trays_top, bread, game.bench.tray(bread), limits, order)
     if game.stage is :morning and order is none {
       tray_picture.draw_offer(edit frame, trays_top, bread, game.offers[Int(bread)])
@@ -45,10 +44,19 @@ fn prompt(game: Game) -> Text {
     :stopped if bench.has_used_thirteenth => "That's a baker's dozen. Enter bakes."
     _ if bench.has_run_out() => "That's all the dough. Use what you can, then Enter bakes."
     :stopped => "That's the dozen. Enter bakes, or Space rolls out a thirteenth."
+    _ if bench.has_dozen() and has_order_to_save(game) =>
+      "The thirteenth replaces the lightest, or heaviest to save an order. Enter bakes."
     _ if bench.has_dozen() =>
       "The thirteenth replaces a tray's lightest loaf. Enter bakes without it."
     else => if bench.board.is_empty() { "" } else { "← 1      ↓ 2      3 →" }
   }
+}
+
+fn has_order_to_save(game: Game) -> Bool {
+  Bread.all.any(bread => {
+    game.order(bread) is some(order)
+      and order.needs_lighter_loaf(game.bench.tray(bread), game.limits(bread))
+  })
 }
 
 table explain(refusal: Refusal) -> Str {
@@ -57,6 +65,7 @@ table explain(refusal: Refusal) -> Str {
   :board_empty    => "Chop a piece first, with Space."
   :tray_full      => "That tray is full."
   :no_heavier     => "That's no heavier than the tray's lightest. X bins it."
+  :order_not_sure => "That wouldn't make the order sure."
 }
 
 fn tally_line(game: Game) -> Text {

@@ -1,7 +1,8 @@
 // Where all the dough is. The belt carries the rope from the mixer and under the knife. A piece
 // that's cut off drops onto the board, and from there it's flicked to a tray or into the bin.
 import ./bread { Bread }
-import ./inspector { loaves_per_tray }
+import ./inspector { Limits, loaves_per_tray }
+import ./order { Order }
 import ./rope { Slice, weigh }
 
 // The two parts of the belt, in slices.
@@ -87,7 +88,13 @@ pub fn Bench.roll(edit self) {
   @travel += 1
 }
 
-pub type Refusal = nothing_to_cut | board_taken | board_empty | tray_full | no_heavier
+pub type Refusal =
+  | nothing_to_cut
+  | board_taken
+  | board_empty
+  | tray_full
+  | no_heavier
+  | order_not_sure
 
 // Cuts off all the dough that has passed the knife.
 pub fn Bench.chop(edit self) {
@@ -116,19 +123,51 @@ spec fn replaces_lightest(before: [Size], piece: Int, after: [Size]) -> Bool {
   }
 }
 
+spec fn replaces_heaviest(before: [Size], piece: Int, after: [Size]) -> Bool {
+  after.size == before.size and any heaviest in 0..before.size {
+    every place in 0..before.size {
+      before[heaviest] >= before[place]
+        and after[place] == if place == heaviest { piece } else { before[place] }
+    }
+  }
+}
+
 spec fn may_replace(bench: Bench) -> Bool {
   is_dozen(bench.trays) and not bench.has_used_thirteenth
 }
 
+spec fn gives_up_heaviest(tray: [Int], limits: Limits, order: Order?) -> Bool {
+  order is some(taken) and taken.is_safe_but_over(tray, limits)
+}
+
+// Whether the order would be sure with the piece in place of any one of the tray's loaves.
+spec fn could_make_sure(tray: [Int], piece: Int, limits: Limits, order: Order?) -> Bool {
+  order is some(taken) and any place in 0..tray.size {
+    taken.is_sure_with(tray[..place] + [piece] + tray[place + 1..], limits)
+  }
+}
+
 // A tray with room takes any piece. A full one takes only a thirteenth that's an improvement.
-pub spec fn takes_piece(bench: Bench, bread: Bread) -> Bool {
+pub spec fn takes_piece(bench: Bench, bread: Bread, limits: Limits, order: Order?) -> Bool {
   tray = bench.trays[Int(bread)]
-  not bench.board.is_empty()
-    and (tray.size < 4 or (may_replace(bench) and tray.any(grams => grams < grams_in(bench.board))))
+  piece = grams_in(bench.board)
+  is_improvement = if gives_up_heaviest(tray, limits, order) {
+    could_make_sure(tray, piece, limits, order)
+  } else {
+    tray.any(grams => grams < piece)
+  }
+
+  not bench.board.is_empty() and (tray.size < 4 or (may_replace(bench) and is_improvement))
 }
 
 // The whole piece lands on the chosen tray, and no other tray changes.
-pub spec fn lands_on_tray(before: Bench, bread: Bread, after: Bench) -> Bool {
+pub spec fn lands_on_tray(
+  before: Bench,
+  bread: Bread,
+  limits: Limits,
+  order: Order?,
+  after: Bench,
+) -> Bool {
   had = before.trays[Int(bread)]
   weight = grams_in(before.board)
   after.board.is_empty()
@@ -137,31 +176,50 @@ pub spec fn lands_on_tray(before: Bench, bread: Bread, after: Bench) -> Bool {
     }
     and if had.size < 4 {
       after.trays[Int(bread)] == had + [weight] and not after.has_used_thirteenth
+    } else if gives_up_heaviest(had, limits, order) {
+      after.has_used_thirteenth
+        and replaces_heaviest(had, weight, after.trays[Int(bread)])
+        and order is some(taken)
+        and taken.is_sure_with(after.trays[Int(bread)], limits)
     } else {
       after.has_used_thirteenth and replaces_lightest(had, weight, after.trays[Int(bread)])
     }
 }
 
 // Whether this is the true reason that a flick to the chosen tray is refused.
-pub spec fn Refusal.explains_flick(self, bench: Bench, bread: Bread) -> Bool {
+pub spec fn Refusal.explains_flick(
+  self,
+  bench: Bench,
+  bread: Bread,
+  limits: Limits,
+  order: Order?,
+) -> Bool {
   tray = bench.trays[Int(bread)]
+  piece = grams_in(bench.board)
   has_piece = not bench.board.is_empty()
+  is_thirteenth = has_piece and may_replace(bench)
+  is_for_order = gives_up_heaviest(tray, limits, order)
   match self {
     :board_empty => not has_piece
     :tray_full => has_piece and tray.size == 4 and not may_replace(bench)
-    :no_heavier =>
-      has_piece and may_replace(bench) and tray.all(grams => grams >= grams_in(bench.board))
+    :no_heavier => is_thirteenth and not is_for_order and tray.all(grams => grams >= piece)
+    :order_not_sure =>
+      is_thirteenth and is_for_order and not could_make_sure(tray, piece, limits, order)
     :nothing_to_cut | :board_taken => false
   }
 }
 
-// Once the dozen is cut, a thirteenth loaf may push its tray's lightest into the bin.
-pub fn Bench.flick(edit self, bread: Bread) {
+// Once the dozen is cut, a thirteenth loaf may push one of its tray's into the bin. The tray's
+// limits and order decide which.
+pub fn Bench.flick(edit self, bread: Bread, limits: Limits, order: Order?) {
   claim if fails { identical(self, old self) }
-  claim every place, grams in (old @trays)[Int(bread)] { @trays[Int(bread)][place] >= grams }
-  claim succeeds == takes_piece(old self, bread)
-  claim if succeeds { lands_on_tray(old self, bread, self) }
-  claim if fails Refusal(reason) { reason.explains_flick(old self, bread) }
+  claim if not gives_up_heaviest((old @trays)[Int(bread)], limits, order) {
+    every place, grams in (old @trays)[Int(bread)] { @trays[Int(bread)][place] >= grams }
+  }
+
+  claim succeeds == takes_piece(old self, bread, limits, order)
+  claim if succeeds { lands_on_tray(old self, bread, limits, order, self) }
+  claim if fails Refusal(reason) { reason.explains_flick(old self, bread, limits, order) }
   claim @rope == old @rope and @travel == old @travel and @tip == old @tip
 
   if @board.is_empty() { fail Refusal.board_empty }
@@ -171,14 +229,27 @@ pub fn Bench.flick(edit self, bread: Bread) {
     @trays[Int(bread)].push(piece)
   } else {
     if not @allows_thirteenth() { fail Refusal.tray_full }
-    place = @tray(bread).find_min_by(grams => grams) else panic("a full tray has a lightest loaf")
-    if piece <= @tray(bread)[place] { fail Refusal.no_heavier }
 
+    place = place_for_thirteenth(@tray(bread), piece, limits, order)
     @binned += replace(edit @trays[Int(bread)][place], piece)
     @has_used_thirteenth = true
   }
 
   @board.clear()
+}
+
+fn place_for_thirteenth(tray: [Size], piece: Size, limits: Limits, order: Order?) -> Size {
+  if order is some(taken) and taken.needs_lighter_loaf(tray, limits) {
+    heaviest = tray.find_max_by(grams => grams) else panic("a full tray has a heaviest loaf")
+    var swapped = copy tray
+    swapped[heaviest] = piece
+    if taken.prospect(swapped, limits) is not :sure { fail Refusal.order_not_sure }
+    return heaviest
+  }
+
+  lightest = tray.find_min_by(grams => grams) else panic("a full tray has a lightest loaf")
+  if piece <= tray[lightest] { fail Refusal.no_heavier }
+  lightest
 }
 
 pub fn Bench.scrap(edit self) {

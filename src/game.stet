@@ -4,6 +4,7 @@ import ./account { Account }
 import ./bench { Bench, Refusal, grams_in, lands_on_tray, mixer_to_knife, takes_piece }
 import ./bread { Bread }
 import ./day { Day }
+import ./inspector { Limits }
 import ./order { Order, deal_offers }
 import ./oven { Heat, random_heat }
 import ./rope
@@ -29,7 +30,8 @@ spec fn is_judged_by(account: Account, day: Day) -> Bool {
   }
 }
 
-spec fn is_true_of(refusal: Refusal, bench: Bench) -> Bool {
+spec fn is_true_of(refusal: Refusal, game: Game) -> Bool {
+  bench = game.bench
   match refusal {
     :nothing_to_cut => bench.tip == bench.travel - mixer_to_knife
     :board_taken => not bench.board.is_empty()
@@ -38,6 +40,9 @@ spec fn is_true_of(refusal: Refusal, bench: Bench) -> Bool {
     :no_heavier => any bread: Bread {
       bench.trays[Int(bread)].size == 4
         and bench.trays[Int(bread)].all(grams => grams >= grams_in(bench.board))
+    }
+    :order_not_sure => any bread: Bread {
+      refusal.explains_flick(bench, bread, game.limits(bread), game.order(bread))
     }
   }
 }
@@ -69,9 +74,7 @@ pub type Game {
   }
 
   // The reason that's shown for a refused move is still true.
-  claim if @refusal is some(refusal) {
-    @stage is :rolling | :paused and is_true_of(refusal, @bench)
-  }
+  claim if @refusal is some(refusal) { @stage is :rolling | :paused and is_true_of(refusal, self) }
 
   // A tray's order is the one that was offered for it.
   claim every bread: Bread {
@@ -103,6 +106,10 @@ fn prepare(seed: u32, day: Day) -> (Bench, [Heat; 3], [Order; 3]) {
   (bench, heats, deal_offers(edit rng))
 }
 
+pub fn Game.limits(self, bread: Bread) -> Limits { bread.limits(@day.lightest) }
+
+pub fn Game.order(self, bread: Bread) -> Order? { @orders[Int(bread)] }
+
 // The week's profit so far, in pence.
 pub fn Game.till(self) -> Int { @accounts.sum(account => account.profit()) }
 
@@ -113,7 +120,7 @@ pub fn Game.latest_account(self) -> read Account {
 pub fn Game.tick(edit self) {
   claim identical(self, Game { ..old self, bench: @bench, refusal: @refusal })
   claim if @stage is not :rolling { identical(self, old self) }
-  claim if old @refusal is some(refusal) and is_true_of(refusal, @bench) { @refusal == refusal }
+  claim if old @refusal is some(refusal) and is_true_of(refusal, self) { @refusal == refusal }
   claim @refusal is none or @refusal == old @refusal
 
   // The belt doesn't wait for the player. It moves a slice at each beat, until the rope ends.
@@ -151,30 +158,32 @@ pub fn Game.pause(edit self) {
 
 pub type Move = chop | flick(Bread) | scrap
 
-spec fn Move.is_allowed(self, bench: Bench) -> Bool {
+spec fn Move.is_allowed(self, game: Game) -> Bool {
+  bench = game.bench
   match self {
     :chop => bench.board.is_empty() and bench.tip < bench.travel - mixer_to_knife
-    :flick(bread) => takes_piece(bench, bread)
+    :flick(bread) => takes_piece(bench, bread, game.limits(bread), game.order(bread))
     :scrap => not bench.board.is_empty()
   }
 }
 
-spec fn Move.is_made(self, before: Bench, after: Bench) -> Bool {
+spec fn Move.is_made(self, game: Game, after: Bench) -> Bool {
+  before = game.bench
   match self {
     :chop => after.trays == before.trays
       and after.board == before.rope[before.tip..before.travel - mixer_to_knife]
-    :flick(bread) => lands_on_tray(before, bread, after)
+    :flick(bread) => lands_on_tray(before, bread, game.limits(bread), game.order(bread), after)
     :scrap => after.trays == before.trays
       and after.board.is_empty()
       and after.binned == before.binned + grams_in(before.board)
   }
 }
 
-spec fn Move.is_refused_for(self, reason: Refusal, bench: Bench) -> Bool {
+spec fn Move.is_refused_for(self, reason: Refusal, game: Game) -> Bool {
   match self {
-    :chop => reason is :board_taken | :nothing_to_cut and is_true_of(reason, bench)
-    :flick(bread) => reason.explains_flick(bench, bread)
-    :scrap => reason is :board_empty and is_true_of(reason, bench)
+    :chop => reason is :board_taken | :nothing_to_cut and is_true_of(reason, game)
+    :flick(bread) => reason.explains_flick(game.bench, bread, game.limits(bread), game.order(bread))
+    :scrap => reason is :board_empty and is_true_of(reason, game)
   }
 }
 
@@ -185,12 +194,12 @@ pub fn Game.play(edit self, move: Move) -> Bool {
   claim if not result { identical(@bench, old @bench) }
 
   // While the belt runs, any move that's allowed is made, and the dough goes where it was sent.
-  claim result == (old @stage is :rolling and move.is_allowed(old @bench))
-  claim if result { move.is_made(old @bench, @bench) }
+  claim result == (old @stage is :rolling and move.is_allowed(old self))
+  claim if result { move.is_made(old self, @bench) }
 
   // A refusal gives the true reason for the move, and the tray, that the player chose.
   claim if old @stage is :rolling and not result {
-    @refusal is some(reason) and move.is_refused_for(reason, @bench)
+    @refusal is some(reason) and move.is_refused_for(reason, self)
   }
 
   if @stage is not :rolling { return false }
@@ -198,7 +207,7 @@ pub fn Game.play(edit self, move: Move) -> Bool {
   {
     match move {
       :chop => @bench.chop()
-      :flick(bread) => @bench.flick(bread)
+      :flick(bread) => @bench.flick(bread, @limits(bread), @order(bread))
       :scrap => @bench.scrap()
     }
   } catch refusal {

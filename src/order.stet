@@ -71,11 +71,40 @@ pub fn Order.cut_range(self, raw: [Size], limits: Limits) -> CutRange? {
   if low <= high { CutRange { low, high } } else { none }
 }
 
+// Whether a raw tray passes even if the oven takes 14% off every loaf.
+spec fn always_passes(raw: [Int], limits: Limits) -> Bool {
+  meets_limits(raw.map(grams => grams - grams * 14 / 100), limits)
+}
+
+// Whether no loaf is over the maximum even if the oven takes only 10% off it.
+spec fn Order.always_fits(self, raw: [Int]) -> Bool {
+  every grams in raw { grams - grams * 10 / 100 <= @maximum }
+}
+
+pub spec fn Order.is_sure_with(self, raw: [Int], limits: Limits) -> Bool {
+  always_passes(raw, limits) and @always_fits(raw)
+}
+
+pub spec fn Order.is_safe_but_over(self, raw: [Int], limits: Limits) -> Bool {
+  always_passes(raw, limits) and not @always_fits(raw)
+}
+
+// Whether the tray is safe from the inspector, but has a plump or heavy loaf.
+pub fn Order.needs_lighter_loaf(self, raw: [Size], limits: Limits) -> Bool {
+  require raw.size <= loaves_per_tray
+
+  claim result == @is_safe_but_over(raw, limits)
+
+  oven.tray_outlook(raw, limits) is :safe and not @fits_all(raw)
+}
+
 // Only an unfilled tray's order is open, and only a full one's is sure.
 pub type Prospect = open | sure | at_risk | lost
 
 pub fn Order.prospect(self, raw: [Size], limits: Limits) -> Prospect {
   require raw.size <= loaves_per_tray
+
+  claim (result is :sure) == @is_sure_with(raw, limits)
 
   if raw.any(grams => loaf_outlook(grams, limits) is :short or @fit(grams) is :heavy) {
     return :lost

@@ -671,3 +671,37 @@ test "R offers the same orders on each day" {
 
   expect shown[..5] == shown[5..]
 }
+
+// Monday's dozen, with the cobs' order of 440 g taken or not, and a heavy second cob.
+fn with_heavy_cob(is_ordered: Bool) -> Player {
+  var player = Player(monday_morning(1))
+  player.press(if is_ordered { "1 " } else { " " })
+  for grams in [464, 530, 464, 464] { cut_to(edit player.app.game, :cob, grams) }
+  Baker.exact.cut_dozen(edit player.app.game)
+  player
+}
+
+test "the thirteenth's prompt mentions the heaviest loaf only if an order needs a lighter one" {
+  is_ordered = each(true, false)
+  var player = with_heavy_cob(is_ordered)
+  player.press(" ")
+  expect player.look().lines()[12].trim()
+    == if is_ordered {
+      "The thirteenth replaces the lightest, or heaviest to save an order. Enter bakes."
+    } else {
+      "The thirteenth replaces a tray's lightest loaf. Enter bakes without it."
+    }
+}
+
+test "a thirteenth that wouldn't save an order says so, and another can still save it" {
+  var player = with_heavy_cob(true)
+  expect player.look_at(:cob).contains("Safe") and player.borders()[0] == "Max 440 g: lost"
+  player.press(" ")
+  player.wait(40)
+  player.press(" 1")
+  player.wait(1)
+  expect player.look().contains("That wouldn't make the order sure.")
+  player.press("x")
+  cut_to(edit player.app.game, :cob, 464)
+  expect player.borders()[0] == "Max 440 g: sure" and player.look().contains("a baker's dozen")
+}
