@@ -3,6 +3,7 @@
 import ./bench { Bench, grams_in }
 import ./bread { Bread, Percent }
 import ./inspector { Findings, Limits, inspect, meets_limits }
+import ./order { Order, miss_charge }
 import ./oven { Heat }
 
 const grams_per_penny = 10
@@ -17,6 +18,7 @@ pub fn dough_cost(grams: Int) -> Int {
 pub type BakedTray {
   pub readonly bread: Bread,
   pub readonly limits: Limits,
+  pub readonly order: Order?,
   pub readonly loaves: List<Int>,
   pub readonly findings: Findings,
 }
@@ -32,8 +34,15 @@ spec fn BakedTray.is_from(self, bench: Bench, bread: Bread, lightest: Percent, h
     and every place in 0..raw.size { @loaves[place] == oven.baked_weight(raw[place], heat[place]) }
 }
 
-fn bake_tray(bench: Bench, bread: Bread, lightest: Percent, heat: Heat) -> BakedTray {
+fn bake_tray(
+  bench: Bench,
+  bread: Bread,
+  lightest: Percent,
+  heat: Heat,
+  order: Order?,
+) -> BakedTray {
   claim result.is_from(bench, bread, lightest, heat)
+  claim result.order == order
   claim 0 <= result.loaves.sum() <= bench.tray(bread).sum()
   claim if result.findings.has_passed() {
     result.given_away() == result.loaves.sum() - result.limits.total
@@ -51,7 +60,7 @@ fn bake_tray(bench: Bench, bread: Bread, lightest: Percent, heat: Heat) -> Baked
   limits = bread.limits(lightest)
   loaves = oven.bake(bench.tray(bread), heat)
   proof oven.outlook_comes_true(bench.tray(bread), limits, heat)
-  BakedTray { bread, limits, findings: inspect(loaves, limits), loaves }
+  BakedTray { bread, limits, order, findings: inspect(loaves, limits), loaves }
 }
 
 pub fn BakedTray.total(self) -> Int { @loaves.sum() }
@@ -61,6 +70,36 @@ pub fn BakedTray.fine(self) -> Int {
   claim result == 0 or result == 100 + max(@limits.total - @loaves.sum(), 0).ceil_div(5)
 
   @findings.fine()
+}
+
+// The places on the tray of the loaves that are over its order's maximum.
+pub fn BakedTray.over_places(self) -> List<Int> {
+  claim every place in result { 0 <= place < @loaves.size }
+  claim every place, grams in @loaves {
+    result.has(place) == (@order is some(taken) and grams > taken.maximum)
+  }
+
+  order = @order else return []
+  var places = List<Int>()
+  for place, grams in @loaves {
+    if grams > order.maximum { places.push(place) }
+  }
+
+  places
+}
+
+pub fn BakedTray.has_met_order(self) -> Bool {
+  claim result == (@order is some(taken) and taken.is_met_by(@loaves, @limits))
+
+  @order is not none and @findings.has_passed() and @over_places().is_empty()
+}
+
+fn BakedTray.order_payment(self) -> Int {
+  if @order is some(order) and @has_met_order() { order.payment } else { 0 }
+}
+
+fn BakedTray.order_charge(self) -> Int {
+  if @order is not none and not @has_met_order() { miss_charge } else { 0 }
 }
 
 // A loaf sells for the same price however heavy it is.
@@ -100,7 +139,17 @@ pub spec fn Account.has_weights_of(self, bench: Bench) -> Bool {
     and @leftover == grams_in(bench.rope[bench.tip..end]) + grams_in(bench.board)
 }
 
-pub fn Account.close(bench: Bench, lightest: Percent, heats: [Heat; 3]) -> Account {
+pub spec fn Account.has_orders(self, orders: [Order?; 3]) -> Bool {
+  every bread: Bread { @trays[Int(bread)].order == orders[Int(bread)] }
+}
+
+pub fn Account.close(
+  bench: Bench,
+  lightest: Percent,
+  heats: [Heat; 3],
+  orders: [Order?; 3],
+) -> Account {
+  claim result.has_orders(orders)
   claim result.has_trays_of(bench, lightest, heats)
   claim result.has_weights_of(bench)
   claim result.mixed == bench.tally().mixed
@@ -118,9 +167,9 @@ pub fn Account.close(bench: Bench, lightest: Percent, heats: [Heat; 3]) -> Accou
 
   tally = bench.tally()
   trays = [
-    bake_tray(bench, :cob, lightest, heats[0]),
-    bake_tray(bench, :bloomer, lightest, heats[1]),
-    bake_tray(bench, :farmhouse, lightest, heats[2]),
+    bake_tray(bench, :cob, lightest, heats[0], orders[0]),
+    bake_tray(bench, :bloomer, lightest, heats[1], orders[1]),
+    bake_tray(bench, :farmhouse, lightest, heats[2], orders[2]),
   ]
 
   Account {
@@ -142,10 +191,31 @@ pub fn Account.fines(self) -> Int {
   @trays.sum(tray => tray.fine())
 }
 
+pub fn Account.order_payments(self) -> Int {
+  claim result == @trays.sum(tray => {
+    if tray.order is some(taken) and taken.is_met_by(tray.loaves, tray.limits) {
+      Int(taken.payment)
+    } else {
+      0
+    }
+  })
+
+  @trays.sum(tray => tray.order_payment())
+}
+
+pub fn Account.order_charges(self) -> Int {
+  claim result
+    == 50 * @trays.count(tray => {
+      tray.order is some(taken) and not taken.is_met_by(tray.loaves, tray.limits)
+    })
+
+  @trays.sum(tray => tray.order_charge())
+}
+
 // Each cost is rounded by itself, so that the account adds up as it's printed.
 pub fn Account.profit(self) -> Int {
   costs = [@sold, @lost_in_oven, @given_away, @binned].sum(grams => dough_cost(grams))
-  @sales() - costs - @fines()
+  @sales() - costs - @fines() + @order_payments() - @order_charges()
 }
 
 // `saved` is any amount of dough that could have baked down to no more than the tray lacks.

@@ -1,4 +1,5 @@
-import ./bakers { RawTray, account_for, bench_with }
+import ./bakers { RawLoaf, RawTray, account_for, bench_with, orders_for }
+import ./order { Tin }
 
 test "a close day's account has every gram and every penny" {
   account = account_for([[22, 22, 22, 23], [33, 33, 34, 34], [44, 44, 45, 45]], binned_slices: 5)
@@ -48,8 +49,33 @@ test "the money agrees with a plain reading of the rules" (
     given_away += max(total - count * weight, 0)
   }
 
-  account = Account.close(bench_with(trays), lightest, heats)
+  account = Account.close(bench_with(trays), lightest, heats, [none; 3])
   dough = (sold + 5) / 10 + (given_away + 5) / 10 + (lost + 5) / 10
   expect (account.sales(), account.fines()) == (sales, fines)
   expect account.profit() == sales - fines - dough
+}
+
+// A raw loaf's weight, as a percentage of the weight that it's sold as. About 116 is right.
+type Share = Int where 100 <= it <= 136
+
+test "orders add what the met ones pay, less 50p for each that's missed, and change nothing else" (
+  shares: [[Share; 4]; 3],
+  tins: [Tin?; 3],
+  heats: [Heat; 3],
+) {
+  var trays: [RawTray; 3] = [[], [], []], paid = 0, charged = 0
+  for index, weight in [400, 600, 800] {
+    trays[index] = shares[index].map(share => RawLoaf(weight * share / 100))
+    tin = tins[index] else continue
+    (percent, payment) = [(120, 30), (115, 60), (110, 120)][Int(tin)]
+    raw = trays[index]
+    baked = List.filled_by(4, place => raw[place] - raw[place] * heats[index][place] / 100)
+    is_each_right = baked.all(grams => weight * 90 <= grams * 100 <= weight * percent)
+    if is_each_right and baked.sum() >= 4 * weight { paid += payment } else { charged += 50 }
+  }
+
+  ordered = Account.close(bench_with(trays), 90, heats, orders_for(tins))
+  plain = Account.close(bench_with(trays), 90, heats, [none; 3])
+  expect (ordered.order_payments(), ordered.order_charges()) == (paid, charged)
+  expect ordered.fines() == plain.fines() and ordered.profit() == plain.profit() + paid - charged
 }

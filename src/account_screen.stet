@@ -14,7 +14,7 @@ fn dough_line(title: Str, grams: Int, style: Style = paint.plain) -> Line {
 }
 
 fn entries(account: Account) -> List<Line> {
-  fines = account.fines()
+  (fines, charges) = (account.fines(), account.order_charges())
   [
     Line { title: "Bread sold", pence: account.sales() },
     dough_line("Dough that customers paid for", account.sold),
@@ -26,6 +26,12 @@ fn entries(account: Account) -> List<Line> {
       title: "Fines for short weight",
       pence: -fines,
       style: if fines == 0 { paint.good } else { paint.bad },
+    },
+    Line { title: "Orders met", pence: account.order_payments() },
+    Line {
+      title: "Orders missed",
+      pence: -charges,
+      style: if charges == 0 { paint.plain } else { paint.bad },
     },
   ]
 }

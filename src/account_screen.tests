@@ -1,4 +1,4 @@
-import ./bakers { Cut, Cuts, account_for }
+import ./bakers { Cut, Cuts, account_for, mixed_friday }
 
 test "the account shows dough given away alongside the fines" {
   var frame = Frame.new((paint.width, paint.height))
@@ -14,6 +14,8 @@ test "the account shows dough given away alongside the fines" {
     Scraps kept for leaven             880 g
     Dough given away                   484 g      -£0.48
     Fines for short weight                        -£1.04
+    Orders met                                     £0.00
+    Orders missed                                  £0.00
     ────────────────────────────────────────────────────
     Dough that left the mixer        9,500 g
     Profit                                         £2.35
@@ -32,4 +34,16 @@ test "a day that loses money says so" {
   generous = account_for([[35, 35, 35, 35], [50, 50, 50, 50], [66, 66, 66, 66]])
   last = totals(generous)[1]
   expect last.title == "Loss" and last.pence == -8
+}
+
+test "orders have two lines of their own, which count in the profit" {
+  (is_ordered, met, missed, profit) =
+    each((true, "£1.20", "-£1.00", "£2.82"), (false, "£0.00", "£0.00", "£2.62"))
+  account = mixed_friday(is_ordered)
+  var frame = Frame.new((paint.width, paint.height))
+  draw(edit frame, account)
+  rows = frame.text().lines().map(line => line.words().list().join(" "))
+  expect rows.has("Orders met {met}") and rows.has("Orders missed {missed}")
+  expect rows.has("Profit {profit}")
+  expect entries(account).filter_map(line => line.pence).sum() == account.profit()
 }

@@ -4,6 +4,7 @@ import ./bench { Bench, knife_to_end }
 import ./bread { Bread }
 import ./day { Day }
 import ./game { Game }
+import ./order { Order, Tin }
 import ./oven
 import ./rope { Slice, even_girth, weigh }
 
@@ -141,7 +142,7 @@ pub fn account_for(cuts: [Cuts; 3], binned_slices: Int = 0) -> Account {
     bench.scrap()
   }
 
-  Account.close(bench, 90, [[10; 4]; 3])
+  Account.close(bench, 90, [[10; 4]; 3], [none; 3])
 }
 
 // Up to a whole belt of the thickest dough.
@@ -165,4 +166,15 @@ pub fn bench_with(trays: [RawTray; 3]) -> Bench {
   }
 
   bench
+}
+
+pub fn orders_for(tins: [Tin?; 3]) -> [Order?; 3] {
+  [tins[0]?.order_for(:cob), tins[1]?.order_for(:bloomer), tins[2]?.order_for(:farmhouse)]
+}
+
+// Good cobs, one large bloomer and short farmhouses, with all three orders taken or with none.
+pub fn mixed_friday(is_ordered: Bool) -> Account {
+  bench = bench_with([[480, 480, 488, 460], [700, 780, 700, 700], [880, 880, 880, 880]])
+  tins: [Tin?; 3] = if is_ordered { [:tight, :snug, :roomy] } else { [none; 3] }
+  Account.close(bench, 90, [[10; 4]; 3], orders_for(tins))
 }

@@ -67,10 +67,12 @@ pub type Game {
     if Int(day) < @accounts.size { is_judged_by(@accounts[Int(day)], day) }
   }
 
-  // The inspection and the account are about the dough that the player has just cut.
+  // The inspection and the account are about the player's dough and orders of that day.
   claim if @stage.is_after_baking() {
     today = @accounts[Int(@day)]
-    today.has_trays_of(@bench, @day.lightest, @heats) and today.has_weights_of(@bench)
+    today.has_trays_of(@bench, @day.lightest, @heats)
+      and today.has_weights_of(@bench)
+      and today.has_orders(@orders)
   }
 
   // The reason that's shown for a refused move is still true.
@@ -79,6 +81,16 @@ pub type Game {
   // A tray's order is the one that was offered for it.
   claim every bread: Bread {
     @orders[Int(bread)] is none or @orders[Int(bread)] == @offers[Int(bread)]
+  }
+
+  // Each day starts with no orders, and they're fixed once its morning is over.
+  claim every method {
+    if @day != old @day { @orders == [none; 3] }
+  }
+  claim every method {
+    if @day == old @day and old @stage is not :title | :morning {
+      @orders == old @orders and @stage is not :title | :morning
+    }
   }
 
   claim grams_in(@bench.rope) >= 12_000
@@ -257,7 +269,19 @@ fn Game.bake(edit self) {
     }
   }
 
-  @accounts.push(Account.close(@bench, @day.lightest, @heats))
+  // An order that looked sure is met, and one that looked lost isn't.
+  claim every bread: Bread {
+    if @order(bread) is some(taken) {
+      prospect = taken.prospect(@bench.tray(bread), @limits(bread))
+      if @latest_account().trays[Int(bread)].has_met_order() {
+        prospect is not :lost
+      } else {
+        prospect is not :sure
+      }
+    }
+  }
+
+  @accounts.push(Account.close(@bench, @day.lightest, @heats, @orders))
   @refusal = none
   @stage = :inspection
 }

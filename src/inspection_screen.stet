@@ -1,7 +1,8 @@
 // The baked trays, with the weights responsible for each failure.
-import extra/tui { Frame }
+import extra/tui { Frame, Style }
 import ./account { Account, BakedTray }
 import ./inspector { loaves_per_tray }
+import ./order { miss_charge }
 import ./paint
 import ./tray_picture
 
@@ -24,14 +25,34 @@ pub fn draw(edit frame: Frame, account: Account) {
   for tray in account.trays {
     tray_picture.draw_baked(edit frame, trays_top, tray)
     left = tray_picture.left_of(tray.bread)
-    if tray.findings.has_passed() {
-      frame.put(left, complaints_top, "{paint.grams(tray.given_away())} given away", paint.faint)
-    } else {
-      lines = complaints(tray)
-      for row, line in lines { frame.put(left, complaints_top + row, line, paint.plain) }
-      frame.put(left, complaints_top + lines.size, "Fined {paint.money(tray.fine())}", paint.bad)
+    for row, (text, style) in verdict_lines(tray) + order_lines(tray) {
+      frame.put(left, complaints_top + row, text, style)
     }
   }
+}
+
+fn verdict_lines(tray: BakedTray) -> List<(Text, Style)> {
+  if tray.findings.has_passed() {
+    return [("{paint.grams(tray.given_away())} given away", paint.faint)]
+  }
+
+  var lines = complaints(tray).map(line => (line, paint.plain))
+  lines.push(("Fined {paint.money(tray.fine())}", paint.bad))
+  lines
+}
+
+fn order_lines(tray: BakedTray) -> List<(Text, Style)> {
+  order = tray.order else return []
+  if tray.has_met_order() {
+    return [("Order met: {paint.money(order.payment)}", paint.good)]
+  }
+
+  var lines = tray.over_places().map(place => {
+    ("Loaf {place + 1} is {paint.grams(tray.loaves[place])} > {order.maximum}", paint.plain)
+  })
+
+  lines.push(("Order missed: {paint.money(-miss_charge)}", paint.bad))
+  lines
 }
 
 table reaction(failed_trays: Int) -> (Str, Str) {

@@ -1,4 +1,5 @@
-import ./bakers { Cuts, RawTray, account_for, bench_with }
+import ./bakers { Cuts, RawTray, account_for, bench_with, mixed_friday, orders_for }
+import ./bread { Bread }
 
 fn screen_for(account: Account) -> Text {
   var frame = Frame.new((paint.width, paint.height))
@@ -44,7 +45,7 @@ test "every weight under its limit is on the screen, and no other is blamed" (cu
 
 test "one gram decides a verdict, and each weight is shown beside its own loaf" {
   bench = bench_with([[500, 398, 500, 399], [666, 666, 666, 665], [888, 888, 888, 888]])
-  screen = screen_for(Account.close(bench, 90, [[10; 4]; 3]))
+  screen = screen_for(Account.close(bench, 90, [[10; 4]; 3], [none; 3]))
   lines = screen.lines()[trays_top..complaints_top + 2].map(line => Text(line.trim_end()))
   expect lines.join("\n") == """
     ╭ 1 Cobs ────────────────╮ ╭ 2 Bloomers ────────────╮ ╭ 3 Farmhouses ──────────╮
@@ -65,10 +66,73 @@ test "one gram decides a verdict, and each weight is shown beside its own loaf" 
 test "there's room for every complaint about a tray, and its fine" {
   count = each(0..=4)
   crumbs: RawTray = List.filled(count, 1)
-  screen = screen_for(Account.close(bench_with([crumbs; 3]), 90, [[10; 4]; 3]))
+  screen = screen_for(Account.close(bench_with([crumbs; 3]), 90, [[10; 4]; 3], [none; 3]))
 
   // The last row is for the keys.
   shown = screen.lines().first_items(paint.height - 1).join("\n")
   expect shown.count(" g < ") == 3 * (count + 1) and shown.count("Fined £") == 3
   expect shown.count("Only {count} of 4 loaves") == if count < 4 { 3 } else { 0 }
+}
+
+// The lines beneath one tray, down to the row above the keys.
+fn lines_under(account: Account, bread: Bread) -> List<Text> {
+  left = tray_picture.left_of(bread)
+  rows = screen_for(account).lines().first_items(paint.height - 1)[complaints_top..]
+  rows.filter_map(row => {
+    var text = ""
+    for column, char in row.char_list() {
+      if left <= column < left + 26 { text.push_char(char) }
+    }
+
+    if text.is_blank() { none } else { Text(text.trim()) }
+  })
+}
+
+fn with_tight_orders(trays: [RawTray; 3]) -> Account {
+  Account.close(bench_with(trays), 90, [[10; 4]; 3], orders_for([:tight; 3]))
+}
+
+test "an order is settled beneath its tray's usual lines" {
+  account = mixed_friday(is_ordered: true)
+  expect screen_for(account).count("PASS") == 2
+  expect lines_under(account, :cob) == ["118 g given away", "Order met: £1.20"]
+  expect lines_under(account, :bloomer)
+    == ["192 g given away", "Loaf 2 is 702 g > 690", "Order missed: -£0.50"]
+  expect lines_under(account, :farmhouse)
+    == ["Total is 3,168 g < 3,200", "Fined £1.07", "Order missed: -£0.50"]
+}
+
+test "nothing is said of an order that wasn't taken" {
+  screen = screen_for(mixed_friday(is_ordered: false))
+  expect not screen.contains("Order") and not screen.contains(" g > ")
+}
+
+test "one gram over the maximum misses an order" {
+  account = with_tight_orders([[488, 488, 488, 488], [733, 733, 733, 734], []])
+  expect account.trays[0].loaves == [440, 440, 440, 440]
+  expect lines_under(account, :cob)[1..] == ["Order met: £1.20"]
+  expect lines_under(account, :bloomer)[1..] == ["Loaf 4 is 661 g > 660", "Order missed: -£0.50"]
+}
+
+test "seven lines fit between a tray and the keys" {
+  account = with_tight_orders([[100, 100, 100, 1200], [], []])
+  expect lines_under(account, :cob) == [
+    "Loaf 1 is 90 g < 360",
+    "Loaf 2 is 90 g < 360",
+    "Loaf 3 is 90 g < 360",
+    "Total is 1,350 g < 1,600",
+    "Fined £1.50",
+    "Loaf 4 is 1,080 g > 440",
+    "Order missed: -£0.50",
+  ]
+
+  expect screen_for(account).contains("▆▄ 1,080 g")
+}
+
+test "every line about an ordered tray can be read whole" (trays: [RawTray; 3]) {
+  account = with_tight_orders(trays)
+  for tray in account.trays {
+    lines = verdict_lines(tray) + order_lines(tray)
+    expect lines_under(account, tray.bread) == lines.map(line => line.0)
+  }
 }

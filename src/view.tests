@@ -478,8 +478,13 @@ test "what the bakery says of a tray comes true at the inspection" (
   seed: u32,
   day: Day,
   shares: [[Share; 4]; 3],
+  is_ordered: [Bool; 3],
 ) {
   var player = Player(morning_of(day, seed))
+  for tray in 0..3 {
+    if is_ordered[tray] { player.press("{tray + 1}") }
+  }
+
   player.press(" ")
   for tray, bread in Bread.all {
     for share in shares[tray] {
@@ -499,7 +504,15 @@ test "what the bakery says of a tray comes true at the inspection" (
 
     (light, risky) = (before.count("g light"), before.count("g risky"))
     expect light <= after.count("g light") <= light + risky
-    expect after.count("g light") == after.count("Loaf ")
+    expect after.count("g light") + after.count(" g > ") == after.count("Loaf ")
+
+    expect after.count("Order m") == if is_ordered[tray] { 1 } else { 0 }
+    if before.contains(": sure") { expect after.contains("Order met") }
+    if before.contains(": lost") { expect after.contains("Order missed") }
+
+    (heavy, plump) = (before.count("g heavy"), before.count("g plump"))
+    expect heavy <= after.count(" g > ") <= heavy + plump
+    expect is_ordered[tray] or heavy + plump == 0
   }
 }
 
