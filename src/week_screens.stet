@@ -40,13 +40,14 @@ pub fn draw_header(edit frame: Frame, game: Game) {
 
 pub fn draw_summary(edit frame: Frame, game: Game) {
   paint.centered(edit frame, 3, "The week's book", paint.heading)
-  draw_row(edit frame, 5, "", ["Trays passed", "Given away", "Fines", "Profit"], paint.faint)
+  headings: [Text; 5] = ["Trays passed", "Orders", "Given away", "Fines", "Profit"]
+  draw_row(edit frame, 5, "", headings, paint.faint)
   for index in 0..game.accounts.size {
     cells = figures(game.accounts[index..index + 1])
     draw_row(edit frame, 7 + index, Day.all[index].title, cells, paint.plain)
   }
 
-  for row in [6, 12] { paint.centered(edit frame, row, "─".repeat(64), paint.faint) }
+  for row in [6, 12] { paint.centered(edit frame, row, "─".repeat(72), paint.faint) }
   draw_row(edit frame, 13, "The week", figures(game.accounts), paint.heading)
 
   (rank, remark) = standing(game.till())
@@ -55,20 +56,23 @@ pub fn draw_summary(edit frame: Frame, game: Game) {
   paint.centered(edit frame, 20, "This week's dough was --seed {game.seed}", paint.faint)
 }
 
-fn figures(accounts: [Account]) -> [Text; 4] {
+fn figures(accounts: [Account]) -> [Text; 5] {
   passed = accounts.sum(account => account.trays.count(tray => tray.findings.has_passed()))
+  met = accounts.sum(account => account.trays.count(tray => tray.has_met_order()))
+  taken = accounts.sum(account => account.trays.count(tray => tray.order is not none))
   [
     "{passed} of {accounts.sum(account => account.trays.size)}",
+    "{met} of {taken}",
     paint.grams(accounts.sum(account => account.given_away)),
     paint.money(accounts.sum(account => account.fines())),
     paint.money(accounts.sum(account => account.profit())),
   ]
 }
 
-fn draw_row(edit frame: Frame, row: Int, title: Str, cells: [Text; 4], style: Style) {
-  frame.put(8, row, title, style)
+fn draw_row(edit frame: Frame, row: Int, title: Str, cells: [Text; 5], style: Style) {
+  frame.put(4, row, title, style)
   for index, cell in cells {
-    paint.right_aligned(edit frame, 33 + index * 13, row, cell, style)
+    paint.right_aligned(edit frame, 28 + index * 12, row, cell, style)
   }
 }
 

@@ -1,4 +1,4 @@
-import ./bakers { Baker, account_for, monday_morning }
+import ./bakers { Baker, account_for, mixed_friday, monday_morning }
 import ./paint { money }
 
 test "the title promises only that the chalk marks are about right" {
@@ -10,8 +10,15 @@ test "the title promises only that the chalk marks are about right" {
 test "the book's figures are the trays passed, the dough given away, the fines and the profit" {
   close = account_for([[22, 22, 22, 23], [33, 33, 34, 34], [44, 44, 45, 45]], binned_slices: 5)
   fined = account_for([[22, 22, 22, 22], [40, 40, 40, 40], [44, 44, 45, 45]], binned_slices: 5)
-  expect figures([fined]) == ["2 of 3", "484 g", "£1.04", "£2.35"]
-  expect figures([fined, close, fined]) == ["7 of 9", "986 g", "£2.08", "£8.58"]
+  expect figures([fined]) == ["2 of 3", "0 of 0", "484 g", "£1.04", "£2.35"]
+  expect figures([fined, close, fined]) == ["7 of 9", "0 of 0", "986 g", "£2.08", "£8.58"]
+}
+
+test "the book has the orders met out of those taken" {
+  (ordered, plain) = (mixed_friday(is_ordered: true), mixed_friday(is_ordered: false))
+  expect figures([ordered]) == ["2 of 3", "1 of 3", "310 g", "£1.07", "£2.82"]
+  expect figures([plain]) == ["2 of 3", "0 of 0", "310 g", "£1.07", "£2.62"]
+  expect figures([ordered, plain, ordered])[1] == "2 of 6"
 }
 
 // No two of its days have the same figures.
@@ -31,14 +38,14 @@ test "each day has its own row in the book, and the week's row adds them up" {
   var frame = Frame.new((paint.width, paint.height))
   draw_summary(edit frame, game)
   rows = rows_of(frame)
-  expect rows.has("Trays passed Given away Fines Profit")
+  expect rows.has("Trays passed Orders Given away Fines Profit")
 
   var passed = 0, given_away = 0, fines = 0, profit = 0
   for index, title in ["Monday", "Tuesday", "Wednesday", "Thursday", "Friday"] {
     day = game.accounts[index]
     unfined = day.trays.count(tray => tray.fine() == 0)
     pence = "{money(day.fines())} {money(day.profit())}"
-    expect rows.has("{title} {unfined} of 3 {day.given_away.with_commas()} g {pence}")
+    expect rows.has("{title} {unfined} of 3 0 of 0 {day.given_away.with_commas()} g {pence}")
 
     passed += unfined
     given_away += day.given_away
@@ -47,7 +54,7 @@ test "each day has its own row in the book, and the week's row adds them up" {
   }
 
   pence = "{money(fines)} {money(profit)}"
-  expect rows.has("The week {passed} of 15 {given_away.with_commas()} g {pence}")
+  expect rows.has("The week {passed} of 15 0 of 0 {given_away.with_commas()} g {pence}")
   expect game.till() == profit and rows.has(standing(profit).0)
 }
 
