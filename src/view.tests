@@ -396,7 +396,7 @@ test "a week is played from the title to the book, and then another begins" {
   // An Enter too many leaves the book open.
   player.press("\r\r")
   book = player.look()
-  expect book.contains("15 of 15") and book.contains("Master baker") and book.contains("--seed 7")
+  expect book.contains("15 of 15") and book.contains("Journeyman") and book.contains("--seed 7")
 
   (key, seed) = each(("r", 7), ("n", 8))
   player.press(key)
@@ -717,4 +717,15 @@ test "a thirteenth that wouldn't save an order says so, and another can still sa
   player.press("x")
   cut_to(edit player.app.game, :cob, 464)
   expect player.borders()[0] == "Max 440 g: sure" and player.look().contains("a baker's dozen")
+}
+
+test "a sharp eye that takes every order earns a royal appointment" {
+  var player = Player(monday_morning(7))
+  for _ in Day.all {
+    player.press("123")
+    player.cut_dozen(:exact)
+    player.press("\r \r")
+  }
+
+  expect player.look().contains("By royal appointment")
 }

@@ -76,14 +76,18 @@ fn draw_row(edit frame: Frame, row: Int, title: Str, cells: [Text; 5], style: St
   }
 }
 
-// A faultless week makes about £18.
+// A faultless week makes about £18, and all its orders pay £10.50 more.
 fn standing(pence: Int) -> (Text, Text) {
-  if pence >= 1500 {
-    return ("Master baker", "The town sets its scales by your eye.")
+  if pence >= 2400 {
+    return ("By royal appointment", "The palace will have no other bread.")
+  }
+
+  if pence >= 1900 {
+    return ("Master baker", "The town sets its scales by your eye. A royal appointment takes £24.")
   }
 
   if pence >= 1200 {
-    return ("Journeyman", "Good, honest work. A master makes £15.")
+    return ("Journeyman", "Good, honest work. A master makes £19.")
   }
 
   if pence >= 800 {

@@ -66,9 +66,21 @@ test "the header has the day, and the profit so far" {
   expect rows_of(frame)[0] == "An Honest Dozen Wednesday, day 3 of 5 Till {till}"
 }
 
-test "the rank changes at £0, £8, £12 and £15" {
-  ranks = ["In the pillory", "Floor sweeper", "Apprentice", "Journeyman", "Master baker"]
-  for below, pence in [0, 800, 1200, 1500] {
+test "the rank changes at £0, £8, £12, £19 and £24" {
+  ranks = [
+    "In the pillory",
+    "Floor sweeper",
+    "Apprentice",
+    "Journeyman",
+    "Master baker",
+    "By royal appointment",
+  ]
+  for below, pence in [0, 800, 1200, 1900, 2400] {
     expect standing(pence - 1).0 == ranks[below] and standing(pence).0 == ranks[below + 1]
   }
+}
+
+test "a journeyman and a master are told the next step" {
+  expect standing(1899).1.contains("£19")
+  expect standing(each(1900, 2399)).1.contains("£24")
 }
