@@ -3,6 +3,7 @@ import extra/tui { Frame, Style }
 import ./account { Account }
 import ./day { Day }
 import ./game { Game }
+import ./order { miss_charge }
 import ./paint
 
 pub fn draw_title(edit frame: Frame) {
@@ -14,7 +15,6 @@ pub fn draw_title(edit frame: Frame) {
 
   rules = """
     Cut a dozen loaves a day, by eye: four for each of three trays.
-
     Space drops the knife. Then 1, 2 or 3 flicks the piece to a tray,
     where you learn what it weighs, or X throws it in the bin.
 
@@ -24,9 +24,11 @@ pub fn draw_title(edit frame: Frame) {
 
     Loaves lose weight in the oven. The inspector then fines a tray
     if its lightest loaf or its total is under the posted limit.
-
     So make up for a short loaf with a longer one, but not by much:
     every gram over the limit is dough that you gave away.
+
+    Each morning, 1, 2 or 3 takes an order. It pays if its tray passes
+    with no baked loaf over the maximum. Missing it costs {miss_charge}p.
     """
   paint.lines(edit frame, 8, 7, rules.lines(), paint.plain)
 }

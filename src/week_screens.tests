@@ -7,6 +7,14 @@ test "the title promises only that the chalk marks are about right" {
   expect frame.text().contains("The chalk marks are about right for an even rope.")
 }
 
+test "the title explains orders, above the keys" {
+  var frame = Frame.new((paint.width, paint.height - 1))
+  draw_title(edit frame)
+  rows = rows_of(frame)
+  expect rows.has("Each morning, 1, 2 or 3 takes an order. It pays if its tray passes")
+  expect rows.has("with no baked loaf over the maximum. Missing it costs 50p.")
+}
+
 test "the book's figures are the trays passed, the dough given away, the fines and the profit" {
   close = account_for([[22, 22, 22, 23], [33, 33, 34, 34], [44, 44, 45, 45]], binned_slices: 5)
   fined = account_for([[22, 22, 22, 22], [40, 40, 40, 40], [44, 44, 45, 45]], binned_slices: 5)
