@@ -31,12 +31,15 @@ fn main() {
   wait_for(terminal, edit screen, "Cut a dozen loaves")
   terminal.add("\r".bytes)
   wait_for(terminal, edit screen, "Space starts the belt")
+  terminal.add("3".bytes)
+  wait_for(terminal, edit screen, " g: open")
   terminal.add(" ".bytes)
 
   // The mixer's paddle first turns when a sliver has passed the knife, which is no farmhouse.
   wait_for(terminal, edit screen, "│ ▀│")
   terminal.add(" 3".bytes)
   wait_for(terminal, edit screen, "A loaf is too light")
+  wait_for(terminal, edit screen, " g: lost")
   terminal.add("q".bytes)
   wait_for(terminal, edit screen, "The dough is resting")
   wait_for(terminal, edit screen, "Give up the week?")
