@@ -3,7 +3,7 @@
 import ./bench { Bench, grams_in }
 import ./bread { Bread, Percent }
 import ./inspector { Findings, Limits, inspect, meets_limits }
-import ./order { Order, miss_charge }
+import ./order { Order, Prospect, miss_charge, prospect_comes_true }
 import ./oven { Heat }
 
 const grams_per_penny = 10
@@ -34,6 +34,13 @@ spec fn BakedTray.is_from(self, bench: Bench, bread: Bread, lightest: Percent, h
     and every place in 0..raw.size { @loaves[place] == oven.baked_weight(raw[place], heat[place]) }
 }
 
+// An order that was sure with these raw loaves is met, and one that was lost isn't.
+pub spec fn BakedTray.bears_out_prospect(self, raw: [Size]) -> Bool {
+  taken = @order else return true
+  ruled_out: Prospect = if taken.is_met_by(@loaves, @limits) { :lost } else { :sure }
+  raw.size <= 4 and taken.prospect(raw, @limits) != ruled_out
+}
+
 fn bake_tray(
   bench: Bench,
   bread: Bread,
@@ -42,7 +49,7 @@ fn bake_tray(
   order: Order?,
 ) -> BakedTray {
   claim result.is_from(bench, bread, lightest, heat)
-  claim result.order == order
+  claim result.order == order and result.bears_out_prospect(bench.tray(bread))
   claim 0 <= result.loaves.sum() <= bench.tray(bread).sum()
   claim if result.findings.has_passed() {
     result.given_away() == result.loaves.sum() - result.limits.total
@@ -60,6 +67,10 @@ fn bake_tray(
   limits = bread.limits(lightest)
   loaves = oven.bake(bench.tray(bread), heat)
   proof oven.outlook_comes_true(bench.tray(bread), limits, heat)
+  if order is some(taken) {
+    proof prospect_comes_true(taken, bench.tray(bread), limits, heat)
+  }
+
   BakedTray { bread, limits, order, findings: inspect(loaves, limits), loaves }
 }
 
@@ -150,6 +161,10 @@ pub fn Account.close(
   orders: [Order?; 3],
 ) -> Account {
   claim result.has_orders(orders)
+  claim every bread: Bread {
+    result.trays[Int(bread)].bears_out_prospect(bench.tray(bread))
+  }
+
   claim result.has_trays_of(bench, lightest, heats)
   claim result.has_weights_of(bench)
   claim result.mixed == bench.tally().mixed

@@ -1,6 +1,8 @@
 // What the baker is told about a tray that hasn't been baked yet. Weights are in raw grams.
+import ./bread { Bread }
+import ./day { Day }
 import ./inspector { Limits, loaves_per_tray }
-import ./order { CutRange, Order }
+import ./order { CutRange, Order, Tin }
 import ./oven { Outlook, grams_ahead, loaf_outlook, safe_cut, tray_outlook }
 
 pub type Advice =
@@ -86,6 +88,12 @@ pub proof fn following_ranges_is_sure(raw: [Size], limits: Limits, order: Order)
   require every place in 0..4 { advise(raw[..place], limits, order).has_in_range(raw[place]) }
 
   claim order.prospect(raw, limits) is :sure
+}
+
+// Every order that's offered starts out open, with a range to follow.
+pub proof fn orders_start_open(day: Day, bread: Bread, tin: Tin) {
+  claim tin.order_for(bread).prospect([], bread.limits(day.lightest)) is :open
+  claim advise([], bread.limits(day.lightest), tin.order_for(bread)) is :cut_between(_)
 }
 
 // The ranges never lead to a dead end.

@@ -271,14 +271,7 @@ fn Game.bake(edit self) {
 
   // An order that looked sure is met, and one that looked lost isn't.
   claim every bread: Bread {
-    if @order(bread) is some(taken) {
-      prospect = taken.prospect(@bench.tray(bread), @limits(bread))
-      if @latest_account().trays[Int(bread)].has_met_order() {
-        prospect is not :lost
-      } else {
-        prospect is not :sure
-      }
-    }
+    @latest_account().trays[Int(bread)].bears_out_prospect(@bench.tray(bread))
   }
 
   @accounts.push(Account.close(@bench, @day.lightest, @heats, @orders))
