@@ -21,7 +21,7 @@ It needs a UTF-8 terminal of at least 80 by 24.
 | Key | What it does |
 |-|-|
 | Space | Starts the belt, and then drops the knife. At the inspection, goes on to the account |
-| 1 2 3, or ← ↓ → | Flicks the piece to a tray, where you learn its weight |
+| 1 2 3, or ← ↓ → | Flicks the piece to a tray, where you learn its weight. Until the day's belt first starts, takes or drops that tray's order |
 | X | Throws the piece in the bin |
 | Enter | Bakes the dozen, or goes on to the next screen. It does nothing at the inspection |
 | P or Esc | Pauses |
@@ -30,23 +30,32 @@ It needs a UTF-8 terminal of at least 80 by 24.
 
 The chalk marks are about right for an even rope, so cut sooner where it swells and later where it thins. A bubble shows as a blister near the mixer, and then hides until the piece is cut. After the twelfth loaf you may cut a thirteenth, which replaces the lightest on one tray.
 
+### Orders
+Each morning offers an order for each tray, on its bottom border. An order sets a maximum for every baked loaf: 120% of the selling weight pays 30p, 115% pays 60p, and 110% pays £1.20. It's met if the tray passes the inspector with no loaf over the maximum. Missing one that you took costs 50p, on top of any fine.
+
+An ordered tray advises a range to cut within, and its border says whether the order is open, sure, at risk or lost. A loaf is marked "plump" if it may bake over the maximum, and "heavy" if it must. On a "Safe" tray with such a loaf, the thirteenth replaces the heaviest instead, provided that makes the order sure.
+
 ## What's proved
 The proofs are about the game's figures, and stop where those are drawn.
 
 - **The dough.** Every batch has at least 12 kg. After any moves, the dough on the trays, in the bin and on the bench is exactly the dough that left the mixer.
 - **The belt.** While it runs, each beat moves it by one slice until the rope ends, whatever is on the board or was refused.
-- **The moves.** While the belt runs, any move that's allowed is made. A chop takes all the dough past the knife, a flick puts the whole piece on the chosen tray, and binning adds just that piece to the bin. A tray with room takes any piece. A full one takes only a thirteenth, once, in place of its lightest loaf, and only if it's heavier. A move that's refused leaves the dough where it was, and nothing rolls or is cut during a pause. A refusal's reason is true of the move and the tray that were chosen. If it was that there's no dough to cut, or that the board is empty or taken, it's kept only while that's so.
+- **The moves.** While the belt runs, any move that's allowed is made. A chop takes all the dough past the knife, a flick puts the whole piece on the chosen tray, and binning adds just that piece to the bin. A tray with room takes any piece. A full one takes only a thirteenth, once. If it's safe but has a plump or heavy loaf, that's in place of its heaviest, and only if the order is then sure. Otherwise it's in place of its lightest, and only if it's heavier. A move that's refused leaves the dough where it was, and nothing rolls or is cut during a pause. A refusal's reason is true of the move and the tray that were chosen. If it was that there's no dough to cut, or that the board is empty or taken, it's kept only while that's so.
 - **The oven** takes 10 to 14% off a loaf, to the gram. A tray that's judged safe beforehand passes however it bakes, and one that's judged short fails. A loaf or a tray is judged risky only if the oven's loss could decide it.
 - **The advice.** A loaf that's cut as advised, or heavier, is never too light. After three loaves that are each safe, such a fourth makes the tray pass. Green is never chosen for the advice of a tray with a loaf that the oven could leave too light.
 - **The inspection.** Each day is baked once, and the step that bakes it never goes past the inspection, however often it's repeated. The inspector weighs the loaves that were on that day's trays, against that day's limits. A tray passes exactly when it has four loaves, and each of them and their total meet its limits. The inspector finds every loaf that's too light, blames none that isn't, and gets the shortfall right.
 - **The fines.** A tray is fined exactly when it fails: £1, and 1p for each 5 g or part that its total is short. That's more than the dough missing from its total would have cost, and more than was saved by not cutting four loaves of the weight to aim for.
+- **Taking orders.** Each day starts with none. In the morning, choosing a tray takes or drops the order that was offered for it, and changes nothing else. After that the day's orders are fixed, and they're the ones that are settled.
+- **Cutting to an order.** An order that's judged sure is met however the loaves bake, and one that's judged lost is never met with those loaves. A full tray's is judged at risk only if the oven could decide it. A heavy loaf always bakes over the maximum, a plump one may, and no other does. Every order starts open, and stays open, with a range to advise, while you cut within its ranges. The fourth such loaf makes it sure.
+- **Settling orders.** The account's payments are for exactly the orders that were taken and met, and its charges are 50p for each that was taken and missed. Every loaf over the maximum is found, and no other. Adding these sums to the profit is only tested.
 - **The closing account.** Each of its five weights is the right one, none is negative, and they add up to the dough that left the mixer. What a passing tray gives away is exactly its weight over the posted total.
 
 ## What's only tested
-- All that's drawn. That includes posting the limits that the inspector uses, printing the advice in its color, the "at risk" heading, the words for a refusal, the tally and the weights behind a failure, the week's book, and a rope whose picture matches its bulk and lines up with the knife and the chalk marks.
+- All that's drawn. That includes posting the limits that the inspector uses, printing the advice in its color, the "at risk" heading, the offers, an order's marks, border and lines at the inspection, the words for a refusal, the tally and the weights behind a failure, the week's book, and a rope whose picture matches its bulk and lines up with the knife and the chalk marks.
 - The keys: which move or step each one asks for, that only Space leaves the inspection, that Ctrl-Z pauses, and that no keys end a week but Q and then Y, or Ctrl-C, while the game fits the terminal.
 - That the beats come on time, and when the belt starts or stops or a stage ends.
 - The numbers for each day and kind of bread: limits, prices, belt speed, lumps and bubbles.
+- The orders' maximums and payments, how they're dealt, that a range is as wide as it should be, and when an unfilled tray's order stops being open, or is lost and not just at risk.
 - The sales, the sum of the fines, the profit, the till and the rank. A day's money is compared with a plain model.
 - That the advice asks for no more dough than it should, and that the oven's losses are spread evenly.
 - The rope's shape, that every bubble shows as a blister, and that every batch can be cut to pass at a profit. Simulated bakers play whole weeks on generated seeds.
