@@ -1,7 +1,7 @@
 # Notes
 
 ## Open questions
-None.
+- Is it right that rules 8 and 14 come before rounding the advice to the nearest ten? They do for now, on just the figures where the two clash. So cobs with a maximum of 440 g say "Cut 470 to 480 g" for 466 to 488 g, since a loaf of 490 g is plump. A range that no ten will do for stays exact, as in "Cut 488 to 488 g".
 
 ## Rules that must always hold
 1. No dough appears or vanishes: my pieces and scraps add up to exactly what left the mixer.
@@ -18,6 +18,8 @@ None.
 12. I'm paid for exactly the orders that I took and met, and charged for exactly those that I took and missed.
 13. An order that's called sure is always met, and one that's called lost is never met with those loaves.
 14. If I cut all four loaves within the advised ranges, the order is sure.
+15. No figure in the advice is more than 9 g from the exact one.
+16. The same seed and the same cuts give me the same loaves, verdicts and money, however the advice is rounded.
 
 ## Other rules
 - The dozen is spread over three trays, with four loaves on each.
@@ -29,6 +31,7 @@ None.
 - Dough costs 1p for 10 g, rounded on each line of the account. Binned scraps cost the same, and scraps left on the bench are free.
 - Dough given away is counted after baking, tray by tray. One tray can't make up for another.
 - The weight to aim for, and what there is to make up, assume the oven's greatest loss.
+- "Make up" and "in hand" are rounded so that rule 8 holds whether they're counted from the exact weight to aim for or from the rounded one, such as 466 or 470 g.
 - If a tray has more in hand than the next loaf can spare, it gives that loaf's lightest safe weight instead. A loaf that's marked risky stays so, whatever is made up after it.
 - An unfilled tray with a risky loaf and no light one is headed like "1 Cobs: at risk". Its advice has the usual words and figures, in amber.
 - The knife doesn't fall while a piece is on the board, and the belt doesn't wait. Dough that reaches its end falls into the bin.
@@ -48,7 +51,8 @@ None.
 - On an ordered tray, a raw loaf is "heavy" if every oven leaves it over the maximum, and "plump" if only some do. A loaf exactly at the maximum isn't over it.
 - A full tray's order is "sure" if it's met however each loaf bakes, "lost" if it can't be met, and otherwise "at risk".
 - An unfilled tray's order is "lost" with a light or heavy loaf, "at risk" with a risky or plump one or an empty range, and otherwise "open", even once the dough has run out.
-- An unfilled, ordered tray advises a range, unless that's empty or the order is lost. Its low end is what the tray lacks of four times the weight to aim for, shared among the loaves to come and rounded up, but at least the lightest safe weight. Its high end is the heaviest loaf that's neither plump nor heavy. It's plain while the order is open, and amber while it's at risk.
+- An unfilled, ordered tray advises a range, unless that's empty or the order is lost. Before it's rounded to tens, its low end is what the tray lacks of four times the weight to aim for, shared among the loaves to come and rounded up, but at least the lightest safe weight. Its high end is the heaviest loaf that's neither plump nor heavy. It's plain while the order is open, and amber while it's at risk.
+- A range's end may be rounded to below the exact range, but only if that loaf is safe and leaves a range for the next, or a safe total if it's the fourth. Both ends may come to the same ten.
 - A "Safe" tray with a plump or heavy loaf takes a thirteenth only in place of its heaviest loaf, and only if the order is then sure, so one with two such loaves takes none. The prompt mentions this while the thirteenth is rolling out.
 - On any other tray a thirteenth replaces the lightest loaf, even if that spoils a sure order.
 - At the inspection, loaves over the maximum and the order's result come after the tray's usual lines, and aren't a reason for its fine. The tray's bottom border is bare there.
