@@ -25,7 +25,44 @@ spec fn Advice.next_cut(self, limits: Limits) -> Int? {
   }
 }
 
+// The exact grams choose the advice, and then its figures are rounded.
 pub fn advise(raw: [Size], limits: Limits, order: Order?) -> Advice {
+  require raw.size <= loaves_per_tray
+
+  // A baker may count from the exact aim or from the rounded one, so allow for the lighter.
+  aim = min(safe_cut(limits), nearest_ten(safe_cut(limits)))
+  match exact_advice(raw, limits, order) {
+    :aim_for(grams) => :aim_for(round_figure(grams, next => is_enough(next, raw, limits)))
+    :make_up(grams) =>
+      :make_up(round_figure(max(grams, 10), extra => is_enough(aim + extra, raw, limits)))
+    :in_hand(grams) => :in_hand(round_figure(grams, spare => is_enough(aim - spare, raw, limits)))
+    :cut_at_least(grams) => :cut_at_least(round_figure(grams, next => is_enough(next, raw, limits)))
+    :cut_between(range) => :cut_between(range)
+    :loaf_too_light => :loaf_too_light
+    :full(outlook) => :full(outlook)
+  }
+}
+
+fn nearest_ten(grams: Int) -> Int { (grams + 5).floor_div(10) * 10 }
+
+// The nearest ten, or else the ten on the other side. If neither is safe to follow, the figure
+// stays exact.
+fn round_figure(grams: Int, is_safe_to_follow: fn(Int) -> Bool) -> Int {
+  nearest = nearest_ten(grams)
+  if nearest == grams or is_safe_to_follow(nearest) { return nearest }
+
+  other = if nearest < grams { nearest + 10 } else { nearest - 10 }
+  if is_safe_to_follow(other) { other } else { grams }
+}
+
+// Whether the next loaf is heavy enough in the fiercest oven, and so is the total if it's the last.
+fn is_enough(next: Int, raw: [Size], limits: Limits) -> Bool {
+  if next < oven.lightest_safe_cut(limits) { return false }
+  [first, second, third] = raw else return true
+  oven.bake([first, second, third, next], oven.fiercest).sum() >= limits.total
+}
+
+fn exact_advice(raw: [Size], limits: Limits, order: Order?) -> Advice {
   require raw.size <= loaves_per_tray
 
   claim (result is :loaf_too_light) == raw.any(grams => loaf_outlook(grams, limits) is :short)

@@ -54,7 +54,7 @@ pub fn loaf_outlook(raw: Size, limits: Limits) -> Outlook {
   if baked_weight(raw, least_loss) >= limits.lightest { :risky } else { :short }
 }
 
-const fiercest: Heat = [most_loss; loaves_per_tray]
+pub const fiercest: Heat = [most_loss; loaves_per_tray]
 const gentlest: Heat = [least_loss; loaves_per_tray]
 
 pub fn tray_outlook(raw: [Size], limits: Limits) -> Outlook {

@@ -14,7 +14,7 @@ test "a raw tray shows each weight, what to make up and the limits" {
     │ ▄▆▆▄       410 g risky │
     │ ▄▆▆▄       450 g   -16 │
     │ ····                   │
-    │ Make up 58 g           │
+    │ Make up 60 g           │
     ├ at least, once baked ──┤
     │ each 360   total 1,600 │
     ╰────────────────────────╯
@@ -45,10 +45,10 @@ test "a space parts a loaf's picture from a four-digit weight" {
 }
 
 test "the advice follows the tray" {
-  expect advice_line([], posted, none).0 == "Aim for 466 g raw"
-  expect advice_line([500], posted, none).0 == "34 g in hand"
+  expect advice_line([], posted, none).0 == "Aim for 470 g raw"
+  expect advice_line([500], posted, none).0 == "30 g in hand"
   expect advice_line([466], posted, none).0 == "0 g in hand"
-  expect advice_line([465], posted, none).0 == "Make up 1 g"
+  expect advice_line([465], posted, none).0 == "Make up 10 g"
   expect advice_line([900, 300], posted, none).0 == "A loaf is too light"
   expect advice_line([466, 466, 466, 466], posted, none).0 == "Safe"
   expect advice_line([455, 455, 455, 455], posted, none).0 == "At the oven's mercy"
@@ -56,9 +56,9 @@ test "the advice follows the tray" {
 }
 
 test "no more is said to be in hand than the next loaf can spare" {
-  expect advice_line([482, 482, 482], posted, none).0 == "48 g in hand"
-  expect advice_line([482, 482, 483], posted, none).0 == "Cut at least 418 g"
-  expect advice_line([1063, 1331, 1331], Bread.farmhouse.limits(90), none).0 == "Cut at least 837 g"
+  expect advice_line([482, 482, 482], posted, none).0 == "40 g in hand"
+  expect advice_line([482, 482, 483], posted, none).0 == "Cut at least 420 g"
+  expect advice_line([1063, 1331, 1331], Bread.farmhouse.limits(90), none).0 == "Cut at least 840 g"
 }
 
 // The top of a raw tray's border, and its advice, as they're drawn.
@@ -80,10 +80,10 @@ fn drawn(bread: Bread, raw: [Size], day: Day, order: Order? = none) -> DrawnTray
 test "an unfilled tray with a risky loaf is headed as at risk, and its advice is amber" {
   (usual, at_risk) = ("╭ 1 Cobs ────────────────╮", "╭ 1 Cobs: at risk ───────╮")
   cases: List<(List<Size>, Str, Str, Style)> = [
-    ([410, 530], at_risk, "8 g in hand", paint.doubtful),
-    ([417, 530], at_risk, "15 g in hand", paint.doubtful),
-    ([418, 530], usual, "16 g in hand", paint.good),
-    ([410, 600], at_risk, "Cut at least 418 g", paint.doubtful),
+    ([410, 530], at_risk, "10 g in hand", paint.doubtful),
+    ([417, 530], at_risk, "20 g in hand", paint.doubtful),
+    ([418, 530], usual, "20 g in hand", paint.good),
+    ([410, 600], at_risk, "Cut at least 420 g", paint.doubtful),
     ([410, 398], usual, "A loaf is too light", paint.bad),
     ([410, 530, 466, 466], usual, "At the oven's mercy", paint.doubtful),
   ]
@@ -91,6 +91,59 @@ test "an unfilled tray with a risky loaf is headed as at risk, and its advice is
   for (raw, top, advice, advice_style) in cases {
     expect drawn(:cob, raw, :friday) == DrawnTray { top, advice, advice_style }
   }
+}
+
+test "an empty tray's aim is rounded to the nearest ten" {
+  (bread, aim) = each((Bread.cob, 470), (Bread.bloomer, 700), (Bread.farmhouse, 930))
+  tray = drawn(bread, [], :friday)
+  expect tray.advice == "Aim for {aim} g raw" and tray.advice_style == paint.plain
+}
+
+test "the advice is in round tens, and the rest of the tray stays to the gram" {
+  cases: List<(Size, Str, Str, Style)> = [
+    (438, "438 g   -28", "Make up 30 g", paint.doubtful),
+    (441, "441 g   -25", "Make up 30 g", paint.doubtful),
+    (442, "442 g   -24", "Make up 20 g", paint.doubtful),
+    (464, "464 g    -2", "Make up 10 g", paint.doubtful),
+    (508, "508 g   +42", "40 g in hand", paint.good),
+    (486, "486 g   +20", "20 g in hand", paint.good),
+    (471, "471 g    +5", "10 g in hand", paint.good),
+    (468, "468 g    +2", "0 g in hand", paint.good),
+    (600, "600 g  +134", "Cut at least 420 g", paint.good),
+    (409, "409 g risky", "Make up 60 g", paint.doubtful),
+  ]
+
+  for (grams, loaf, advice, advice_style) in cases {
+    top = if grams == 409 { "╭ 1 Cobs: at risk ───────╮" } else { "╭ 1 Cobs ────────────────╮" }
+    expect drawn(:cob, [grams], :friday) == DrawnTray { top, advice, advice_style }
+
+    var frame = Frame.new((26, 9))
+    draw_raw(edit frame, 0, :cob, [grams], posted, none)
+    expect frame.text().contains(loaf) and frame.text().contains("each 360   total 1,600")
+  }
+}
+
+test "a figure is rounded the other way if the nearest ten would make a risky loaf" {
+  // There's 45 g in hand, and the lightest safe cob is 48 g under the aim.
+  expect drawn(:cob, [511], :friday).advice == "40 g in hand"
+  expect drawn(:cob, [511], :monday).advice == "50 g in hand"
+
+  expect oven.lightest_safe_cut(Bread.cob.limits(Day.monday.lightest)) == 371
+  expect drawn(:cob, [600], :monday).advice == "Cut at least 380 g"
+}
+
+test "the fourth loaf's figure is rounded the other way only if the total needs it" {
+  // Both have 25 g in hand, but the oven leaves more parts of a gram on the first.
+  expect drawn(:cob, [466, 466, 491], :friday).advice == "30 g in hand"
+  expect drawn(:cob, [466, 466, 491, 436], :friday).advice == "Safe"
+  expect drawn(:cob, [465, 479, 479], :friday).advice == "20 g in hand"
+  expect drawn(:cob, [465, 479, 479, 436], :friday).advice == "At the oven's mercy"
+
+  // Both have 24 g to make up.
+  expect drawn(:bloomer, [698, 698, 674], :friday).advice == "Make up 20 g"
+  expect drawn(:bloomer, [698, 698, 674, 718], :friday).advice == "Safe"
+  expect drawn(:bloomer, [700, 700, 670], :friday).advice == "Make up 30 g"
+  expect drawn(:bloomer, [700, 700, 670, 718], :friday).advice == "At the oven's mercy"
 }
 
 test "the longest heading fits within its tray's border" {
@@ -124,8 +177,7 @@ test "a tray's heading and the color of its advice follow its worst loaf" (
 }
 
 // What a player who reads the advice would cut next. It's none if the advice has no weight in it.
-fn next_cut(raw: [Size], limits: Limits) -> Int? {
-  aim = oven.safe_cut(limits)
+fn next_cut(raw: [Size], limits: Limits, aim: Int) -> Int? {
   text = advice_line(raw, limits, none).0.replace(",", "")
   match text.words().list()[..] {
     ["Aim", "for", grams, ..] | ["Cut", "at", "least", grams, ..] => grams.to_int()
@@ -142,13 +194,15 @@ test "a baker who follows the advice is safe, unless an earlier loaf was marked"
   day: Day,
   bread: Bread,
   misses: Misses,
+  counts_from_shown_aim: Bool,
 ) {
   limits = bread.limits(day.lightest)
   var raw = List<Size>()
   for miss in misses { raw.push(oven.safe_cut(limits) + miss) }
   remarks = raw.map(grams => loaf_remark(grams, limits, none).0)
 
-  while next_cut(raw, limits) is some(grams) { raw.push(grams) }
+  aim = if counts_from_shown_aim { [470, 700, 930][Int(bread)] } else { oven.safe_cut(limits) }
+  while next_cut(raw, limits, aim) is some(grams) { raw.push(grams) }
   expect advice_line(raw, limits, none).0
     == if remarks.has("light") {
       "A loaf is too light"
@@ -179,10 +233,10 @@ test "an ordered tray's marks, order and advice follow its loaves" {
     ([430], "", "open", "Cut 478 to 488 g", paint.plain),
     ([488, 488, 488], "", "open", "Cut 418 to 488 g", paint.plain),
     ([466, 466, 444], "", "open", "Cut 488 to 488 g", paint.plain),
-    ([466, 466, 443], "", "at risk", "Make up 23 g", paint.doubtful),
+    ([466, 466, 443], "", "at risk", "Make up 20 g", paint.doubtful),
     ([489], "plump", "at risk", "Cut 459 to 488 g", paint.doubtful),
     ([511], "plump", "at risk", "Cut 451 to 488 g", paint.doubtful),
-    ([512], "heavy", "lost", "46 g in hand", paint.good),
+    ([512], "heavy", "lost", "40 g in hand", paint.good),
     ([417], "risky", "at risk", "Cut 483 to 488 g", paint.doubtful),
     ([398], "light", "lost", "A loaf is too light", paint.bad),
     ([466, 466, 466, 488], "", "sure", "Safe", paint.good),

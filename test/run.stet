@@ -31,6 +31,7 @@ fn main() {
   wait_for(terminal, edit screen, "Cut a dozen loaves")
   terminal.add("\r".bytes)
   wait_for(terminal, edit screen, "Space starts the belt")
+  wait_for(terminal, edit screen, "Aim for 470 g raw")
   terminal.add("3".bytes)
   wait_for(terminal, edit screen, " g: open")
   terminal.add(" ".bytes)
