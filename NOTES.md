@@ -1,7 +1,7 @@
 # Notes
 
 ## Open questions
-- Is it right that rules 8 and 14 come before rounding the advice to the nearest ten? They do for now, on just the figures where the two clash. So cobs with a maximum of 440 g say "Cut 470 to 480 g" for 466 to 488 g, since a loaf of 490 g is plump. A range that no ten will do for stays exact, as in "Cut 488 to 488 g".
+- Is it right that rules 8 and 14 come before rounding the advice to the nearest ten? They do for now. So cobs with a maximum of 440 g say "Cut 470 to 480 g" for 466 to 488 g, since a loaf of 490 g is plump. A range that no ten will do for stays exact, as in "Cut 488 to 488 g". A range is rounded in the same way once its order is at risk, though rule 14 no longer asks for that, since a second plump loaf would stop a thirteenth from saving the order.
 
 ## Rules that must always hold
 1. No dough appears or vanishes: my pieces and scraps add up to exactly what left the mixer.

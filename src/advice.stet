@@ -37,7 +37,12 @@ pub fn advise(raw: [Size], limits: Limits, order: Order?) -> Advice {
       :make_up(round_figure(max(grams, 10), extra => is_enough(aim + extra, raw, limits)))
     :in_hand(grams) => :in_hand(round_figure(grams, spare => is_enough(aim - spare, raw, limits)))
     :cut_at_least(grams) => :cut_at_least(round_figure(grams, next => is_enough(next, raw, limits)))
-    :cut_between(range) => :cut_between(range)
+    :cut_between(range) => {
+      taken = order else panic("only an ordered tray has a range")
+      low = round_figure(range.low, next => suits_order(next, raw, limits, taken))
+      high = round_figure(range.high, next => suits_order(next, raw, limits, taken))
+      :cut_between(CutRange { low, high })
+    }
     :loaf_too_light => :loaf_too_light
     :full(outlook) => :full(outlook)
   }
@@ -60,6 +65,13 @@ fn is_enough(next: Int, raw: [Size], limits: Limits) -> Bool {
   if next < oven.lightest_safe_cut(limits) { return false }
   [first, second, third] = raw else return true
   oven.bake([first, second, third, next], oven.fiercest).sum() >= limits.total
+}
+
+// Whether the next loaf is enough and fits the tin, and leaves a range for any loaf after it.
+fn suits_order(next: Int, raw: [Size], limits: Limits, order: Order) -> Bool {
+  if not is_enough(next, raw, limits) or order.fit(next) is not :fits { return false }
+  loaves = raw + [Size(next)]
+  loaves.size == loaves_per_tray or order.cut_range(loaves, limits) is not none
 }
 
 fn exact_advice(raw: [Size], limits: Limits, order: Order?) -> Advice {

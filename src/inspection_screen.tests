@@ -114,6 +114,14 @@ test "one gram over the maximum misses an order" {
   expect lines_under(account, :bloomer)[1..] == ["Loaf 4 is 661 g > 660", "Order missed: -£0.50"]
 }
 
+test "an order is settled to the gram, though its range was rounded" {
+  bench = bench_with([[466, 466, 466, 511], [], []])
+  account = Account.close(bench, 90, [[10; 4]; 3], orders_for([:snug, none, none]))
+  expect account.trays[0].loaves == [420, 420, 420, 460]
+  expect screen_for(account).count(" 420 g") == 3 and screen_for(account).count(" 460 g") == 1
+  expect lines_under(account, :cob) == ["120 g given away", "Order met: £0.60"]
+}
+
 test "seven lines fit between a tray and the keys" {
   account = with_tight_orders([[100, 100, 100, 1200], [], []])
   expect lines_under(account, :cob) == [

@@ -229,15 +229,15 @@ fn marks_and_border(bread: Bread, raw: [Size], day: Day, order: Order) -> (Text,
 
 test "an ordered tray's marks, order and advice follow its loaves" {
   cases: List<(List<Size>, Str, Str, Str, Style)> = [
-    ([], "", "open", "Cut 466 to 488 g", paint.plain),
-    ([430], "", "open", "Cut 478 to 488 g", paint.plain),
-    ([488, 488, 488], "", "open", "Cut 418 to 488 g", paint.plain),
+    ([], "", "open", "Cut 470 to 480 g", paint.plain),
+    ([430], "", "open", "Cut 480 to 480 g", paint.plain),
+    ([488, 488, 488], "", "open", "Cut 420 to 480 g", paint.plain),
     ([466, 466, 444], "", "open", "Cut 488 to 488 g", paint.plain),
     ([466, 466, 443], "", "at risk", "Make up 20 g", paint.doubtful),
-    ([489], "plump", "at risk", "Cut 459 to 488 g", paint.doubtful),
-    ([511], "plump", "at risk", "Cut 451 to 488 g", paint.doubtful),
+    ([489], "plump", "at risk", "Cut 460 to 480 g", paint.doubtful),
+    ([511], "plump", "at risk", "Cut 450 to 480 g", paint.doubtful),
     ([512], "heavy", "lost", "40 g in hand", paint.good),
-    ([417], "risky", "at risk", "Cut 483 to 488 g", paint.doubtful),
+    ([417], "risky", "at risk", "Cut 480 to 480 g", paint.doubtful),
     ([398], "light", "lost", "A loaf is too light", paint.bad),
     ([466, 466, 466, 488], "", "sure", "Safe", paint.good),
     ([466, 466, 466, 489], "plump", "at risk", "Safe", paint.good),
@@ -253,9 +253,49 @@ test "an ordered tray's marks, order and advice follow its loaves" {
   }
 }
 
+test "a range is in round tens, and the border keeps the exact maximum" {
+  cases: List<(Bread, Tin, List<Size>, Str, Str)> = [
+    (:cob, :snug, [], "Cut 470 to 510 g", "Max 460 g: open"),
+    (:bloomer, :tight, [], "Cut 700 to 730 g", "Max 660 g: open"),
+    (:bloomer, :roomy, [], "Cut 700 to 800 g", "Max 720 g: open"),
+    (:farmhouse, :snug, [], "Cut 930 to 1,020 g", "Max 920 g: open"),
+    (:farmhouse, :snug, [850], "Cut 960 to 1,020 g", "Max 920 g: open"),
+  ]
+
+  for (bread, tin, raw, advice, border) in cases {
+    tray = drawn(bread, raw, :friday, tin.order_for(bread))
+    expect tray.advice == advice and tray.advice_style == paint.plain
+    expect marks_and_border(bread, raw, :friday, tin.order_for(bread)).1 == border
+  }
+}
+
+test "a loaf that's above the rounded range but within the exact one isn't plump" {
+  order = Tin.snug.order_for(:cob)
+  (marks, border) = marks_and_border(:cob, [466, 466, 466, 511], :friday, order)
+  expect marks == "" and border == "Max 460 g: sure"
+  expect drawn(:cob, [466, 466, 466, 511], :friday, order).advice == "Safe"
+}
+
+test "a range's end isn't rounded to a loaf that would put the order at risk" {
+  cases: List<(Bread, List<Size>, Size, Str)> = [
+    (:cob, [], 490, "Cut 470 to 480 g"),                   // it would be plump
+    (:bloomer, [733, 733, 733], 590, "Cut 600 to 730 g"),  // it would be risky
+    (:bloomer, [700, 700, 678], 710, "Cut 720 to 730 g"),  // the total could be short
+    (:bloomer, [664, 664], 730, "Cut 732 to 733 g"),       // it would leave no range for the fourth
+    (:cob, [466, 466, 446], 490, "Cut 486 to 488 g"),      // and 480 g could leave the total short
+  ]
+
+  for (bread, raw, nearest, advice) in cases {
+    order = Tin.tight.order_for(bread)
+    expect drawn(bread, raw, :wednesday, order).advice == advice
+    expect marks_and_border(bread, raw, :wednesday, order).1.ends_with(": open")
+    expect marks_and_border(bread, raw + [nearest], :wednesday, order).1.ends_with(": at risk")
+  }
+}
+
 test "a range of four-digit weights fits its tray" {
   order = Tin.roomy.order_for(:farmhouse)
-  expect drawn(:farmhouse, [850, 870], :monday, order).advice == "Cut 1,002 to 1,066 g"
+  expect drawn(:farmhouse, [850, 870], :monday, order).advice == "Cut 1,000 to 1,060 g"
   expect marks_and_border(:farmhouse, [850, 870], :monday, order).1 == "Max 960 g: open"
 }
 
