@@ -25,9 +25,46 @@ spec fn Advice.next_cut(self, limits: Limits) -> Int? {
   }
 }
 
+// Whether it's the same advice as `exact`, with no figure more than 9 g away.
+spec fn Advice.is_close_to(self, exact: Advice) -> Bool {
+  match self {
+    :aim_for(shown) => exact is :aim_for(grams) and -9 <= shown - grams <= 9
+    :make_up(shown) => exact is :make_up(grams) and -9 <= shown - grams <= 9
+    :in_hand(shown) => exact is :in_hand(grams) and -9 <= shown - grams <= 9
+    :cut_at_least(shown) => exact is :cut_at_least(grams) and -9 <= shown - grams <= 9
+    :cut_between(shown) => exact is :cut_between(range)
+      and -9 <= shown.low - range.low <= 9
+      and -9 <= shown.high - range.high <= 9
+    :loaf_too_light | :full(_) => self == exact
+  }
+}
+
+spec fn lightest_baked(raw: Int) -> Int { raw - raw * 14 / 100 }
+
+// Whether the next loaf meets its limit however it bakes, and so does the total if it's the fourth.
+spec fn is_never_short(next: Int, raw: [Int], limits: Limits) -> Bool {
+  if lightest_baked(next) < limits.lightest { return false }
+  [first, second, third] = raw else return true
+  lightest_baked(first) + lightest_baked(second) + lightest_baked(third) + lightest_baked(next)
+    >= limits.total
+}
+
 // The exact grams choose the advice, and then its figures are rounded.
 pub fn advise(raw: [Size], limits: Limits, order: Order?) -> Advice {
   require raw.size <= loaves_per_tray
+
+  claim result.is_close_to(exact_advice(raw, limits, order))
+  claim if result is :make_up(grams) { grams >= 10 }
+  claim if result is :cut_between(range) {
+    0 <= range.low <= range.high and order?.fit(range.high) == :fits
+  }
+
+  // A loaf that's cut as advised, or heavier, is safe, and so is the total if it's the last.
+  claim every next: Size {
+    if result.next_cut(limits) is some(advised) and next >= advised {
+      is_never_short(next, raw, limits)
+    }
+  }
 
   // A baker may count from the exact aim or from the rounded one, so allow for the lighter.
   aim = min(safe_cut(limits), nearest_ten(safe_cut(limits)))
@@ -62,6 +99,8 @@ fn round_figure(grams: Int, is_safe_to_follow: fn(Int) -> Bool) -> Int {
 
 // Whether the next loaf is heavy enough in the fiercest oven, and so is the total if it's the last.
 fn is_enough(next: Int, raw: [Size], limits: Limits) -> Bool {
+  claim result == (next >= 0 and is_never_short(next, raw, limits))
+
   if next < oven.lightest_safe_cut(limits) { return false }
   [first, second, third] = raw else return true
   oven.bake([first, second, third, next], oven.fiercest).sum() >= limits.total
@@ -69,6 +108,12 @@ fn is_enough(next: Int, raw: [Size], limits: Limits) -> Bool {
 
 // Whether the next loaf is enough and fits the tin, and leaves a range for any loaf after it.
 fn suits_order(next: Int, raw: [Size], limits: Limits, order: Order) -> Bool {
+  require raw.size < loaves_per_tray
+
+  claim if order.cut_range(raw, limits) is some(range) and range.low <= next <= range.high {
+    result
+  }
+
   if not is_enough(next, raw, limits) or order.fit(next) is not :fits { return false }
   loaves = raw + [Size(next)]
   loaves.size == loaves_per_tray or order.cut_range(loaves, limits) is not none
@@ -119,6 +164,41 @@ pub fn is_at_risk(raw: [Size], limits: Limits) -> Bool {
     and not raw.any(grams => loaf_outlook(grams, limits) is :short)
 }
 
+pub proof fn single_figures_are_tens(raw: [Size], day: Day, bread: Bread, order: Order?) {
+  require raw.size <= 4
+
+  claim match advise(raw, bread.limits(day.lightest), order) {
+    :aim_for(grams) | :make_up(grams) | :in_hand(grams) | :cut_at_least(grams) => grams % 10 == 0
+    :cut_between(_) | :loaf_too_light | :full(_) => true
+  } by {
+    cases bread
+  }
+}
+
+// Only a range with no ten in it can be left unrounded.
+pub proof fn ranges_are_tens(raw: [Size], limits: Limits, order: Order, ten: Size) {
+  require raw.size < 4 and ten % 10 == 0
+  require exact_advice(raw, limits, order).has_in_range(ten)
+
+  claim advise(raw, limits, order) is :cut_between(range)
+    and range.low % 10 == 0
+    and range.high % 10 == 0
+}
+
+// The advice is also safe for a baker who counts from the aim that the empty tray gave.
+pub proof fn shown_aim_is_safe(raw: [Size], day: Day, bread: Bread, order: Order?) {
+  require raw.size <= 4
+
+  spec limits = bread.limits(day.lightest)
+  claim advise([], limits, none) is :aim_for(aim) and match advise(raw, limits, order) {
+    :make_up(grams) => is_never_short(aim + grams, raw, limits)
+    :in_hand(grams) => is_never_short(aim - grams, raw, limits)
+    else => true
+  } by {
+    cases bread
+  }
+}
+
 // After any three loaves that are safe by themselves, the advice leads to a tray that passes.
 pub proof fn following_advice_passes(raw: [Size], limits: Limits, order: Order?, heat: oven.Heat) {
   require raw.size == 4
@@ -126,17 +206,45 @@ pub proof fn following_advice_passes(raw: [Size], limits: Limits, order: Order?,
 
   claim advise(raw[..3], limits, order).next_cut(limits) is some(advised)
     and (raw[3] < advised or inspector.meets_limits(oven.bake(raw, heat), limits))
+
+  prove if is_never_short(raw[3], raw[..3], limits) {
+    inspector.meets_limits(oven.bake(raw, heat), limits)
+  }
 }
 
 spec fn Advice.has_in_range(self, grams: Int) -> Bool {
   self is :cut_between(range) and range.low <= grams <= range.high
 }
 
+proof fn loaf_in_range_is_right(next: Size, raw: [Size], limits: Limits, order: Order) {
+  require raw.size < 4 and advise(raw, limits, order).has_in_range(next)
+
+  claim is_never_short(next, raw, limits) and order.fit(next) is :fits
+}
+
+proof fn right_loaves_are_sure(raw: [Size], limits: Limits, order: Order) {
+  require raw.size == 4 and is_never_short(raw[3], raw[..3], limits)
+  require every grams in raw {
+    lightest_baked(grams) >= limits.lightest and order.fit(grams) is :fits
+  }
+
+  claim order.is_sure_with(raw, limits)
+}
+
 pub proof fn following_ranges_is_sure(raw: [Size], limits: Limits, order: Order) {
   require raw.size == 4
-  require every place in 0..4 { advise(raw[..place], limits, order).has_in_range(raw[place]) }
+  require advise(raw[..0], limits, order).has_in_range(raw[0])
+  require advise(raw[..1], limits, order).has_in_range(raw[1])
+  require advise(raw[..2], limits, order).has_in_range(raw[2])
+  require advise(raw[..3], limits, order).has_in_range(raw[3])
 
   claim order.prospect(raw, limits) is :sure
+
+  loaf_in_range_is_right(raw[0], raw[..0], limits, order)
+  loaf_in_range_is_right(raw[1], raw[..1], limits, order)
+  loaf_in_range_is_right(raw[2], raw[..2], limits, order)
+  loaf_in_range_is_right(raw[3], raw[..3], limits, order)
+  right_loaves_are_sure(raw, limits, order)
 }
 
 // Every order that's offered starts out open, with a range to follow.
