@@ -1,0 +1,53 @@
+fn Advice.figures(self) -> List<Int> {
+  match self {
+    :aim_for(grams) | :make_up(grams) | :in_hand(grams) | :cut_at_least(grams) => [grams]
+    :cut_between(range) => [range.low, range.high]
+    :loaf_too_light | :full(_) => []
+  }
+}
+
+// Cuts the loaf that this advice would ask for with `figure` in it, and looks at the tray.
+fn Advice.could_say(self, figure: Int, raw: [Size], bread: Bread, day: Day, order: Order?) -> Bool {
+  limits = bread.limits(day.lightest)
+  [[466, 470], [698, 700], [931, 930]][Int(bread)].all(aim => {
+    next = match self {
+      :make_up(_) => if figure < 10 { return false } else { aim + figure }
+      :in_hand(_) => aim - figure
+      else => figure
+    }
+
+    loaves = raw + [Size(next)]
+    baked = oven.bake(loaves, [14; 4])
+    if baked[raw.size] < limits.lightest { return false }
+    if loaves.size == 4 and baked.sum() < limits.total { return false }
+    if self is not :cut_between(_) { return true }
+    order?.fit(next) == :fits
+      and (loaves.size == 4 or exact_advice(loaves, limits, order) is :cut_between(_))
+  })
+}
+
+type Miss = Int where -60 <= it <= 60
+type Misses = List<Miss> where it.size <= 2
+
+test "each figure is the nearest ten that's safe to follow, or else exact" (
+  day: Day,
+  bread: Bread,
+  tin: Tin?,
+  misses: Misses,
+) {
+  (limits, order) = (bread.limits(day.lightest), tin?.order_for(bread))
+  for last_miss in -100..=200 {
+    var raw: List<Size> = misses.map(miss => Size(safe_cut(limits) + miss))
+    raw.push(safe_cut(limits) + last_miss)
+    exact = exact_advice(raw, limits, order)
+    expected = exact.figures().map(grams => {
+      List
+          .filled_by(19, step => grams - 9 + step)
+          .filter(figure => figure % 10 == 0 and exact.could_say(figure, raw, bread, day, order))
+          .min_by(figure => ((figure - grams).abs(), -figure))
+        else grams
+    })
+
+    expect advise(raw, limits, order).figures() == expected
+  }
+}
