@@ -35,6 +35,14 @@ Each morning offers an order for each tray, on its bottom border. An order sets 
 
 An ordered tray advises a range to cut within, and its border says whether the order is open, sure, at risk or lost. A loaf is marked "plump" if it may bake over the maximum, and "heavy" if it must. On a "Safe" tray with such a loaf, the thirteenth replaces the heaviest instead, provided that makes the order sure.
 
+### How the advice is rounded
+Each figure in a tray's advice is rounded to the nearest 10 g, with a 5 going up. A tray with anything to make up asks for at least 10 g. The advice has to stay safe to follow, so there are two exceptions:
+
+- A figure goes to the ten on its other side if a loaf cut to the nearest could bake too light, or leave the total short as the fourth. So does either end of an order's range if that loaf would be plump, or leave no range for the next. That makes 466 to 488 g "Cut 470 to 480 g".
+- A range so narrow that no ten will do stays exact, as in "Cut 486 to 488 g".
+
+No figure moves by more than 9 g. Which advice a tray gives, and its color, go by the exact grams, and every other weight is shown to the gram.
+
 ## What's proved
 The proofs are about the game's figures, and stop where those are drawn.
 
@@ -42,11 +50,11 @@ The proofs are about the game's figures, and stop where those are drawn.
 - **The belt.** While it runs, each beat moves it by one slice until the rope ends, whatever is on the board or was refused.
 - **The moves.** While the belt runs, any move that's allowed is made. A chop takes all the dough past the knife, a flick puts the whole piece on the chosen tray, and binning adds just that piece to the bin. A tray with room takes any piece. A full one takes only a thirteenth, once. If it's safe but has a plump or heavy loaf, that's in place of its heaviest, and only if the order is then sure. Otherwise it's in place of its lightest, and only if it's heavier. A move that's refused leaves the dough where it was, and nothing rolls or is cut during a pause. A refusal's reason is true of the move and the tray that were chosen. If it was that there's no dough to cut, or that the board is empty or taken, it's kept only while that's so.
 - **The oven** takes 10 to 14% off a loaf, to the gram. A tray that's judged safe beforehand passes however it bakes, and one that's judged short fails. A loaf or a tray is judged risky only if the oven's loss could decide it.
-- **The advice.** A loaf that's cut as advised, or heavier, is never too light. After three loaves that are each safe, such a fourth makes the tray pass. Green is never chosen for the advice of a tray with a loaf that the oven could leave too light.
+- **The advice.** Rounding never changes which advice is given, or moves a figure by more than 9 g. Every figure is a round ten, except in a range that has no ten in it, and there's never less than 10 g to make up. A loaf that's cut to the rounded advice, or heavier, is never too light. After three loaves that are each safe, such a fourth makes the tray pass. That's so whether you count from the exact weight to aim for or the rounded one. Green is never chosen for the advice of a tray with a loaf that the oven could leave too light.
 - **The inspection.** Each day is baked once, and the step that bakes it never goes past the inspection, however often it's repeated. The inspector weighs the loaves that were on that day's trays, against that day's limits. A tray passes exactly when it has four loaves, and each of them and their total meet its limits. The inspector finds every loaf that's too light, blames none that isn't, and gets the shortfall right.
 - **The fines.** A tray is fined exactly when it fails: £1, and 1p for each 5 g or part that its total is short. That's more than the dough missing from its total would have cost, and more than was saved by not cutting four loaves of the weight to aim for.
 - **Taking orders.** Each day starts with none. In the morning, choosing a tray takes or drops the order that was offered for it, and changes nothing else. After that the day's orders are fixed, and they're the ones that are settled.
-- **Cutting to an order.** An order that's judged sure is met however the loaves bake, and one that's judged lost is never met with those loaves. A full tray's is judged at risk only if the oven could decide it. A heavy loaf always bakes over the maximum, a plump one may, and no other does. Every order starts open, and stays open, with a range to advise, while you cut within its ranges. The fourth such loaf makes it sure.
+- **Cutting to an order.** An order that's judged sure is met however the loaves bake, and one that's judged lost is never met with those loaves. A full tray's is judged at risk only if the oven could decide it. A heavy loaf always bakes over the maximum, a plump one may, and no other does. Every order starts open, and stays open, with a range to advise, while you cut within its rounded ranges. The fourth such loaf makes it sure.
 - **Settling orders.** The account's payments are for exactly the orders that were taken and met, and its charges are 50p for each that was taken and missed. Every loaf over the maximum is found, and no other. Adding these sums to the profit is only tested.
 - **The closing account.** Each of its five weights is the right one, none is negative, and they add up to the dough that left the mixer. What a passing tray gives away is exactly its weight over the posted total.
 
@@ -57,8 +65,8 @@ The proofs are about the game's figures, and stop where those are drawn.
 - The numbers for each day and kind of bread: limits, prices, belt speed, lumps and bubbles.
 - The orders' maximums and payments, how they're dealt, that a range is as wide as it should be, and when an unfilled tray's order stops being open, or is lost and not just at risk.
 - The sales, the sum of the fines, the profit, the till and the rank. A day's money is compared with a plain model.
-- That the advice asks for no more dough than it should, and that the oven's losses are spread evenly.
+- That the advice asks for no more dough than it should, that it gives the nearest ten whenever that's safe to follow, and that the oven's losses are spread evenly.
 - The rope's shape, that every bubble shows as a blister, and that every batch can be cut to pass at a profit. Simulated bakers play whole weeks on generated seeds.
 
 ## What's checked at run time
-Indexes, ranges and arithmetic that the compiler couldn't prove safe, and that a tray given to the oven or the advice has at most four loaves. The proofs cover calls that return, so they don't rule out a panic.
+Indexes, ranges and arithmetic that the compiler couldn't prove safe, that a tray given to the oven or the advice has at most four loaves, and that a tray with a range has an order. The proofs cover calls that return, so they don't rule out a panic.
