@@ -44,17 +44,25 @@ Each figure in a tray's advice is rounded to the nearest 10 g, with a 5 going up
 No figure moves by more than 9 g. Which advice a tray gives, and its color, go by the exact grams, and every other weight is shown to the gram.
 
 ## What's proved
-The proofs are about the game's figures, and stop where those are drawn.
+The proofs are about the game's figures, and stop where those are drawn. Several of the rules below share two gaps:
+
+- It's only tested that a beat of the belt, a pause or the trip to the oven leaves your raw loaves, and the piece on the board, as they were.
+- The advice is proved safe to follow, but it isn't always possible to follow. A piece grows by about 20 g at each beat, so it can jump over a narrow range such as "Cut 470 to 480 g".
+
+These rules are proved:
 
 - **The dough.** Every batch has at least 12 kg. After any moves, the dough on the trays, in the bin and on the bench is exactly the dough that left the mixer.
 - **The belt.** While it runs, each beat moves it by one slice until the rope ends, whatever is on the board or was refused.
-- **The moves.** While the belt runs, any move that's allowed is made. A chop takes all the dough past the knife, a flick puts the whole piece on the chosen tray, and binning adds just that piece to the bin. A tray with room takes any piece. A full one takes only a thirteenth, once. If it's safe but has a plump or heavy loaf, that's in place of its heaviest, and only if the order is then sure. Otherwise it's in place of its lightest, and only if it's heavier. A move that's refused leaves the dough where it was, and nothing rolls or is cut during a pause. A refusal's reason is true of the move and the tray that were chosen. If it was that there's no dough to cut, or that the board is empty or taken, it's kept only while that's so.
+- **The moves.** While the belt runs, any move that's allowed is made. A chop takes all the dough past the knife, a flick puts the whole piece on the chosen tray, and binning adds just that piece to the bin. A tray with room takes any piece. Nothing rolls or is cut during a pause.
+- **The thirteenth** is the only piece that a full tray takes, and there's at most one a day. On a safe tray with a plump or heavy loaf, it replaces the heaviest, and only if that makes the order sure. On any other tray it replaces the lightest, and only if it's heavier.
+- **A refused move** leaves the dough where it was, and its reason is true of the move and the tray that you chose. A reason such as "no dough to cut" or "the board is taken" goes away once it's no longer true.
 - **The oven** takes 10 to 14% off a loaf, to the gram. A tray that's judged safe beforehand passes however it bakes, and one that's judged short fails. A loaf or a tray is judged risky only if the oven's loss could decide it.
-- **The advice.** Rounding never changes which advice is given, or moves a figure by more than 9 g. Every figure is a round ten, except in a range that has no ten in it, and there's never less than 10 g to make up. A loaf that's cut to the rounded advice, or heavier, is never too light. After three loaves that are each safe, such a fourth makes the tray pass. That's so whether you count from the exact weight to aim for or the rounded one. Green is never chosen for the advice of a tray with a loaf that the oven could leave too light.
-- **The inspection.** Each day is baked once, and the step that bakes it never goes past the inspection, however often it's repeated. The inspector weighs the loaves that were on that day's trays, against that day's limits. A tray passes exactly when it has four loaves, and each of them and their total meet its limits. The inspector finds every loaf that's too light, blames none that isn't, and gets the shortfall right.
-- **The fines.** A tray is fined exactly when it fails: £1, and 1p for each 5 g or part that its total is short. That's more than the dough missing from its total would have cost, and more than was saved by not cutting four loaves of the weight to aim for.
+- **Rounding the advice** never changes which advice is given, or moves a figure by more than 9 g. Every figure is a round ten, unless it's in a range with no ten between its exact ends. You're never asked to make up less than 10 g.
+- **Following the advice.** A loaf that's cut as advised, or heavier, is never too light. If the first three loaves are each safe, such a fourth makes the tray pass. You may count "Make up" and "in hand" from the exact weight to aim for or the rounded one: 466 or 470 g for a cob. The advice is never green on a tray with a loaf that could bake too light.
+- **The inspection.** Each day is baked once, and asking to bake again never takes you past the inspection. The inspector weighs the loaves that went into the oven, against that day's limits. A tray passes exactly when it has four loaves, and each of them and their total meet its limits. The inspector finds every loaf that's too light, blames none that isn't, and gets the shortfall right.
+- **The fines.** A tray is fined exactly when it fails: £1, and 1p for each 5 g or part that its total is short. That's more than the dough missing from its total would have cost, and more than you saved by cutting less than four loaves of the exact weight to aim for.
 - **Taking orders.** Each day starts with none. In the morning, choosing a tray takes or drops the order that was offered for it, and changes nothing else. After that the day's orders are fixed, and they're the ones that are settled.
-- **Cutting to an order.** An order that's judged sure is met however the loaves bake, and one that's judged lost is never met with those loaves. A full tray's is judged at risk only if the oven could decide it. A heavy loaf always bakes over the maximum, a plump one may, and no other does. Every order starts open, and stays open, with a range to advise, while you cut within its rounded ranges. The fourth such loaf makes it sure.
+- **Cutting to an order.** An order that's judged sure is met however the loaves bake, and one that's judged lost is never met with those loaves. A full tray's is judged at risk only if the oven could decide it. A heavy loaf always bakes over the maximum, a plump one may, and no other does. Every order starts open, with a range to cut within. While you keep within the ranges, it stays open and gives you another, and the fourth loaf makes it sure.
 - **Settling orders.** The account's payments are for exactly the orders that were taken and met, and its charges are 50p for each that was taken and missed. Every loaf over the maximum is found, and no other. Adding these sums to the profit is only tested.
 - **The closing account.** Each of its five weights is the right one, none is negative, and they add up to the dough that left the mixer. What a passing tray gives away is exactly its weight over the posted total.
 
