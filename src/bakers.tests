@@ -153,14 +153,14 @@ pub fn slices_of(grams: Int) -> List<Slice> {
   List.filled_by(grams.ceil_div(30), index => Slice { grams: min(grams - index * 30, 30) })
 }
 
-// A bench whose loaves have exactly these raw weights, with no dough left over.
-pub fn bench_with(trays: [RawTray; 3]) -> Bench {
+// A bench whose loaves have exactly these raw weights, with only `uncut` left of its rope.
+pub fn bench_with(trays: [RawTray; 3], uncut: [Slice] = []) -> Bench {
   var dough = List<Slice>()
   for tray in trays {
     for grams in tray { dough.append(slices_of(grams)) }
   }
 
-  var bench = Bench(dough)
+  var bench = Bench(dough + uncut)
   for bread in Bread.all {
     for grams in trays[Int(bread)] { cut_slices(edit bench, bread, grams.ceil_div(30)) }
   }

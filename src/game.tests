@@ -1,4 +1,16 @@
-import ./bakers { Baker, monday_morning, morning_of }
+import ./bakers { Baker, RawTray, bench_with, monday_morning, morning_of, orders_for, slices_of }
+import ./order { Tin }
+
+// A Monday with exactly this dozen and these orders, and `piece` grams rolling past the knife.
+pub fn rolling_thirteenth(trays: [RawTray; 3], tins: [Tin?; 3], piece: Int) -> Game {
+  var game = monday_morning(1)
+  game.bench = bench_with(trays, uncut: slices_of(piece) + slices_of(1000))
+  game.orders = orders_for(tins)
+  for tray in 0..3 { game.offers[tray] = game.orders[tray] else game.offers[tray] }
+  game.start_belt()
+  for _ in slices_of(piece) { game.tick() }
+  game
+}
 
 test "every day can be passed at a profit" (seed: u32) {
   game = Baker.exact.play_week(seed)

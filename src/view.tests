@@ -1,7 +1,9 @@
 // These tests play the game through its keys and its screen, with no terminal.
-import ./bakers { Baker, Scene, cut_to, game_at, monday_morning, morning_of }
+import ./bakers { Baker, RawTray, Scene, cut_to, game_at, monday_morning, morning_of }
 import ./bread { Bread }
 import ./day { Day, news }
+import ./game { rolling_thirteenth }
+import ./order { Tin }
 
 type Player { app: App, session: ui.Session }
 
@@ -717,6 +719,41 @@ test "a thirteenth that wouldn't save an order says so, and another can still sa
   player.press("x")
   cut_to(edit player.app.game, :cob, 464)
   expect player.borders()[0] == "Max 440 g: sure" and player.look().contains("a baker's dozen")
+}
+
+// Only the cobs are ordered, and Space would cut a thirteenth of `piece` grams.
+fn with_cobs(cobs: RawTray, tin: Tin, piece: Int) -> Player {
+  trays: [RawTray; 3] = [cobs, [703, 716, 707, 718], [938, 950, 940, 942]]
+  Player(rolling_thirteenth(trays, [tin, none, none], piece))
+}
+
+fn Player.prompt(edit self) -> Text { @look().lines()[12].trim() }
+
+const sure_cobs: RawTray = [473, 472, 466, 474]
+
+test "a sure order refuses a heavy or plump thirteenth, and is paid" {
+  var player = with_cobs(sure_cobs, :snug, piece: each(785, 512))
+  player.press(" ")
+  before = copy player.app.game.bench
+  player.press("1")
+  expect player.borders()[0] == "Max 460 g: sure" and player.app.game.bench == before
+  expect player.prompt().starts_with("That would spoil a sure order.")
+  player.press("\r")
+  expect player.app.game.latest_account().order_payments() == 60
+}
+
+test "a sure order takes a thirteenth that just fits" {
+  var player = with_cobs(sure_cobs, :snug, piece: 511)
+  player.press(" 1")
+  expect player.app.game.bench.tray(:cob) == [473, 472, 511, 474]
+  expect player.borders()[0] == "Max 460 g: sure"
+}
+
+test "a thirteenth that a sure order refused can go to another tray" {
+  var player = with_cobs(sure_cobs, :snug, piece: 785)
+  player.press(" 12")
+  expect player.app.game.bench.tray(:bloomer) == [785, 716, 707, 718]
+  expect player.app.game.bench.tray(:cob) == [473, 472, 466, 474]
 }
 
 test "a sharp eye that takes every order earns a royal appointment" {
