@@ -47,6 +47,10 @@ spec fn is_true_of(refusal: Refusal, game: Game) -> Bool {
   }
 }
 
+spec fn Game.has_sure_order(self, bread: Bread) -> Bool {
+  @order(bread) is some(taken) and taken.is_sure_with(@bench.trays[Int(bread)], @limits(bread))
+}
+
 pub type Game {
   pub readonly seed: u32,
   pub readonly day: Day,
@@ -90,6 +94,18 @@ pub type Game {
   claim every method {
     if @day == old @day and old @stage is not :title | :morning {
       @orders == old @orders and @stage is not :title | :morning
+    }
+  }
+
+  // While an order can still be dropped, its tray is empty.
+  claim every bread: Bread {
+    if @stage is :title | :morning { @bench.trays[Int(bread)].is_empty() }
+  }
+
+  // An order that's sure stays so for the rest of its day, whatever the player does.
+  claim every method {
+    every bread: Bread {
+      if @day == old @day and (old self).has_sure_order(bread) { @has_sure_order(bread) }
     }
   }
 
