@@ -20,6 +20,7 @@
 14. If I cut all four loaves within the advised ranges, the order is sure.
 15. No figure in the advice is more than 9 g from the exact one.
 16. The same seed and the same cuts give me the same loaves, verdicts and money, however the advice is rounded.
+17. Once my order is sure, no move can make it anything else.
 
 ## Other rules
 - The dozen is spread over three trays, with four loaves on each.
@@ -54,5 +55,4 @@
 - An unfilled, ordered tray advises a range, unless that's empty or the order is lost. Before it's rounded to tens, its low end is what the tray lacks of four times the weight to aim for, shared among the loaves to come and rounded up, but at least the lightest safe weight. Its high end is the heaviest loaf that's neither plump nor heavy. It's plain while the order is open, and amber while it's at risk.
 - A range's end may be rounded to below the exact range, but only if that loaf is safe and leaves a range for the next, or a safe total if it's the fourth. Both ends may come to the same ten.
 - A "Safe" tray with a plump or heavy loaf takes a thirteenth only in place of its heaviest loaf, and only if the order is then sure, so one with two such loaves takes none. The prompt mentions this while the thirteenth is rolling out.
-- On any other tray a thirteenth replaces the lightest loaf, even if that spoils a sure order.
 - At the inspection, loaves over the maximum and the order's result come after the tray's usual lines, and aren't a reason for its fine. The tray's bottom border is bare there.

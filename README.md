@@ -33,7 +33,7 @@ The chalk marks are about right for an even rope, so cut sooner where it swells 
 ### Orders
 Each morning offers an order for each tray, on its bottom border. An order sets a maximum for every baked loaf: 120% of the selling weight pays 30p, 115% pays 60p, and 110% pays £1.20. It's met if the tray passes the inspector with no loaf over the maximum. Missing one that you took costs 50p, on top of any fine.
 
-An ordered tray advises a range to cut within, and its border says whether the order is open, sure, at risk or lost. A loaf is marked "plump" if it may bake over the maximum, and "heavy" if it must. On a "Safe" tray with such a loaf, the thirteenth replaces the heaviest instead, provided that makes the order sure.
+An ordered tray advises a range to cut within, and its border says whether the order is open, sure, at risk or lost. A loaf is marked "plump" if it may bake over the maximum, and "heavy" if it must. On a "Safe" tray with such a loaf, the thirteenth replaces the heaviest instead, provided that makes the order sure. A tray whose order is already sure refuses a thirteenth that would be plump or heavy there. The piece stays on the board, and may go to another tray.
 
 ### How the advice is rounded
 Each figure in a tray's advice is rounded to the nearest 10 g, with a 5 going up. A tray with anything to make up asks for at least 10 g. The advice has to stay safe to follow, so there are two exceptions:
@@ -54,7 +54,8 @@ These rules are proved:
 - **The dough.** Every batch has at least 12 kg. After any moves, the dough on the trays, in the bin and on the bench is exactly the dough that left the mixer.
 - **The belt.** While it runs, each beat moves it by one slice until the rope ends, whatever is on the board or was refused.
 - **The moves.** While the belt runs, any move that's allowed is made. A chop takes all the dough past the knife, a flick puts the whole piece on the chosen tray, and binning adds just that piece to the bin. A tray with room takes any piece. Nothing rolls or is cut during a pause.
-- **The thirteenth** is the only piece that a full tray takes, and there's at most one a day. On a safe tray with a plump or heavy loaf, it replaces the heaviest, and only if that makes the order sure. On any other tray it replaces the lightest, and only if it's heavier.
+- **The thirteenth** is the only piece that a full tray takes, and there's at most one a day. On a safe tray with a plump or heavy loaf, it replaces the heaviest, and only if that makes the order sure. On any other tray it replaces the lightest, and only if it's heavier. A tray whose order is sure refuses a plump or heavy one.
+- **A sure order** stays sure for the rest of its day, whatever moves you make.
 - **A refused move** leaves the dough where it was, and its reason is true of the move and the tray that you chose. A reason such as "no dough to cut" or "the board is taken" goes away once it's no longer true.
 - **The oven** takes 10 to 14% off a loaf, to the gram. A tray that's judged safe beforehand passes however it bakes, and one that's judged short fails. A loaf or a tray is judged risky only if the oven's loss could decide it.
 - **Rounding the advice** never changes which advice is given, or moves a figure by more than 9 g. Every figure is a round ten, unless it's in a range with no ten between its exact ends. You're never asked to make up less than 10 g.

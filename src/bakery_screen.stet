@@ -66,6 +66,7 @@ table explain(refusal: Refusal) -> Str {
   :tray_full      => "That tray is full."
   :no_heavier     => "That's no heavier than the tray's lightest. X bins it."
   :order_not_sure => "That wouldn't make the order sure."
+  :spoils_order   => "That would spoil a sure order."
 }
 
 fn tally_line(game: Game) -> Text {

@@ -95,6 +95,7 @@ pub type Refusal =
   | tray_full
   | no_heavier
   | order_not_sure
+  | spoils_order
 
 // Cuts off all the dough that has passed the knife.
 pub fn Bench.chop(edit self) {
@@ -147,6 +148,11 @@ spec fn could_make_sure(tray: [Int], piece: Int, limits: Limits, order: Order?) 
   }
 }
 
+// Whether the tray's order is sure, and the piece would be plump or heavy there.
+spec fn would_spoil(tray: [Int], piece: Int, limits: Limits, order: Order?) -> Bool {
+  order is some(taken) and taken.is_sure_with(tray, limits) and not taken.always_fits([piece])
+}
+
 // A tray with room takes any piece. A full one takes only a thirteenth that's an improvement.
 pub spec fn takes_piece(bench: Bench, bread: Bread, limits: Limits, order: Order?) -> Bool {
   tray = bench.trays[Int(bread)]
@@ -154,7 +160,7 @@ pub spec fn takes_piece(bench: Bench, bread: Bread, limits: Limits, order: Order
   is_improvement = if gives_up_heaviest(tray, limits, order) {
     could_make_sure(tray, piece, limits, order)
   } else {
-    tray.any(grams => grams < piece)
+    tray.any(grams => grams < piece) and not would_spoil(tray, piece, limits, order)
   }
 
   not bench.board.is_empty() and (tray.size < 4 or (may_replace(bench) and is_improvement))
@@ -205,6 +211,7 @@ pub spec fn Refusal.explains_flick(
     :no_heavier => is_thirteenth and not is_for_order and tray.all(grams => grams >= piece)
     :order_not_sure =>
       is_thirteenth and is_for_order and not could_make_sure(tray, piece, limits, order)
+    :spoils_order => is_thirteenth and would_spoil(tray, piece, limits, order)
     :nothing_to_cut | :board_taken => false
   }
 }
@@ -245,6 +252,10 @@ fn place_for_thirteenth(tray: [Size], piece: Size, limits: Limits, order: Order?
     swapped[heaviest] = piece
     if taken.prospect(swapped, limits) is not :sure { fail Refusal.order_not_sure }
     return heaviest
+  }
+
+  if order?.prospect(tray, limits) == :sure and order?.fit(piece) != :fits {
+    fail Refusal.spoils_order
   }
 
   lightest = tray.find_min_by(grams => grams) else panic("a full tray has a lightest loaf")

@@ -132,11 +132,12 @@ test "a thirteenth replaces the lightest loaf of an ordered tray that isn't safe
   expect bench.tray(:cob) == [470, 530, 466, 466] and bench.tight_cobs() == :lost
 }
 
-test "a thirteenth replaces the lightest loaf of a sure order, even if that spoils it" {
-  var bench = with_thirteenth([470, 466, 470, 470], 530)
+test "a sure order refuses a plump or heavy thirteenth, which stays on the board" {
+  var bench = with_thirteenth([470, 466, 470, 470], each(489, 530))
   expect bench.tight_cobs() == :sure
-  bench.flick_to(:cob, :tight)
-  expect bench.tray(:cob) == [470, 530, 470, 470] and bench.tight_cobs() == :lost
+  before = copy bench
+  expect bench.flick_to(:cob, :tight) fails :spoils_order
+  expect bench == before
 }
 
 type Move = roll(u8) | chop | flick(Bread, Tin?) | scrap

@@ -41,7 +41,7 @@ spec fn is_true_of(refusal: Refusal, game: Game) -> Bool {
       bench.trays[Int(bread)].size == 4
         and bench.trays[Int(bread)].all(grams => grams >= grams_in(bench.board))
     }
-    :order_not_sure => any bread: Bread {
+    :order_not_sure | :spoils_order => any bread: Bread {
       refusal.explains_flick(bench, bread, game.limits(bread), game.order(bread))
     }
   }

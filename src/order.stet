@@ -77,7 +77,7 @@ spec fn always_passes(raw: [Int], limits: Limits) -> Bool {
 }
 
 // Whether no loaf is over the maximum even if the oven takes only 10% off it.
-spec fn Order.always_fits(self, raw: [Int]) -> Bool {
+pub spec fn Order.always_fits(self, raw: [Int]) -> Bool {
   every grams in raw { grams - grams * 10 / 100 <= @maximum }
 }
 
