@@ -5,7 +5,7 @@ import ./day { Day, news }
 import ./game { rolling_thirteenth }
 import ./order { Tin }
 
-type Player { app: App, session: ui.Session }
+type Player { app: App, session: ui.Session, size: (Int, Int) = (80, 24) }
 
 fn Player.new(take game: Game) -> Player {
   var player = Player { app: App { game }, session: ui.Session.new((80, 24)) }
@@ -28,9 +28,15 @@ fn Player.press(edit self, keys: Str) {
 
   // A Session takes no more keys once it's suspended, so a new one stands in for `fg`.
   if keys.ends_with(ctrl_z) and not @session.has_quit() {
-    @session = ui.Session.new((80, 24))
+    @session = ui.Session.new(@size)
     _ = @look()
   }
+}
+
+fn Player.resize(edit self, size: (Int, Int)) {
+  @size = size
+  @session.resize(size)
+  _ = @look()
 }
 
 fn Player.wait(edit self, beats: Int) {
@@ -321,10 +327,51 @@ test "a terminal that's too small pauses the game" {
   expect player.app.game.stage is :paused and player.app.game.bench.slices_past_knife() == 3
 }
 
-test "Q still quits when the terminal is too small" {
-  var player = rolling_for(3)
-  player.session.resize((40, 10))
+// All that's on the screen, however it's wrapped.
+fn Player.read_all(edit self) -> Text { @look().words().list().join(" ") }
+
+const week_is_waiting = "The bakery needs 80 columns and 24 rows. Your week is waiting. Q quits."
+
+test "in a terminal that's too small, Q asks before it ends the week" {
+  var player = Player(game_at(each(Scene.all), :monday))
+  player.resize((79, 24))
+  player.press("q")
+  expect not player.session.has_quit() and player.read_all() == question
+  player.press("qy")
+  expect not player.session.has_quit() and player.read_all() == week_is_waiting
+  player.press(each("qy", "QY"))
+  expect player.session.has_quit()
+}
+
+test "in a terminal that's too small, one Q quits at the title and at the week's book" {
+  var player = Player(each(Game(1), Baker.exact.play_week(1)))
+  before = copy player.app.game
+  player.resize(each((79, 24), (40, 10)))
+  player.press("nr\r")
+  expect player.app.game == before
+  expect player.read_all() == "The bakery needs 80 columns and 24 rows. Q quits."
   player.press(each("q", "Q"))
+  expect player.session.has_quit()
+}
+
+test "the question stays up when the terminal grows, and Space only puts it away" {
+  var player = rolling_for(3)
+  player.resize((79, 24))
+  player.press("q")
+  player.resize((80, 24))
+  expect not player.session.has_quit() and player.bottom_line() == question
+  player.press(" ")
+  player.wait(5)
+  expect player.bottom_line() != question and player.app.game.stage is :paused
+  expect player.app.game.bench.slices_past_knife() == 3
+}
+
+test "the question stays up when the terminal shrinks, and Y quits" {
+  var player = rolling_for(3)
+  player.press("q")
+  player.resize((40, 10))
+  expect player.read_all() == question
+  player.press("y")
   expect player.session.has_quit()
 }
 
