@@ -375,6 +375,55 @@ test "the question stays up when the terminal shrinks, and Y quits" {
   expect player.session.has_quit()
 }
 
+table Window | columns: Int | rows: Int | fits: Bool {
+  exact      | 80           | 24        | true
+  large      | 100          | 30        | true
+  narrow     | 79           | 24        | false
+  low        | 80           | 23        | false
+  small      | 40           | 10        | false
+  one_cell   | 1            | 1         | false
+  no_columns | 0            | 24        | false
+  no_rows    | 80           | 0         | false
+}
+
+test "at any size, and through any resize, a week ends by key only after Q and then Y" (
+  scene: Scene,
+  steps: List<(Window?, AnyKey)>,
+) {
+  var player = Player(game_at(scene, :monday)), window = Window.exact, was_asked = false
+  for (resized, key) in steps {
+    window = resized else window
+    player.resize((window.columns, window.rows))
+    if window.columns > 1 and window.rows > 1 {
+      expect player.read_all().contains(question) == was_asked
+    }
+
+    before = copy player.app.game
+    var paused = copy before
+    paused.pause()
+    player.press(key.bytes())
+    letter = key.bytes().lower_ascii()
+    expect player.session.has_quit() == (was_asked and letter == "y")
+    if player.session.has_quit() { return }
+
+    // A game that can't be seen can't be played.
+    if not window.fits {
+      expect player.app.game == before or player.app.game == paused
+    }
+
+    if was_asked or letter == "q" { expect player.app.game == paused }
+    was_asked = not was_asked and letter == "q"
+  }
+}
+
+test "Ctrl-C, or Q and then Y, quits at any size" {
+  var player = rolling_for(3)
+  window = each(Window.all)
+  player.resize((window.columns, window.rows))
+  player.press(each("\x03", "q\x03", "qy"))
+  expect player.session.has_quit()
+}
+
 test "a screen of any size can be drawn" (columns: u8, rows: u8) {
   var player = rolling_for(0)
   player.session.resize((Int(columns), Int(rows)))
