@@ -12,7 +12,7 @@
 6. The closing account has every gram in it, including those that I gave away.
 7. Every batch has enough dough to pass all three trays at a profit.
 8. A loaf that I cut as a tray advises is never too light, and if it's the fourth, neither is the total.
-9. While the game fits my terminal, a week that's under way ends early by key only after Q and then Y, or by Ctrl-C.
+9. In a terminal of any size, a week that's under way ends early by key only after Q and then Y, or by Ctrl-C.
 10. However long I hold Enter, it never takes me past an inspection.
 11. No tray with a risky or light loaf shows its advice in green.
 12. I'm paid for exactly the orders that I took and met, and charged for exactly those that I took and missed.
@@ -42,7 +42,8 @@
 - The dough that starts the day on the belt has no bubbles, so each one is seen leaving the mixer.
 - The chalk marks are only about right. An even rope reaches the cob's at 460 g, against an aim of 466 g, and one column further would cost more in dough than it saves in fines.
 - A player may study a rope that's standing still, but a pause hides it. A terminal that becomes too small pauses the game, and so does Ctrl-Z.
-- Q quits at once at the title, at the week's book and when the terminal is too small.
+- Q quits at once at the title and at the week's book.
+- A terminal that's too small says "Your week is waiting" during a week, and no key plays the game there. "Give up the week?" takes that message's place, and stays up through any resize.
 - A key that puts away "Give up the week?" does nothing else in the game, so a belt that Q paused stays paused. Ctrl-C still quits there, Ctrl-Z still suspends and Ctrl-L still redraws.
 - The week's rank goes by its profit, with steps at £0, £8, £12, £19 and £24. A loss doesn't end the week early.
 - Nothing is saved. A new week uses the next seed.

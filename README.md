@@ -69,7 +69,7 @@ These rules are proved:
 
 ## What's only tested
 - All that's drawn. That includes posting the limits that the inspector uses, printing the advice in its color, the "at risk" heading, the offers, an order's marks, border and lines at the inspection, the words for a refusal, the tally and the weights behind a failure, the week's book, and a rope whose picture matches its bulk and lines up with the knife and the chalk marks.
-- The keys: which move or step each one asks for, that only Space leaves the inspection, that Ctrl-Z pauses, and that no keys end a week but Q and then Y, or Ctrl-C, while the game fits the terminal.
+- The keys: which move or step each one asks for, that only Space leaves the inspection, that Ctrl-Z pauses, and that no keys end a week but Q and then Y, or Ctrl-C, in a terminal of any size.
 - That the beats come on time, and when the belt starts or stops or a stage ends.
 - The numbers for each day and kind of bread: limits, prices, belt speed, lumps and bubbles.
 - The orders' maximums and payments, how they're dealt, that a range is as wide as it should be, and when an unfilled tray's order stops being open, or is lost and not just at risk.

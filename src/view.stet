@@ -15,9 +15,10 @@ pub data App { game: Game, motion: Motion? = none, is_asking_to_quit: Bool = fal
 // This runs again after every key or timer, so it changes the state only inside a handler.
 pub fn show(edit app: App) {
   ui.with_size((columns, rows) => {
-    if columns < paint.width or rows < paint.height { return ask_for_room(edit app) }
+    fits = columns >= paint.width and rows >= paint.height
+    ui.intercept_keys(event => event is :key(key, mods) and handle_key(edit app, key, mods, fits))
+    if not fits { return ask_for_room(edit app) }
 
-    ui.intercept_keys(event => event is :key(key, mods) and handle_key(edit app, key, mods))
     if app.game.stage is :rolling and ui.every("belt", app.game.day.beat) { app.game.tick() }
     if app.motion is some(moving) and ui.every("motion", motion.frame_time) {
       app.motion = moving.next()
@@ -30,20 +31,41 @@ pub fn show(edit app: App) {
   })
 }
 
+const quit_question = "Give up the week? Y quits, and any other key stays."
+
+fn is_under_way(game: Game) -> Bool { game.stage is not :title | :week_over }
+
 fn ask_for_room(edit app: App) {
-  ui.text("The bakery needs {paint.width} columns and {paint.height} rows. Q quits.")
+  if app.is_asking_to_quit {
+    ui.text(quit_question)
+  } else {
+    waiting = if is_under_way(app.game) { " Your week is waiting." } else { "" }
+    ui.text("The bakery needs {paint.width} columns and {paint.height} rows.{waiting} Q quits.")
+  }
+
   if app.game.stage is :rolling and ui.after("pause", 1ms) { app.game.pause() }
-  if ui.is_pressed(:char('q')) or ui.is_pressed(:char('Q')) { ui.quit() }
 }
 
 // Returns whether the key is used up. Ctrl-C, Ctrl-Z and Ctrl-L have to go on to term_ui.
-fn handle_key(edit app: App, key: Key, mods: Mods) -> Bool {
+// Quitting works the same at any size, but the game is played only while it `fits` the terminal.
+fn handle_key(edit app: App, key: Key, mods: Mods, fits: Bool) -> Bool {
   is_answer = replace(edit app.is_asking_to_quit, false)
   if key is :char('z') and mods is :ctrl { app.game.pause() }
   if mods is not :plain { return false }
-  if not is_answer { return press(edit app, key) }
 
-  if key is :char('y' | 'Y') { ui.quit() }
+  match key {
+    :char('y' | 'Y') if is_answer => ui.quit()
+    _ if is_answer => {}
+
+    // Q is next to 1 and 2, so one slip of a finger mustn't end the week.
+    :char('q' | 'Q') if is_under_way(app.game) => {
+      app.game.pause()
+      app.is_asking_to_quit = true
+    }
+    :char('q' | 'Q') => ui.quit()
+    else => return fits and press(edit app, key)
+  }
+
   true
 }
 
@@ -64,13 +86,6 @@ fn press(edit app: App, key: Key) -> Bool {
     :enter => app.game.advance()
     :char('r' | 'R') if is_over => app.game = Game(app.game.seed)
     :char('n' | 'N') if is_over => app.game = Game(app.game.seed +% 1)
-    :char('q' | 'Q') if app.game.stage is :title | :week_over => ui.quit()
-
-    // Q is next to 1 and 2, so one slip of a finger mustn't end the week.
-    :char('q' | 'Q') => {
-      app.game.pause()
-      app.is_asking_to_quit = true
-    }
     else => return false
   }
 
@@ -103,7 +118,7 @@ fn screen(app: App) -> Frame {
     :week_over => week_screens.draw_summary(edit frame, game)
   }
 
-  if game.stage is not :title | :week_over { week_screens.draw_header(edit frame, game) }
+  if is_under_way(game) { week_screens.draw_header(edit frame, game) }
   (text, style) = bottom_line(app)
   paint.centered(edit frame, paint.height - 1, text, style)
   frame
@@ -111,7 +126,7 @@ fn screen(app: App) -> Frame {
 
 fn bottom_line(app: App) -> (Text, Style) {
   if app.is_asking_to_quit {
-    ("Give up the week? Y quits, and any other key stays.", paint.doubtful)
+    (quit_question, paint.doubtful)
   } else {
     (key_help(app.game.stage), paint.steel)
   }
