@@ -233,7 +233,7 @@ test "an ordered tray's marks, order and advice follow its loaves" {
     ([430], "", "open", "Cut 480 to 480 g", paint.plain),
     ([488, 488, 488], "", "open", "Cut 420 to 480 g", paint.plain),
     ([466, 466, 444], "", "open", "Cut 488 to 488 g", paint.plain),
-    ([466, 466, 443], "", "at risk", "Make up 20 g", paint.doubtful),
+    ([466, 466, 443], "", "at risk", "Make up 20 g (plump)", paint.doubtful),
     ([489], "plump", "at risk", "Cut 460 to 480 g", paint.doubtful),
     ([511], "plump", "at risk", "Cut 450 to 480 g", paint.doubtful),
     ([512], "heavy", "lost", "40 g in hand", paint.good),
@@ -315,4 +315,26 @@ test "four loaves that are cut within the ranges on the screen make the order su
   }
 
   expect marks_and_border(bread, raw, day, order).1.ends_with(": sure")
+}
+
+test "what to make up comes with a warning if that loaf would endanger the order" {
+  cases: List<(Day, Bread, Tin?, List<Size>, Str)> = [
+    (:friday, :cob, :tight, [466, 466, 421], "Make up 50 g (heavy)"),
+    (:friday, :cob, :tight, [466, 466, 440], "Make up 30 g (plump)"),
+    (:monday, :cob, :tight, [380, 384, 375], "Make up 260 g (heavy)"),
+    (:friday, :cob, none, [466, 466, 421], "Make up 50 g"),
+    (:monday, :cob, :tight, [380, 520], "Make up 30 g"),            // the order is lost already
+    (:monday, :farmhouse, :snug, [931, 931, 839], "Make up 90 g"),  // 1,021 g fits
+  ]
+
+  for (day, bread, tin, raw, advice) in cases {
+    tray = drawn(bread, raw, day, tin?.order_for(bread))
+    expect tray.advice == advice and tray.advice_style == paint.doubtful
+  }
+}
+
+test "the longest warning fits inside its tray" {
+  var frame = Frame.new((26, 9))
+  draw_raw(edit frame, 0, :cob, [380, 384, 375], Bread.cob.limits(Day.monday.lightest), tight_cobs)
+  expect frame.text().lines()[status_row] == "│ Make up 260 g (heavy)  │"
 }
