@@ -176,10 +176,11 @@ test "a tray's heading and the color of its advice follow its worst loaf" (
   }
 }
 
-// What a player who reads the advice would cut next. It's none if the advice has no weight in it.
-fn next_cut(raw: [Size], limits: Limits, aim: Int) -> Int? {
-  text = advice_line(raw, limits, none).0.replace(",", "")
+// The most that a player who reads the advice would cut next, or none if it gives no weight.
+fn next_cut(raw: [Size], limits: Limits, aim: Int, order: Order? = none) -> Int? {
+  text = advice_line(raw, limits, order).0.replace(",", "")
   match text.words().list()[..] {
+    ["Cut", _, "to", grams, ..] => grams.to_int()
     ["Aim", "for", grams, ..] | ["Cut", "at", "least", grams, ..] => grams.to_int()
     ["Make", "up", grams, ..] => aim + try grams.to_int()
     [grams, "g", "in", "hand"] => aim - try grams.to_int()
@@ -337,4 +338,30 @@ test "the longest warning fits inside its tray" {
   var frame = Frame.new((26, 9))
   draw_raw(edit frame, 0, :cob, [380, 384, 375], Bread.cob.limits(Day.monday.lightest), tight_cobs)
   expect frame.text().lines()[status_row] == "│ Make up 260 g (heavy)  │"
+}
+
+// How far a loaf is from the aim, in grams. Most of these leave an order some chance.
+type NearMiss = Int where -120 <= it <= 60
+type NearMisses = List<NearMiss> where it.size <= 2
+
+test "while an order isn't lost, the advice warns of just the mark that its loaf would get" (
+  day: Day,
+  bread: Bread,
+  tin: Tin,
+  misses: NearMisses,
+) {
+  (limits, order) = (bread.limits(day.lightest), tin.order_for(bread))
+  aim = [470, 700, 931][Int(bread)]
+  for last_miss in -220..=200 {
+    var raw: List<Size> = misses.map(miss => Size(aim + miss))
+    raw.push(aim + last_miss)
+    next = next_cut(raw, limits, aim, order) else continue
+    mark = loaf_remark(next, limits, order).0
+    advice = advice_line(raw, limits, order).0
+    if mark is "plump" | "heavy" and order.prospect(raw, limits) is not :lost {
+      expect advice.ends_with(" g ({mark})") and advice.size <= text_width
+    } else {
+      expect not advice.contains("(")
+    }
+  }
 }
