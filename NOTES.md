@@ -21,6 +21,7 @@
 15. No figure in the advice is more than 9 g from the exact one.
 16. The same seed and the same cuts give me the same loaves, verdicts and money, however the advice is rounded.
 17. Once my order is sure, no move can make it anything else.
+18. While my order isn't lost, a loaf that I cut exactly as advised is plump or heavy only if the advice warned me.
 
 ## Other rules
 - The dozen is spread over three trays, with four loaves on each.

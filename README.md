@@ -33,7 +33,11 @@ The chalk marks are about right for an even rope, so cut sooner where it swells 
 ### Orders
 Each morning offers an order for each tray, on its bottom border. An order sets a maximum for every baked loaf: 120% of the selling weight pays 30p, 115% pays 60p, and 110% pays £1.20. It's met if the tray passes the inspector with no loaf over the maximum. Missing one that you took costs 50p, on top of any fine.
 
-An ordered tray advises a range to cut within, and its border says whether the order is open, sure, at risk or lost. A loaf is marked "plump" if it may bake over the maximum, and "heavy" if it must. On a "Safe" tray with such a loaf, the thirteenth replaces the heaviest instead, provided that makes the order sure. A tray whose order is already sure refuses a thirteenth that would be plump or heavy there. The piece stays on the board, and may go to another tray.
+An ordered tray advises a range to cut within, and its border says whether the order is open, sure, at risk or lost. A loaf is marked "plump" if it may bake over the maximum, and "heavy" if it must.
+
+A tray that's too far behind to have a range says what to make up instead, to keep its total safe. Unless the order is already lost, it warns you if that loaf would be plump or heavy, as in "Make up 50 g (heavy)". That loaf is counted as the figure plus 470 g for a cob, 700 g for a bloomer or 931 g for a farmhouse.
+
+On a "Safe" tray with such a loaf, the thirteenth replaces the heaviest instead, provided that makes the order sure. A tray whose order is already sure refuses a thirteenth that would be plump or heavy there. The piece stays on the board, and may go to another tray.
 
 ### How the advice is rounded
 Each figure in a tray's advice is rounded to the nearest 10 g, with a 5 going up. A tray with anything to make up asks for at least 10 g. The advice has to stay safe to follow, so there are two exceptions:

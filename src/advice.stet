@@ -2,7 +2,7 @@
 import ./bread { Bread }
 import ./day { Day }
 import ./inspector { Limits, loaves_per_tray }
-import ./order { CutRange, Order, Tin }
+import ./order { CutRange, Fit, Order, Tin }
 import ./oven { Outlook, grams_ahead, loaf_outlook, safe_cut, tray_outlook }
 
 pub type Advice =
@@ -162,6 +162,16 @@ pub fn is_at_risk(raw: [Size], limits: Limits) -> Bool {
   raw.size < loaves_per_tray
     and raw.any(grams => loaf_outlook(grams, limits) is :risky)
     and not raw.any(grams => loaf_outlook(grams, limits) is :short)
+}
+
+// The mark that a loaf which makes up `grams` would get, if it has one and the order isn't lost.
+pub fn make_up_warning(grams: Int, raw: [Size], limits: Limits, order: Order?) -> Fit? {
+  taken = try order
+  if taken.prospect(raw, limits) is :lost { return none }
+
+  // A baker may count from the exact aim or from the rounded one, so allow for the heavier.
+  fit = taken.fit(max(safe_cut(limits), nearest_ten(safe_cut(limits))) + grams)
+  if fit is :fits { none } else { fit }
 }
 
 pub proof fn single_figures_are_tens(raw: [Size], day: Day, bread: Bread, order: Order?) {

@@ -1,7 +1,7 @@
 // The three trays, side by side, each with its posted limits.
 import extra/tui { Frame, Style }
 import ./account { BakedTray }
-import ./advice { advise, is_at_risk }
+import ./advice { advise, is_at_risk, make_up_warning }
 import ./bread { Bread }
 import ./inspector { Limits, loaves_per_tray }
 import ./order { Order, Prospect }
@@ -112,7 +112,10 @@ fn advice_line(raw: [Size], limits: Limits, order: Order?) -> (Text, Style) {
   ahead_style = if is_at_risk(raw, limits) { paint.doubtful } else { paint.good }
   match advise(raw, limits, order) {
     :aim_for(grams) => ("Aim for {paint.grams(grams)} raw", paint.plain)
-    :make_up(grams) => ("Make up {paint.grams(grams)}", paint.doubtful)
+    :make_up(grams) => {
+      warning = make_up_warning(grams, raw, limits, order).map(fit => " ({fit.name})") else ""
+      ("Make up {paint.grams(grams)}{warning}", paint.doubtful)
+    }
     :in_hand(grams) => ("{paint.grams(grams)} in hand", ahead_style)
     :cut_at_least(grams) => ("Cut at least {paint.grams(grams)}", ahead_style)
     :cut_between(range) => {
