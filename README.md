@@ -68,6 +68,7 @@ These rules are proved:
 - **The fines.** A tray is fined exactly when it fails: £1, and 1p for each 5 g or part that its total is short. That's more than the dough missing from its total would have cost, and more than you saved by cutting less than four loaves of the exact weight to aim for.
 - **Taking orders.** Each day starts with none. In the morning, choosing a tray takes or drops the order that was offered for it, and changes nothing else. After that the day's orders are fixed, and they're the ones that are settled.
 - **Cutting to an order.** An order that's judged sure is met however the loaves bake, and one that's judged lost is never met with those loaves. A full tray's is judged at risk only if the oven could decide it. A heavy loaf always bakes over the maximum, a plump one may, and no other does. Every order starts open, with a range to cut within. While you keep within the ranges, it stays open and gives you another, and the fourth loaf makes it sure.
+- **Advice on an order that isn't lost.** An unfilled tray gives a range or says what to make up. No loaf in the range is plump or heavy. Nor is the loaf that makes up the figure, counted from either aim, unless the game finds a warning for it, which is then the heavier loaf's mark. Printing that warning is only tested.
 - **Settling orders.** The account's payments are for exactly the orders that were taken and met, and its charges are 50p for each that was taken and missed. Every loaf over the maximum is found, and no other. Adding these sums to the profit is only tested.
 - **The closing account.** Each of its five weights is the right one, none is negative, and they add up to the dough that left the mixer. What a passing tray gives away is exactly its weight over the posted total.
 

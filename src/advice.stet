@@ -165,7 +165,21 @@ pub fn is_at_risk(raw: [Size], limits: Limits) -> Bool {
 }
 
 // The mark that a loaf which makes up `grams` would get, if it has one and the order isn't lost.
-pub fn make_up_warning(grams: Int, raw: [Size], limits: Limits, order: Order?) -> Fit? {
+pub fn make_up_warning(grams: Size, raw: [Size], limits: Limits, order: Order?) -> Fit? {
+  // The loaf fits if there's no warning, whichever of the two aims it's counted from.
+  claim every bread: Bread {
+    if limits.total == bread.grams * 4 and order is some(taken) {
+      heavier = [470, 700, 931][Int(bread)] + grams
+      if taken.prospect(raw, limits) is :lost {
+        result is none
+      } else if result is some(warning) {
+        warning is not :fits and taken.fit(heavier) == warning
+      } else {
+        every next: Size { next > heavier or taken.fit(next) is :fits }
+      }
+    }
+  }
+
   taken = try order
   if taken.prospect(raw, limits) is :lost { return none }
 
@@ -270,4 +284,16 @@ pub proof fn following_a_range_stays_open(raw: [Size], limits: Limits, order: Or
   require advise(raw[..raw.size - 1], limits, order).has_in_range(raw[raw.size - 1])
 
   claim order.prospect(raw, limits) is :open and advise(raw, limits, order) is :cut_between(_)
+}
+
+// While an order isn't lost, the only weights that are advised are a range and what to make up.
+pub proof fn live_order_gets_range_or_make_up(raw: [Size], day: Day, bread: Bread, tin: Tin) {
+  require raw.size <= 4
+  require tin.order_for(bread).prospect(raw, bread.limits(day.lightest)) is not :lost
+
+  claim advise(raw, bread.limits(day.lightest), tin.order_for(bread)) is :cut_between(_)
+      | :make_up(_)
+      | :full(_) by {
+    cases raw.size
+  }
 }
