@@ -18,6 +18,8 @@ fn Player.look(edit self) -> Text {
   @session.render((edit provider) => with ui.View = edit provider { show(edit app) }).text()
 }
 
+fn Player.prompt(edit self) -> Text { @look().lines()[12].trim() }
+
 fn Player.bottom_line(edit self) -> Text { @look().lines()[23].trim() }
 
 const ctrl_z = "\x1a"
@@ -631,6 +633,8 @@ test "a thirteenth loaf rescues a tray that would have failed" {
   expect player.look().count("PASS") == 3
 }
 
+const ways_out = "Enter bakes and saves it. X wastes it."
+
 test "a thirteenth loaf can be binned, tried again and given up" {
   var player = Player(monday_morning(1))
   player.cut_dozen(:exact)
@@ -640,7 +644,7 @@ test "a thirteenth loaf can be binned, tried again and given up" {
   player.wait(2)
   expect player.look().contains("Enter bakes without it.")
   player.press(" 1")
-  expect player.look().contains("no heavier than the tray's lightest. X bins it. Enter bakes.")
+  expect player.prompt() == "That's no heavier than the lightest. {ways_out}"
   player.press("\r")
   expect player.look().count("PASS") == 3
 
@@ -811,7 +815,7 @@ test "a thirteenth that wouldn't save an order says so, and another can still sa
   player.wait(40)
   player.press(" 1")
   player.wait(1)
-  expect player.look().contains("That wouldn't make the order sure.")
+  expect player.prompt() == "That wouldn't make the order sure. {ways_out}"
   player.press("x")
   cut_to(edit player.app.game, :cob, 464)
   expect player.borders()[0] == "Max 440 g: sure" and player.look().contains("a baker's dozen")
@@ -823,8 +827,6 @@ fn with_cobs(cobs: RawTray, tin: Tin, piece: Int) -> Player {
   Player(rolling_thirteenth(trays, [tin, none, none], piece))
 }
 
-fn Player.prompt(edit self) -> Text { @look().lines()[12].trim() }
-
 const sure_cobs: RawTray = [473, 472, 466, 474]
 
 test "a sure order refuses a heavy or plump thirteenth, and is paid" {
@@ -833,7 +835,7 @@ test "a sure order refuses a heavy or plump thirteenth, and is paid" {
   before = copy player.app.game.bench
   player.press("1")
   expect player.borders()[0] == "Max 460 g: sure" and player.app.game.bench == before
-  expect player.prompt().starts_with("That would spoil a sure order.")
+  expect player.prompt() == "That would spoil a sure order. {ways_out}"
   player.press("\r")
   expect player.app.game.latest_account().order_payments() == 60
 }
@@ -850,6 +852,23 @@ test "a thirteenth that a sure order refused can go to another tray" {
   player.press(" 12")
   expect player.app.game.bench.tray(:bloomer) == [785, 716, 707, 718]
   expect player.app.game.bench.tray(:cob) == [473, 472, 466, 474]
+}
+
+test "a thirteenth that's too light is saved by Enter and wasted by X, as I'm told" {
+  var player = with_cobs(sure_cobs, :snug, piece: 882)
+  player.press(" 3")
+  expect player.prompt() == "That's no heavier than the lightest. {ways_out}"
+  (keys, bin) = each(("\r ", "0 g £0.00"), ("x\r ", "882 g -£0.88"))
+  player.press(keys)
+  expect player.read_all().contains("Scraps in the bin {bin}")
+}
+
+test "the other refusals after the dozen just add that Enter bakes" {
+  var player = with_cobs(sure_cobs, :snug, piece: 882)
+  player.press("1")
+  expect player.prompt() == "Chop a piece first, with Space. Enter bakes."
+  player.press("  ")
+  expect player.prompt() == "Flick that piece first: 1, 2, 3, or X for the bin. Enter bakes."
 }
 
 test "a sharp eye that takes every order earns a royal appointment" {
