@@ -1,5 +1,5 @@
 // These tests play the game through its keys and its screen, with no terminal.
-import ./bakers { Baker, RawTray, Scene, cut_to, game_at, monday_morning, morning_of }
+import ./bakers { Baker, RawLoaf, RawTray, Scene, cut_to, game_at, monday_morning, morning_of }
 import ./bread { Bread }
 import ./day { Day, news }
 import ./game { rolling_thirteenth }
@@ -821,13 +821,15 @@ test "a thirteenth that wouldn't save an order says so, and another can still sa
   expect player.borders()[0] == "Max 440 g: sure" and player.look().contains("a baker's dozen")
 }
 
+const sure_cobs: RawTray = [473, 472, 466, 474]
+const safe_bloomers: RawTray = [703, 716, 707, 718]
+const safe_farmhouses: RawTray = [938, 950, 940, 942]
+
 // Only the cobs are ordered, and Space would cut a thirteenth of `piece` grams.
 fn with_cobs(cobs: RawTray, tin: Tin, piece: Int) -> Player {
-  trays: [RawTray; 3] = [cobs, [703, 716, 707, 718], [938, 950, 940, 942]]
+  trays: [RawTray; 3] = [cobs, safe_bloomers, safe_farmhouses]
   Player(rolling_thirteenth(trays, [tin, none, none], piece))
 }
-
-const sure_cobs: RawTray = [473, 472, 466, 474]
 
 test "a sure order refuses a heavy or plump thirteenth, and is paid" {
   var player = with_cobs(sure_cobs, :snug, piece: each(785, 512))
@@ -869,6 +871,38 @@ test "the other refusals after the dozen just add that Enter bakes" {
   expect player.prompt() == "Chop a piece first, with Space. Enter bakes."
   player.press("  ")
   expect player.prompt() == "Flick that piece first: 1, 2, 3, or X for the bin. Enter bakes."
+}
+
+// A dozen in which only one tray may be ordered, and has loaves of these shares.
+fn with_shares(bread: Bread, shares: [Share; 4], tin: Tin?, piece: Int) -> Game {
+  var trays: [RawTray; 3] = [sure_cobs, safe_bloomers, safe_farmhouses], tins: [Tin?; 3] = [none; 3]
+  trays[Int(bread)] = shares.map(share => RawLoaf(bread.grams * share / 100))
+  tins[Int(bread)] = tin
+  rolling_thirteenth(trays, tins, piece)
+}
+
+test "any tray that refuses a thirteenth says truly which way out is free" (
+  bread: Bread,
+  shares: [Share; 4],
+  piece_share: Share,
+  tin: Tin?,
+) {
+  piece = bread.grams * piece_share / 100
+
+  // Few drawn trays have a sure order, so try one that does as well.
+  for loaves in [shares, [118; 4]] {
+    var player = Player(with_shares(bread, loaves, tin, piece))
+    player.press(" {Int(bread) + 1}")
+    if player.app.game.bench.has_used_thirteenth { continue }
+
+    expect player.prompt().cut_text(". ").1 == ways_out
+    var waster = Player(player.app.game)
+    waster.press("x\r")
+    player.press("\r")
+    (saved, wasted) = (player.app.game.latest_account(), waster.app.game.latest_account())
+    expect saved.binned == 0 and wasted.binned == piece
+    expect saved.profit() - wasted.profit() == (piece + 5) / 10
+  }
 }
 
 test "a sharp eye that takes every order earns a royal appointment" {
