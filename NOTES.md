@@ -38,6 +38,7 @@
 - An unfilled tray with a risky loaf and no light one is headed like "1 Cobs: at risk". Its advice has the usual words and figures, in amber.
 - The knife doesn't fall while a piece is on the board, and the belt doesn't wait. Dough that reaches its end falls into the bin.
 - The reason for a refused move stays up until the next move, or until it's no longer true.
+- When a tray refuses a thirteenth for its weight, the reason is followed by just "Enter bakes and saves it. X wastes it."
 - A loaf can't be taken off a tray, except by the thirteenth, which sends it to the bin.
 - A batch is about 12 kg. Unfilled trays can be baked only once it has run out.
 - The dough that starts the day on the belt has no bubbles, so each one is seen leaving the mixer.

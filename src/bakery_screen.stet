@@ -27,8 +27,8 @@ pub fn draw(edit frame: Frame, game: Game) {
   }
 
   if game.stage is :rolling and game.refusal is some(refusal) {
-    way_out = if game.can_bake() { " Enter bakes." } else { "" }
-    paint.centered(edit frame, prompt_row, "{explain(refusal)}{way_out}", paint.doubtful)
+    text = "{explain(refusal)}{way_out(refusal, game.can_bake())}"
+    paint.centered(edit frame, prompt_row, text, paint.doubtful)
   } else {
     paint.centered(edit frame, prompt_row, prompt(game), paint.plain)
   }
@@ -64,9 +64,16 @@ table explain(refusal: Refusal) -> Str {
   :board_taken    => "Flick that piece first: 1, 2, 3, or X for the bin."
   :board_empty    => "Chop a piece first, with Space."
   :tray_full      => "That tray is full."
-  :no_heavier     => "That's no heavier than the tray's lightest. X bins it."
+  :no_heavier     => "That's no heavier than the lightest."
   :order_not_sure => "That wouldn't make the order sure."
   :spoils_order   => "That would spoil a sure order."
+}
+
+// A piece that's left on the board is free, but one in the bin is paid for.
+table way_out(refusal: Refusal, can_bake: Bool) -> Str {
+  :no_heavier or :order_not_sure or :spoils_order | _ => " Enter bakes and saves it. X wastes it."
+  _ | true  => " Enter bakes."
+  _ | false => ""
 }
 
 fn tally_line(game: Game) -> Text {
