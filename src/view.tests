@@ -796,16 +796,16 @@ fn with_heavy_cob(is_ordered: Bool) -> Player {
   player
 }
 
+const ordinary_prompt = "The thirteenth replaces a tray's lightest loaf. Enter bakes without it."
+
+const saving_prompt =
+  "The thirteenth replaces the lightest, or heaviest to save an order. Enter bakes."
+
 test "the thirteenth's prompt mentions the heaviest loaf only if an order needs a lighter one" {
   is_ordered = each(true, false)
   var player = with_heavy_cob(is_ordered)
   player.press(" ")
-  expect player.look().lines()[12].trim()
-    == if is_ordered {
-      "The thirteenth replaces the lightest, or heaviest to save an order. Enter bakes."
-    } else {
-      "The thirteenth replaces a tray's lightest loaf. Enter bakes without it."
-    }
+  expect player.prompt() == if is_ordered { saving_prompt } else { ordinary_prompt }
 }
 
 test "a thirteenth that wouldn't save an order says so, and another can still save it" {
@@ -903,6 +903,25 @@ test "any tray that refuses a thirteenth says truly which way out is free" (
     expect saved.binned == 0 and wasted.binned == piece
     expect saved.profit() - wasted.profit() == (piece + 5) / 10
   }
+}
+
+test "the prompt doesn't offer to save an order that no piece can save" {
+  cases: List<RawTray> = [[380, 384, 375, 748], [490, 491, 471, 460], [456, 456, 456, 600]]
+  cobs = cases[each(0..3)]
+  for piece in [1, 400, 466, 488, 489, 800] {
+    var player = with_cobs(cobs, :tight, piece)
+    expect player.prompt() == ordinary_prompt
+    player.press(" 1")
+    expect player.app.game.refusal == :order_not_sure and player.app.game.bench.tray(:cob) == cobs
+  }
+}
+
+test "the prompt offers to save an order that just one weight can save" {
+  (piece, prospect) = each((487, "lost"), (488, "sure"), (489, "lost"))
+  var player = with_cobs([457, 456, 456, 600], :tight, piece)
+  expect player.prompt() == saving_prompt
+  player.press(" 1")
+  expect player.borders()[0] == "Max 440 g: {prospect}"
 }
 
 test "a sharp eye that takes every order earns a royal appointment" {
