@@ -1,7 +1,7 @@
 // The screen on which the dough is cut.
 import extra/tui { Frame }
 import ./belt_picture
-import ./bench { Refusal }
+import ./bench { Refusal, would_save }
 import ./bread { Bread }
 import ./day
 import ./game { Game }
@@ -53,6 +53,12 @@ fn prompt(game: Game) -> Text {
 }
 
 fn has_order_to_save(game: Game) -> Bool {
+  claim result == any bread: Bread {
+    any piece: Size {
+      would_save(game.bench.trays[Int(bread)], piece, game.limits(bread), game.order(bread))
+    }
+  }
+
   Bread.all.any(bread => {
     game.order(bread) is some(order)
       and order.needs_lighter_loaf(game.bench.tray(bread), game.limits(bread))

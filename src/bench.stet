@@ -148,6 +148,11 @@ spec fn could_make_sure(tray: [Int], piece: Int, limits: Limits, order: Order?) 
   }
 }
 
+// Whether a thirteenth would be taken in place of the heaviest loaf, and make the order sure.
+pub spec fn would_save(tray: [Int], piece: Int, limits: Limits, order: Order?) -> Bool {
+  gives_up_heaviest(tray, limits, order) and could_make_sure(tray, piece, limits, order)
+}
+
 // Whether the tray's order is sure, and the piece would be plump or heavy there.
 spec fn would_spoil(tray: [Int], piece: Int, limits: Limits, order: Order?) -> Bool {
   order is some(taken) and taken.is_sure_with(tray, limits) and not taken.always_fits([piece])
