@@ -57,5 +57,6 @@
 - An unfilled tray's order is "lost" with a light or heavy loaf, "at risk" with a risky or plump one or an empty range, and otherwise "open", even once the dough has run out.
 - An unfilled, ordered tray advises a range, unless that's empty or the order is lost. Before it's rounded to tens, its low end is what the tray lacks of four times the weight to aim for, shared among the loaves to come and rounded up, but at least the lightest safe weight. Its high end is the heaviest loaf that's neither plump nor heavy. It's plain while the order is open, and amber while it's at risk.
 - A range's end may be rounded to below the exact range, but only if that loaf is safe and leaves a range for the next, or a safe total if it's the fourth. Both ends may come to the same ten.
-- A "Safe" tray with a plump or heavy loaf takes a thirteenth only in place of its heaviest loaf, and only if the order is then sure, so one with two such loaves takes none. The prompt mentions this while the thirteenth is rolling out.
+- A "Safe" tray with a plump or heavy loaf takes a thirteenth only in place of its heaviest loaf, and only if the order is then sure, so one with two such loaves takes none.
+- While the thirteenth is rolling out, the prompt mentions saving an order only if such a tray would take a piece of some weight, whether or not the rope that's left could give that weight.
 - At the inspection, loaves over the maximum and the order's result come after the tray's usual lines, and aren't a reason for its fine. The tray's bottom border is bare there.

@@ -58,7 +58,7 @@ These rules are proved:
 - **The dough.** Every batch has at least 12 kg. After any moves, the dough on the trays, in the bin and on the bench is exactly the dough that left the mixer.
 - **The belt.** While it runs, each beat moves it by one slice until the rope ends, whatever is on the board or was refused.
 - **The moves.** While the belt runs, any move that's allowed is made. A chop takes all the dough past the knife, a flick puts the whole piece on the chosen tray, and binning adds just that piece to the bin. A tray with room takes any piece. Nothing rolls or is cut during a pause.
-- **The thirteenth** is the only piece that a full tray takes, and there's at most one a day. On a safe tray with a plump or heavy loaf, it replaces the heaviest, and only if that makes the order sure. On any other tray it replaces the lightest, and only if it's heavier. A tray whose order is sure refuses a plump or heavy one.
+- **The thirteenth** is the only piece that a full tray takes, and there's at most one a day. On a safe tray with a plump or heavy loaf, it replaces the heaviest, and only if that makes the order sure. On any other tray it replaces the lightest, and only if it's heavier. A tray whose order is sure refuses a plump or heavy one. The game finds an order to save exactly when a safe tray with a plump or heavy loaf would take a thirteenth of some weight.
 - **A sure order** stays sure for the rest of its day, whatever moves you make.
 - **A refused move** leaves the dough where it was, and its reason is true of the move and the tray that you chose. A reason such as "no dough to cut" or "the board is taken" goes away once it's no longer true.
 - **The oven** takes 10 to 14% off a loaf, to the gram. A tray that's judged safe beforehand passes however it bakes, and one that's judged short fails. A loaf or a tray is judged risky only if the oven's loss could decide it.
@@ -73,7 +73,7 @@ These rules are proved:
 - **The closing account.** Each of its five weights is the right one, none is negative, and they add up to the dough that left the mixer. What a passing tray gives away is exactly its weight over the posted total.
 
 ## What's only tested
-- All that's drawn. That includes posting the limits that the inspector uses, printing the advice in its color, the "at risk" heading, the offers, an order's marks, border and lines at the inspection, the words for a refusal, the tally and the weights behind a failure, the week's book, and a rope whose picture matches its bulk and lines up with the knife and the chalk marks.
+- All that's drawn. That includes posting the limits that the inspector uses, printing the advice in its color, the "at risk" heading, the offers, an order's marks, border and lines at the inspection, the words for a refusal, the thirteenth's prompt, the tally and the weights behind a failure, the week's book, and a rope whose picture matches its bulk and lines up with the knife and the chalk marks.
 - The keys: which move or step each one asks for, that only Space leaves the inspection, that Ctrl-Z pauses, and that no keys end a week but Q and then Y, or Ctrl-C, in a terminal of any size.
 - That the beats come on time, and when the belt starts or stops or a stage ends.
 - The numbers for each day and kind of bread: limits, prices, belt speed, lumps and bubbles.

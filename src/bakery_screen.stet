@@ -1,7 +1,7 @@
 // The screen on which the dough is cut.
 import extra/tui { Frame }
 import ./belt_picture
-import ./bench { Refusal, would_save }
+import ./bench { Refusal, can_save_order, would_save }
 import ./bread { Bread }
 import ./day
 import ./game { Game }
@@ -59,10 +59,9 @@ fn has_order_to_save(game: Game) -> Bool {
     }
   }
 
-  Bread.all.any(bread => {
-    game.order(bread) is some(order)
-      and order.needs_lighter_loaf(game.bench.tray(bread), game.limits(bread))
-  })
+  Bread.all.any(
+    bread => can_save_order(game.bench.tray(bread), game.limits(bread), game.order(bread))
+  )
 }
 
 table explain(refusal: Refusal) -> Str {

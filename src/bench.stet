@@ -268,6 +268,20 @@ fn place_for_thirteenth(tray: [Size], piece: Size, limits: Limits, order: Order?
   lightest
 }
 
+// Whether a thirteenth of some weight would replace the heaviest loaf, and make the order sure.
+pub fn can_save_order(tray: [Size], limits: Limits, order: Order?) -> Bool {
+  claim result == any piece: Size { would_save(tray, piece, limits, order) }
+
+  taken = order else return false
+  if not taken.needs_lighter_loaf(tray, limits) { return false }
+
+  // If any piece would do, so would the heaviest that fits.
+  best = taken.heaviest_fitting_cut()
+  _ = place_for_thirteenth(tray, best, limits, order) catch Refusal(_) { return false }
+  prove would_save(tray, best, limits, order)
+  true
+}
+
 pub fn Bench.scrap(edit self) {
   claim fails == (old @board).is_empty()
   claim if fails { identical(self, old self) }

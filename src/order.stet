@@ -52,7 +52,7 @@ pub fn Order.fit(self, raw: Size) -> Fit {
 
 fn Order.fits_all(self, raw: [Size]) -> Bool { raw.all(grams => @fit(grams) is :fits) }
 
-fn Order.heaviest_fitting_cut(self) -> Int {
+pub fn Order.heaviest_fitting_cut(self) -> Int {
   claim every raw: Size { (@fit(raw) is :fits) == (raw <= result) }
 
   Int(@maximum) * 100 / (100 - least_loss)
