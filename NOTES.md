@@ -1,7 +1,7 @@
 # Notes
 
 ## Open questions
-- Is it right that rules 8 and 14 come before rounding the advice to the nearest ten? They do for now. So cobs with a maximum of 440 g say "Cut 470 to 480 g" for 466 to 488 g, since a loaf of 490 g is plump. A range that no ten will do for stays exact, as in "Cut 488 to 488 g". A range is rounded in the same way once its order is at risk, though rule 14 no longer asks for that, since a second plump loaf would stop a thirteenth from saving the order.
+There are none.
 
 ## Rules that must always hold
 1. No dough appears or vanishes: my pieces and scraps add up to exactly what left the mixer.
@@ -57,6 +57,7 @@
 - An unfilled tray's order is "lost" with a light or heavy loaf, "at risk" with a risky or plump one or an empty range, and otherwise "open", even once the dough has run out.
 - An unfilled, ordered tray advises a range, unless that's empty or the order is lost. Before it's rounded to tens, its low end is what the tray lacks of four times the weight to aim for, shared among the loaves to come and rounded up, but at least the lightest safe weight. Its high end is the heaviest loaf that's neither plump nor heavy. It's plain while the order is open, and amber while it's at risk.
 - A range's end may be rounded to below the exact range, but only if that loaf is safe and leaves a range for the next, or a safe total if it's the fourth. Both ends may come to the same ten.
+- Rules 8 and 14 come before rounding the advice to the nearest ten. A range is rounded in the same way once its order is at risk, since a second plump loaf would stop a thirteenth from saving the order.
 - A "Safe" tray with a plump or heavy loaf takes a thirteenth only in place of its heaviest loaf, and only if the order is then sure, so one with two such loaves takes none.
 - While the thirteenth is rolling out, the prompt mentions saving an order only if such a tray would take a piece of some weight, whether or not the rope that's left could give that weight.
 - At the inspection, loaves over the maximum and the order's result come after the tray's usual lines, and aren't a reason for its fine. The tray's bottom border is bare there.
