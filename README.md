@@ -37,7 +37,7 @@ An ordered tray advises a range to cut within, and its border says whether the o
 
 A tray that's too far behind to have a range says what to make up instead, to keep its total safe. Unless the order is already lost, it warns you if that loaf would be plump or heavy, as in "Make up 50 g (heavy)". That loaf is counted as the figure plus 470 g for a cob, 700 g for a bloomer or 931 g for a farmhouse.
 
-On a "Safe" tray with such a loaf, the thirteenth replaces the heaviest instead, provided that makes the order sure. A tray whose order is already sure refuses a thirteenth that would be plump or heavy there. The piece stays on the board, and may go to another tray.
+On a "Safe" tray with a plump or heavy loaf, the thirteenth replaces the heaviest, provided that makes the order sure. A tray whose order is already sure refuses a thirteenth that would be plump or heavy there. The piece stays on the board, and may go to another tray.
 
 ### How the advice is rounded
 Each figure in a tray's advice is rounded to the nearest 10 g, with a 5 going up. A tray with anything to make up asks for at least 10 g. The advice has to stay safe to follow, so there are two exceptions:
