@@ -4,57 +4,7 @@ import ./bread { Bread }
 import ./day { Day, news }
 import ./game { rolling_thirteenth }
 import ./order { Tin }
-
-type Player { app: App, session: ui.Session, size: (Int, Int) = (80, 24) }
-
-fn Player.new(take game: Game) -> Player {
-  var player = Player { app: App { game }, session: ui.Session.new((80, 24)) }
-  _ = player.look()
-  player
-}
-
-fn Player.look(edit self) -> Text {
-  edit app = @app
-  @session.render((edit provider) => with ui.View = edit provider { show(edit app) }).text()
-}
-
-fn Player.prompt(edit self) -> Text { @look().lines()[12].trim() }
-
-fn Player.bottom_line(edit self) -> Text { @look().lines()[23].trim() }
-
-const ctrl_z = "\x1a"
-
-fn Player.press(edit self, keys: Str) {
-  @session.send_keys(keys, uses_alt: false)  // as main reads them
-  _ = @look()
-
-  // A Session takes no more keys once it's suspended, so a new one stands in for `fg`.
-  if keys.ends_with(ctrl_z) and not @session.has_quit() {
-    @session = ui.Session.new(@size)
-    _ = @look()
-  }
-}
-
-fn Player.resize(edit self, size: (Int, Int)) {
-  @size = size
-  @session.resize(size)
-  _ = @look()
-}
-
-fn Player.wait(edit self, beats: Int) {
-  for _ in 0..beats {
-    @session.advance(@app.game.day.beat)
-    _ = @look()
-  }
-}
-
-// Starts the belt on the first day, and lets this many slices pass the knife.
-fn rolling_for(beats: Int) -> Player {
-  var player = Player(monday_morning(1))
-  player.press(" ")
-  player.wait(beats)
-  player
-}
+import ./player { AnyKey, Player, ctrl_z, plain_tally, rolling_for, with_cobs_full }
 
 test "the belt waits for Space, and then moves a slice at each beat" {
   var player = Player(monday_morning(1))
@@ -69,10 +19,7 @@ test "the belt is quicker each day" {
   index = each(0..5)
   var player = Player(morning_of(Day.all[index], 1))
   player.press(" ")
-  for _ in 0..40 {
-    player.session.advance(50ms)
-    _ = player.look()
-  }
+  for _ in 0..40 { player.wait_for(50ms) }
 
   expect player.app.game.bench.slices_past_knife() == [20, 22, 23, 28, 30][index]
 }
@@ -159,9 +106,9 @@ test "a pause covers the dough" {
 test "while the belt runs, it takes Q and then Y to quit" {
   var player = rolling_for(3)
   player.press("q")
-  expect not player.session.has_quit()
+  expect not player.has_quit()
   player.press("y")
-  expect player.session.has_quit()
+  expect player.has_quit()
 }
 
 const question = "Give up the week? Y quits, and any other key stays."
@@ -170,19 +117,19 @@ test "Q on a stopped belt asks first, and only Y gives up the week" {
   var player = Player(morning_of(:tuesday, 1))
   before = player.look()
   player.press(each("q", "Q"))
-  expect not player.session.has_quit() and player.bottom_line() == question
+  expect not player.has_quit() and player.bottom_line() == question
   player.press(each("q", " "))
-  expect not player.session.has_quit() and player.look() == before
+  expect not player.has_quit() and player.look() == before
   expect player.app.game.stage is :morning
   player.press(each("qy", "qY"))
-  expect player.session.has_quit()
+  expect player.has_quit()
 }
 
 test "Q and then Enter leave the account open" {
   var player = Player(monday_morning(1))
   player.cut_dozen(:exact)
   player.press("\r q")
-  expect not player.session.has_quit() and player.bottom_line() == question
+  expect not player.has_quit() and player.bottom_line() == question
   player.press("\r")
   expect player.look().contains("The closing account") and player.look().contains("Monday")
   expect player.bottom_line() == "Enter go on   Q quit"
@@ -193,7 +140,7 @@ test "Q or Alt+Q pauses a running belt, and the next key only puts the question 
   player.press(" ")
   before = copy player.app.game
   player.press(each("q", "\x1bq"))
-  expect not player.session.has_quit() and player.bottom_line() == question
+  expect not player.has_quit() and player.bottom_line() == question
   expect player.look().contains("▚▚▚")
 
   player.press("1")
@@ -202,36 +149,6 @@ test "Q or Alt+Q pauses a running belt, and the next key only puts the question 
   expect player.app.game.stage is :paused and player.app.game.bench == before.bench
   player.press(" ")
   expect player.app.game == before
-}
-
-// A byte that a key can send, apart from Ctrl-C's.
-type KeyByte = u8 where it < 128 and it != 3
-
-type AnyKey =
-  | q
-  | capital_q
-  | y
-  | capital_y
-  | space
-  | enter
-  | escape
-  | left
-  | shift_left
-  | other(KeyByte)
-
-fn AnyKey.bytes(self) -> Text {
-  match self {
-    :q => "q"
-    :capital_q => "Q"
-    :y => "y"
-    :capital_y => "Y"
-    :space => " "
-    :enter => "\r"
-    :escape => "\x1b"
-    :left => "\x1b[D"
-    :shift_left => "\x1b[1;2D"
-    :other(byte) => "{Char(byte)}"
-  }
 }
 
 test "a week that's under way ends by key only after Q and then Y" (
@@ -246,8 +163,8 @@ test "a week that's under way ends by key only after Q and then Y" (
     before = copy player.app.game
     player.press(key.bytes())
     letter = key.bytes().lower_ascii()
-    expect player.session.has_quit() == (was_asked and letter == "y")
-    if player.session.has_quit() { return }
+    expect player.has_quit() == (was_asked and letter == "y")
+    if player.has_quit() { return }
     if was_asked { expect player.app.game == before }
 
     was_asked = not was_asked and letter == "q"
@@ -267,20 +184,20 @@ test "any key but Y only puts the question away" {
     player.press("q")
     expect player.bottom_line() == question
     player.press(key)
-    expect not player.session.has_quit() and player.app.game == game and player.look() == shown
+    expect not player.has_quit() and player.app.game == game and player.look() == shown
   }
 }
 
 test "Ctrl-C quits at once, even while the question is up" {
   var player = Player(game_at(each(Scene.all), :monday))
   player.press(each("\x03", "q\x03"))
-  expect player.session.has_quit()
+  expect player.has_quit()
 }
 
 test "one Q quits at the title and at the week's book" {
   var player = Player(each(Game(1), Baker.exact.play_week(1)))
   player.press(each("q", "Q"))
-  expect player.session.has_quit()
+  expect player.has_quit()
 }
 
 test "after Ctrl-Z the rope is hidden, and the tally stays still until Space" {
@@ -302,13 +219,13 @@ test "after any keys, Ctrl-Z leaves the game as it was, but with a running belt 
   for scene in Scene.all {
     var player = Player(game_at(scene, day))
     for key in keys { player.press(key.bytes()) }
-    if player.session.has_quit() { continue }
+    if player.has_quit() { continue }
 
     var expected = copy player.app.game
     expected.pause()
     player.press(ctrl_z)
     player.wait(2)
-    expect player.app.game == expected and not player.session.has_quit()
+    expect player.app.game == expected and not player.has_quit()
   }
 }
 
@@ -321,16 +238,13 @@ test "a game that's suspended at the inspection comes back there" {
 
 test "a terminal that's too small pauses the game" {
   var player = rolling_for(3)
-  player.session.resize(each((79, 24), (80, 23)))
+  player.resize(each((79, 24), (80, 23)))
   expect player.look().contains("needs 80 columns and 24 rows")
   player.wait(5)
-  player.session.resize((80, 24))
+  player.resize((80, 24))
   player.wait(5)
   expect player.app.game.stage is :paused and player.app.game.bench.slices_past_knife() == 3
 }
-
-// All that's on the screen, however it's wrapped.
-fn Player.read_all(edit self) -> Text { @look().words().list().join(" ") }
 
 const week_is_waiting = "The bakery needs 80 columns and 24 rows. Your week is waiting. Q quits."
 
@@ -338,11 +252,11 @@ test "in a terminal that's too small, Q asks before it ends the week" {
   var player = Player(game_at(each(Scene.all), :monday))
   player.resize((79, 24))
   player.press("q")
-  expect not player.session.has_quit() and player.read_all() == question
+  expect not player.has_quit() and player.read_all() == question
   player.press("qy")
-  expect not player.session.has_quit() and player.read_all() == week_is_waiting
+  expect not player.has_quit() and player.read_all() == week_is_waiting
   player.press(each("qy", "QY"))
-  expect player.session.has_quit()
+  expect player.has_quit()
 }
 
 test "in a terminal that's too small, one Q quits at the title and at the week's book" {
@@ -353,7 +267,7 @@ test "in a terminal that's too small, one Q quits at the title and at the week's
   expect player.app.game == before
   expect player.read_all() == "The bakery needs 80 columns and 24 rows. Q quits."
   player.press(each("q", "Q"))
-  expect player.session.has_quit()
+  expect player.has_quit()
 }
 
 test "the question stays up when the terminal grows, and Space only puts it away" {
@@ -361,7 +275,7 @@ test "the question stays up when the terminal grows, and Space only puts it away
   player.resize((79, 24))
   player.press("q")
   player.resize((80, 24))
-  expect not player.session.has_quit() and player.bottom_line() == question
+  expect not player.has_quit() and player.bottom_line() == question
   player.press(" ")
   player.wait(5)
   expect player.bottom_line() != question and player.app.game.stage is :paused
@@ -374,7 +288,7 @@ test "the question stays up when the terminal shrinks, and Y quits" {
   player.resize((40, 10))
   expect player.read_all() == question
   player.press("y")
-  expect player.session.has_quit()
+  expect player.has_quit()
 }
 
 table Window | columns: Int | rows: Int | fits: Bool {
@@ -405,8 +319,8 @@ test "at any size, and through any resize, a week ends by key only after Q and t
     paused.pause()
     player.press(key.bytes())
     letter = key.bytes().lower_ascii()
-    expect player.session.has_quit() == (was_asked and letter == "y")
-    if player.session.has_quit() { return }
+    expect player.has_quit() == (was_asked and letter == "y")
+    if player.has_quit() { return }
 
     // A game that can't be seen can't be played.
     if not window.fits {
@@ -423,38 +337,13 @@ test "Ctrl-C, or Q and then Y, quits at any size" {
   window = each(Window.all)
   player.resize((window.columns, window.rows))
   player.press(each("\x03", "q\x03", "qy"))
-  expect player.session.has_quit()
+  expect player.has_quit()
 }
 
 test "a screen of any size can be drawn" (columns: u8, rows: u8) {
   var player = rolling_for(0)
-  player.session.resize((Int(columns), Int(rows)))
+  player.resize((Int(columns), Int(rows)))
   player.wait(1)
-}
-
-fn Player.cut_loaf(edit self, baker: Baker, bread: Bread) {
-  while not baker.would_chop(@app.game, bread) {
-    expect @app.game.stage is :rolling and not @app.game.bench.has_run_out()
-    @app.game.tick()
-  }
-
-  @press(" {Int(bread) + 1}")
-}
-
-fn Player.cut_dozen(edit self, baker: Baker) {
-  @press(" ")
-  for _ in 0..4 {
-    for bread in Bread.all { @cut_loaf(baker, bread) }
-  }
-}
-
-// The belt is running, with four cobs on their tray and a piece of about 200 g on the board.
-fn with_cobs_full() -> Player {
-  var player = rolling_for(0)
-  for _ in 0..4 { player.cut_loaf(:exact, :cob) }
-  player.wait(8)
-  player.press(" ")
-  player
 }
 
 test "the belt doesn't wait for a piece on the board, or after a refusal" {
@@ -530,21 +419,6 @@ test "no held key takes me past an inspection, unless it's Space pressed there" 
 
 fn inspections_left_behind(game: Game) -> Int {
   game.accounts.size - if game.stage is :inspection { 1 } else { 0 }
-}
-
-// The columns of the screen that one tray takes up, with the inspector's remarks below it.
-fn Player.look_at(edit self, bread: Bread) -> Text {
-  left = Int(bread) * 27
-  var strip = ""
-  for line in @look().lines() {
-    for column, char in line.char_list() {
-      if left <= column < left + 26 { strip.push_char(char) }
-    }
-
-    strip.add("\n")
-  }
-
-  strip
 }
 
 test "each day's limits are posted in the bakery, and are the same at the inspection" {
@@ -706,14 +580,6 @@ table Stroke | keys: Str {
   enter      | "\r"
 }
 
-// Whatever has left the mixer, and isn't on a tray or in the bin, has to be on the bench.
-fn plain_tally(game: Game) -> Text {
-  mixed = game.bench.rope.first_items(game.bench.travel).sum(slice => slice.grams)
-  (trays, bin) = (game.bench.trays.sum(tray => tray.sum()), game.bench.binned)
-  "Mixed {mixed.with_commas()} g = trays {trays.with_commas()} g + bin {bin.with_commas()} g"
-    + " + bench {(mixed - trays - bin).with_commas()} g"
-}
-
 test "any keys at any moments leave a screen with a true tally" (steps: List<(u8, Stroke)>) {
   var player = rolling_for(0)
   for (beats, stroke) in steps {
@@ -727,17 +593,11 @@ test "any keys at any moments leave a screen with a true tally" (steps: List<(u8
   expect player.look().contains("Q quit")
 }
 
-// What's written on each tray's bottom border.
-fn Player.borders(edit self) -> List<Text> {
-  row = @look().lines()[21].replace("─", "").replace("╯", "")
-  row.split_text("╰").map(border => Text(border.trim()))[1..]
-}
-
 test "a tray's keys take its order or drop it, until the belt first starts" {
   var player = Player(monday_morning(1))
   offers = player.borders()
   expect offers == ["Max 440 g pays £1.20", "Max 720 g pays £0.30", "Max 920 g pays £0.60"]
-  expect player.look().lines()[12].trim()
+  expect player.prompt()
     == "1 2 3 takes or drops an order. A miss costs 50p. Space starts the belt."
 
   player.press("13\x1b[C\x1b[B")
