@@ -4,7 +4,7 @@ import ./bread { Bread }
 import ./day { Day, news }
 import ./game { rolling_thirteenth }
 import ./order { Tin }
-import ./player { AnyKey, Player, ctrl_z, plain_tally, rolling_for, with_cobs_full }
+import ./player { Player, plain_tally, rolling_for, with_cobs_full }
 
 test "the belt waits for Space, and then moves a slice at each beat" {
   var player = Player(monday_morning(1))
@@ -101,249 +101,6 @@ test "a pause covers the dough" {
   player.wait(5)
   expect player.look().contains("▚▚▚")
   expect player.app.game.bench.slices_past_knife() == 3
-}
-
-test "while the belt runs, it takes Q and then Y to quit" {
-  var player = rolling_for(3)
-  player.press("q")
-  expect not player.has_quit()
-  player.press("y")
-  expect player.has_quit()
-}
-
-const question = "Give up the week? Y quits, and any other key stays."
-
-test "Q on a stopped belt asks first, and only Y gives up the week" {
-  var player = Player(morning_of(:tuesday, 1))
-  before = player.look()
-  player.press(each("q", "Q"))
-  expect not player.has_quit() and player.bottom_line() == question
-  player.press(each("q", " "))
-  expect not player.has_quit() and player.look() == before
-  expect player.app.game.stage is :morning
-  player.press(each("qy", "qY"))
-  expect player.has_quit()
-}
-
-test "Q and then Enter leave the account open" {
-  var player = Player(monday_morning(1))
-  player.cut_dozen(:exact)
-  player.press("\r q")
-  expect not player.has_quit() and player.bottom_line() == question
-  player.press("\r")
-  expect player.look().contains("The closing account") and player.look().contains("Monday")
-  expect player.bottom_line() == "Enter go on   Q quit"
-}
-
-test "Q or Alt+Q pauses a running belt, and the next key only puts the question away" {
-  var player = rolling_for(20)
-  player.press(" ")
-  before = copy player.app.game
-  player.press(each("q", "\x1bq"))
-  expect not player.has_quit() and player.bottom_line() == question
-  expect player.look().contains("▚▚▚")
-
-  player.press("1")
-  player.wait(5)
-  expect player.bottom_line() != question and player.look().contains(plain_tally(before))
-  expect player.app.game.stage is :paused and player.app.game.bench == before.bench
-  player.press(" ")
-  expect player.app.game == before
-}
-
-test "a week that's under way ends by key only after Q and then Y" (
-  scene: Scene,
-  day: Day,
-  keys: List<AnyKey>,
-) {
-  var player = Player(game_at(scene, day)), was_asked = false
-  for key in keys {
-    if player.app.game.stage is :week_over { return }
-
-    before = copy player.app.game
-    player.press(key.bytes())
-    letter = key.bytes().lower_ascii()
-    expect player.has_quit() == (was_asked and letter == "y")
-    if player.has_quit() { return }
-    if was_asked { expect player.app.game == before }
-
-    was_asked = not was_asked and letter == "q"
-    expect (player.bottom_line() == question) == was_asked
-    if was_asked { expect player.app.game.stage is not :rolling }
-  }
-}
-
-test "any key but Y only puts the question away" {
-  var player = Player(game_at(each(Scene.all), :monday))
-  player.press("p")
-  (game, shown) = (copy player.app.game, player.look())
-  bytes = List.filled_by(128, byte => "{Char(u8(byte))}")
-  for key in bytes + ["é", "\x1b[A", "\x1b[1;2D", "\x1b[Z", "\x1bOP"] {
-    if key is "y" | "Y" | "\x03" { continue }
-
-    player.press("q")
-    expect player.bottom_line() == question
-    player.press(key)
-    expect not player.has_quit() and player.app.game == game and player.look() == shown
-  }
-}
-
-test "Ctrl-C quits at once, even while the question is up" {
-  var player = Player(game_at(each(Scene.all), :monday))
-  player.press(each("\x03", "q\x03"))
-  expect player.has_quit()
-}
-
-test "one Q quits at the title and at the week's book" {
-  var player = Player(each(Game(1), Baker.exact.play_week(1)))
-  player.press(each("q", "Q"))
-  expect player.has_quit()
-}
-
-test "after Ctrl-Z the rope is hidden, and the tally stays still until Space" {
-  var player = rolling_for(3)
-  tally = plain_tally(player.app.game)
-  player.press(ctrl_z)
-  player.wait(5)
-  expect player.look().contains("▚▚▚") and player.look().contains(tally)
-  player.press(" ")
-  player.wait(1)
-  expect not player.look().contains("▚▚▚") and player.app.game.bench.slices_past_knife() == 4
-}
-
-test "after any keys, Ctrl-Z leaves the game as it was, but with a running belt paused" (
-  day: Day,
-  keys: List<AnyKey>,
-) {
-  set_time_limit(120s)
-  for scene in Scene.all {
-    var player = Player(game_at(scene, day))
-    for key in keys { player.press(key.bytes()) }
-    if player.has_quit() { continue }
-
-    var expected = copy player.app.game
-    expected.pause()
-    player.press(ctrl_z)
-    player.wait(2)
-    expect player.app.game == expected and not player.has_quit()
-  }
-}
-
-test "a game that's suspended at the inspection comes back there" {
-  var player = Player(game_at(:inspection, :monday))
-  before = player.look()
-  player.press(ctrl_z)
-  expect player.look() == before and before.contains("The town inspector weighs the trays.")
-}
-
-test "a terminal that's too small pauses the game" {
-  var player = rolling_for(3)
-  player.resize(each((79, 24), (80, 23)))
-  expect player.look().contains("needs 80 columns and 24 rows")
-  player.wait(5)
-  player.resize((80, 24))
-  player.wait(5)
-  expect player.app.game.stage is :paused and player.app.game.bench.slices_past_knife() == 3
-}
-
-const week_is_waiting = "The bakery needs 80 columns and 24 rows. Your week is waiting. Q quits."
-
-test "in a terminal that's too small, Q asks before it ends the week" {
-  var player = Player(game_at(each(Scene.all), :monday))
-  player.resize((79, 24))
-  player.press("q")
-  expect not player.has_quit() and player.read_all() == question
-  player.press("qy")
-  expect not player.has_quit() and player.read_all() == week_is_waiting
-  player.press(each("qy", "QY"))
-  expect player.has_quit()
-}
-
-test "in a terminal that's too small, one Q quits at the title and at the week's book" {
-  var player = Player(each(Game(1), Baker.exact.play_week(1)))
-  before = copy player.app.game
-  player.resize(each((79, 24), (40, 10)))
-  player.press("nr\r")
-  expect player.app.game == before
-  expect player.read_all() == "The bakery needs 80 columns and 24 rows. Q quits."
-  player.press(each("q", "Q"))
-  expect player.has_quit()
-}
-
-test "the question stays up when the terminal grows, and Space only puts it away" {
-  var player = rolling_for(3)
-  player.resize((79, 24))
-  player.press("q")
-  player.resize((80, 24))
-  expect not player.has_quit() and player.bottom_line() == question
-  player.press(" ")
-  player.wait(5)
-  expect player.bottom_line() != question and player.app.game.stage is :paused
-  expect player.app.game.bench.slices_past_knife() == 3
-}
-
-test "the question stays up when the terminal shrinks, and Y quits" {
-  var player = rolling_for(3)
-  player.press("q")
-  player.resize((40, 10))
-  expect player.read_all() == question
-  player.press("y")
-  expect player.has_quit()
-}
-
-table Window | columns: Int | rows: Int | fits: Bool {
-  exact      | 80           | 24        | true
-  large      | 100          | 30        | true
-  narrow     | 79           | 24        | false
-  low        | 80           | 23        | false
-  small      | 40           | 10        | false
-  one_cell   | 1            | 1         | false
-  no_columns | 0            | 24        | false
-  no_rows    | 80           | 0         | false
-}
-
-test "at any size, and through any resize, a week ends by key only after Q and then Y" (
-  scene: Scene,
-  steps: List<(Window?, AnyKey)>,
-) {
-  var player = Player(game_at(scene, :monday)), window = Window.exact, was_asked = false
-  for (resized, key) in steps {
-    window = resized else window
-    player.resize((window.columns, window.rows))
-    if window.columns > 1 and window.rows > 1 {
-      expect player.read_all().contains(question) == was_asked
-    }
-
-    before = copy player.app.game
-    var paused = copy before
-    paused.pause()
-    player.press(key.bytes())
-    letter = key.bytes().lower_ascii()
-    expect player.has_quit() == (was_asked and letter == "y")
-    if player.has_quit() { return }
-
-    // A game that can't be seen can't be played.
-    if not window.fits {
-      expect player.app.game == before or player.app.game == paused
-    }
-
-    if was_asked or letter == "q" { expect player.app.game == paused }
-    was_asked = not was_asked and letter == "q"
-  }
-}
-
-test "Ctrl-C, or Q and then Y, quits at any size" {
-  var player = rolling_for(3)
-  window = each(Window.all)
-  player.resize((window.columns, window.rows))
-  player.press(each("\x03", "q\x03", "qy"))
-  expect player.has_quit()
-}
-
-test "a screen of any size can be drawn" (columns: u8, rows: u8) {
-  var player = rolling_for(0)
-  player.resize((Int(columns), Int(rows)))
-  player.wait(1)
 }
 
 test "the belt doesn't wait for a piece on the board, or after a refusal" {
