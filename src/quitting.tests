@@ -19,14 +19,6 @@ table Window | columns: Int | rows: Int | fits: Bool {
   no_rows    | 80           | 0         | false
 }
 
-test "while the belt runs, it takes Q and then Y to quit" {
-  var player = rolling_for(3)
-  player.press("q")
-  expect not player.has_quit()
-  player.press("y")
-  expect player.has_quit()
-}
-
 test "Q on a stopped belt asks first, and only Y gives up the week" {
   var player = Player(morning_of(:tuesday, 1))
   before = player.look()
@@ -80,18 +72,6 @@ test "any key but Y only puts the question away" {
   }
 }
 
-test "Ctrl-C quits at once, even while the question is up" {
-  var player = Player(game_at(each(Scene.all), :monday))
-  player.press(each("\x03", "q\x03"))
-  expect player.has_quit()
-}
-
-test "one Q quits at the title and at the week's book" {
-  var player = Player(each(Game(1), Baker.exact.play_week(1)))
-  player.press(each("q", "Q"))
-  expect player.has_quit()
-}
-
 test "in a terminal that's too small, Q asks before it ends the week" {
   var player = Player(game_at(each(Scene.all), :monday))
   player.resize((79, 24))
@@ -103,13 +83,17 @@ test "in a terminal that's too small, Q asks before it ends the week" {
   expect player.has_quit()
 }
 
-test "in a terminal that's too small, one Q quits at the title and at the week's book" {
+test "one Q quits at the title and at the week's book, even in a terminal that's too small" {
   var player = Player(each(Game(1), Baker.exact.play_week(1)))
-  before = copy player.app.game
-  player.resize(each((79, 24), (40, 10)))
-  player.press("nr\r")
-  expect player.app.game == before
-  expect player.read_all() == "The bakery needs 80 columns and 24 rows. Q quits."
+  window = each(Window.exact, Window.narrow, Window.small)
+  player.resize((window.columns, window.rows))
+  if not window.fits {
+    before = copy player.app.game
+    player.press("nr\r")
+    expect player.app.game == before
+    expect player.read_all() == "The bakery needs 80 columns and 24 rows. Q quits."
+  }
+
   player.press(each("q", "Q"))
   expect player.has_quit()
 }
@@ -136,43 +120,24 @@ test "the question stays up when the terminal shrinks, and Y quits" {
 }
 
 test "Ctrl-C, or Q and then Y, quits at any size" {
-  var player = rolling_for(3)
+  var player = Player(game_at(each(Scene.all), :monday))
   window = each(Window.all)
   player.resize((window.columns, window.rows))
-  player.press(each("\x03", "q\x03", "qy"))
+  (first, last) = each(("", "\x03"), ("", "q\x03"), ("", "qy"), ("q", "y"))
+  player.press(first)
+  expect not player.has_quit()
+  player.press(last)
   expect player.has_quit()
 }
 
-test "a week that's under way ends by key only after Q and then Y" (
-  scene: Scene,
-  day: Day,
-  keys: List<AnyKey>,
-) {
-  var player = Player(game_at(scene, day)), was_asked = false
-  for key in keys {
+// Each step is a key, which may follow a resize.
+fn expect_only_q_then_y_quits(game: Game, steps: [(Window?, AnyKey)]) {
+  var player = Player(game), window = Window.exact, was_asked = false
+  for (resized, key) in steps {
     if player.app.game.stage is :week_over { return }
 
-    before = copy player.app.game
-    player.press(key.bytes())
-    letter = key.bytes().lower_ascii()
-    expect player.has_quit() == (was_asked and letter == "y")
-    if player.has_quit() { return }
-    if was_asked { expect player.app.game == before }
-
-    was_asked = not was_asked and letter == "q"
-    expect (player.bottom_line() == question) == was_asked
-    if was_asked { expect player.app.game.stage is not :rolling }
-  }
-}
-
-test "at any size, and through any resize, a week ends by key only after Q and then Y" (
-  scene: Scene,
-  steps: List<(Window?, AnyKey)>,
-) {
-  var player = Player(game_at(scene, :monday)), window = Window.exact, was_asked = false
-  for (resized, key) in steps {
     window = resized else window
-    player.resize((window.columns, window.rows))
+    if resized is not none { player.resize((window.columns, window.rows)) }
     if window.columns > 1 and window.rows > 1 {
       expect player.read_all().contains(question) == was_asked
     }
@@ -190,7 +155,28 @@ test "at any size, and through any resize, a week ends by key only after Q and t
       expect player.app.game == before or player.app.game == paused
     }
 
+    // Asking pauses the game, and answering changes nothing.
     if was_asked or letter == "q" { expect player.app.game == paused }
+    if was_asked { expect player.app.game == before }
+
     was_asked = not was_asked and letter == "q"
+    if window is :exact { expect (player.bottom_line() == question) == was_asked }
   }
+}
+
+test "a week that's under way ends by key only after Q and then Y" (
+  scene: Scene,
+  day: Day,
+  keys: List<AnyKey>,
+) {
+  var steps = List<(Window?, AnyKey)>()
+  for key in keys { steps.push((none, key)) }
+  expect_only_q_then_y_quits(game_at(scene, day), steps)
+}
+
+test "at any size, and through any resize, a week ends by key only after Q and then Y" (
+  scene: Scene,
+  steps: List<(Window?, AnyKey)>,
+) {
+  expect_only_q_then_y_quits(game_at(scene, :monday), steps)
 }
