@@ -1,4 +1,5 @@
-import ./bakers { RawLoaf, RawTray, account_for, bench_with, orders_for }
+import ./day { Day }
+import ./fixtures { RawLoaf, RawLoaves, account_for, bench_with, orders_for }
 import ./order { Tin }
 
 test "a close day's account has every gram and every penny" {
@@ -28,7 +29,7 @@ test "only the loaves that were baked are sold" {
 }
 
 test "the money agrees with a plain reading of the rules" (
-  trays: [RawTray; 3],
+  trays: [RawLoaves; 3],
   lightest: Percent,
   heats: [Heat; 3],
 ) {
@@ -63,7 +64,7 @@ test "orders add what the met ones pay, less 50p for each that's missed, and cha
   tins: [Tin?; 3],
   heats: [Heat; 3],
 ) {
-  var trays: [RawTray; 3] = [[], [], []], paid = 0, charged = 0
+  var trays: [RawLoaves; 3] = [[], [], []], paid = 0, charged = 0
   for index, weight in [400, 600, 800] {
     trays[index] = shares[index].map(share => RawLoaf(weight * share / 100))
     tin = tins[index] else continue
@@ -74,8 +75,8 @@ test "orders add what the met ones pay, less 50p for each that's missed, and cha
     if is_each_right and baked.sum() >= 4 * weight { paid += payment } else { charged += 50 }
   }
 
-  ordered = Account.close(bench_with(trays), 90, heats, orders_for(tins))
-  plain = Account.close(bench_with(trays), 90, heats, [none; 3])
+  ordered = Account.close(bench_with(trays), Day.friday.lightest, heats, orders_for(tins))
+  plain = Account.close(bench_with(trays), Day.friday.lightest, heats, [none; 3])
   expect (ordered.order_payments(), ordered.order_charges()) == (paid, charged)
   expect ordered.fines() == plain.fines() and ordered.profit() == plain.profit() + paid - charged
 }

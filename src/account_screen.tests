@@ -1,4 +1,4 @@
-import ./bakers { Cut, Cuts, account_for, mixed_friday }
+import ./fixtures { Cut, Cuts, account_for, mixed_friday }
 
 test "the account shows dough given away alongside the fines" {
   var frame = Frame.new((paint.width, paint.height))

@@ -1,10 +1,7 @@
-// Players for the tests.
-import ./account { Account }
-import ./bench { Bench, knife_to_end }
+// Simulated bakers, and the games that they lead to.
 import ./bread { Bread }
 import ./day { Day }
 import ./game { Game }
-import ./order { Order, Tin }
 import ./oven
 import ./rope { Slice, even_girth, weigh }
 
@@ -118,63 +115,4 @@ pub fn game_at(scene: Scene, day: Day) -> Game {
   }
 
   game
-}
-
-fn cut_slices(edit bench: Bench, bread: Bread, slices: Int) {
-  for _ in 0..slices { bench.roll() }
-  bench.chop()
-  bench.flick(bread, bread.limits(90), none)
-}
-
-pub type Cut = Int where 1 <= it <= knife_to_end
-pub type Cuts = List<Cut> where it.size <= 4
-
-// Cuts loaves of these many 20 g slices for each tray, and bakes 10% off them.
-pub fn account_for(cuts: [Cuts; 3], binned_slices: Int = 0) -> Account {
-  var bench = Bench(List.filled(1200, Slice { grams: 20 }))
-  for bread in Bread.all {
-    for slices in cuts[Int(bread)] { cut_slices(edit bench, bread, slices) }
-  }
-
-  for _ in 0..binned_slices {
-    bench.roll()
-    bench.chop()
-    bench.scrap()
-  }
-
-  Account.close(bench, 90, [[10; 4]; 3], [none; 3])
-}
-
-// Up to a whole belt of the thickest dough.
-pub type RawLoaf = Size where 1 <= it <= knife_to_end * 30
-pub type RawTray = List<RawLoaf> where it.size <= 4
-
-pub fn slices_of(grams: Int) -> List<Slice> {
-  List.filled_by(grams.ceil_div(30), index => Slice { grams: min(grams - index * 30, 30) })
-}
-
-// A bench whose loaves have exactly these raw weights, with only `uncut` left of its rope.
-pub fn bench_with(trays: [RawTray; 3], uncut: [Slice] = []) -> Bench {
-  var dough = List<Slice>()
-  for tray in trays {
-    for grams in tray { dough.append(slices_of(grams)) }
-  }
-
-  var bench = Bench(dough + uncut)
-  for bread in Bread.all {
-    for grams in trays[Int(bread)] { cut_slices(edit bench, bread, grams.ceil_div(30)) }
-  }
-
-  bench
-}
-
-pub fn orders_for(tins: [Tin?; 3]) -> [Order?; 3] {
-  [tins[0]?.order_for(:cob), tins[1]?.order_for(:bloomer), tins[2]?.order_for(:farmhouse)]
-}
-
-// Good cobs, one large bloomer and short farmhouses, with all three orders taken or with none.
-pub fn mixed_friday(is_ordered: Bool) -> Account {
-  bench = bench_with([[480, 480, 488, 460], [700, 780, 700, 700], [880, 880, 880, 880]])
-  tins: [Tin?; 3] = if is_ordered { [:tight, :snug, :roomy] } else { [none; 3] }
-  Account.close(bench, 90, [[10; 4]; 3], orders_for(tins))
 }

@@ -1,4 +1,5 @@
-import ./bakers { slices_of }
+import ./day { Day }
+import ./fixtures { friday_cobs, slices_of, tight_cobs }
 import ./order { Prospect, Tin }
 
 fn even_bench(slices: Size) -> Bench { Bench(List.filled(slices, Slice { grams: 20 })) }
@@ -8,9 +9,8 @@ fn Bench.cut_after(edit self, slices: Int) {
   @chop()
 }
 
-// The limits are Friday's.
 fn Bench.flick_to(edit self, bread: Bread, tin: Tin? = none) {
-  @flick(bread, bread.limits(90), tin?.order_for(bread))
+  @flick(bread, bread.limits(Day.friday.lightest), tin?.order_for(bread))
 }
 
 test "a piece is the dough that passed the knife, and its air weighs nothing" {
@@ -104,9 +104,7 @@ fn with_thirteenth(cobs: [Int; 4], piece: Int) -> Bench {
   bench
 }
 
-fn Bench.tight_cobs(self) -> Prospect {
-  Tin.tight.order_for(:cob).prospect(@tray(:cob), Bread.cob.limits(90))
-}
+fn Bench.tight_cobs(self) -> Prospect { tight_cobs.prospect(@tray(:cob), friday_cobs) }
 
 test "a thirteenth replaces a safe tray's heaviest loaf if that makes its order sure" {
   (over, prospect) = each((530, Prospect.lost), (489, Prospect.at_risk))

@@ -1,8 +1,9 @@
-import ./bakers { Baker, RawTray, bench_with, monday_morning, morning_of, orders_for, slices_of }
+import ./bakers { Baker, monday_morning, morning_of }
+import ./fixtures { RawLoaves, bench_with, orders_for, slices_of }
 import ./order { Tin }
 
 // A Monday with exactly this dozen and these orders, and `piece` grams rolling past the knife.
-pub fn rolling_thirteenth(trays: [RawTray; 3], tins: [Tin?; 3], piece: Int) -> Game {
+pub fn rolling_thirteenth(trays: [RawLoaves; 3], tins: [Tin?; 3], piece: Int) -> Game {
   var game = monday_morning(1)
   game.bench = bench_with(trays, uncut: slices_of(piece) + slices_of(1000))
   game.orders = orders_for(tins)

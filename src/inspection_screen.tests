@@ -1,5 +1,5 @@
-import ./bakers { Cuts, RawTray, account_for, bench_with, mixed_friday, orders_for }
 import ./bread { Bread }
+import ./fixtures { Cuts, RawLoaves, account_for, gently_baked, mixed_friday }
 
 fn screen_for(account: Account) -> Text {
   var frame = Frame.new((paint.width, paint.height))
@@ -44,8 +44,8 @@ test "every weight under its limit is on the screen, and no other is blamed" (cu
 }
 
 test "one gram decides a verdict, and each weight is shown beside its own loaf" {
-  bench = bench_with([[500, 398, 500, 399], [666, 666, 666, 665], [888, 888, 888, 888]])
-  screen = screen_for(Account.close(bench, 90, [[10; 4]; 3], [none; 3]))
+  account = gently_baked([[500, 398, 500, 399], [666, 666, 666, 665], [888, 888, 888, 888]])
+  screen = screen_for(account)
   lines = screen.lines()[trays_top..complaints_top + 2].map(line => Text(line.trim_end()))
   expect lines.join("\n") == """
     ╭ 1 Cobs ────────────────╮ ╭ 2 Bloomers ────────────╮ ╭ 3 Farmhouses ──────────╮
@@ -65,8 +65,8 @@ test "one gram decides a verdict, and each weight is shown beside its own loaf" 
 
 test "there's room for every complaint about a tray, and its fine" {
   count = each(0..=4)
-  crumbs: RawTray = List.filled(count, 1)
-  screen = screen_for(Account.close(bench_with([crumbs; 3]), 90, [[10; 4]; 3], [none; 3]))
+  crumbs: RawLoaves = List.filled(count, 1)
+  screen = screen_for(gently_baked([crumbs; 3]))
 
   // The last row is for the keys.
   shown = screen.lines().first_items(paint.height - 1).join("\n")
@@ -88,10 +88,6 @@ fn lines_under(account: Account, bread: Bread) -> List<Text> {
   })
 }
 
-fn with_tight_orders(trays: [RawTray; 3]) -> Account {
-  Account.close(bench_with(trays), 90, [[10; 4]; 3], orders_for([:tight; 3]))
-}
-
 test "an order is settled beneath its tray's usual lines" {
   account = mixed_friday(is_ordered: true)
   expect screen_for(account).count("PASS") == 2
@@ -108,22 +104,21 @@ test "nothing is said of an order that wasn't taken" {
 }
 
 test "one gram over the maximum misses an order" {
-  account = with_tight_orders([[488, 488, 488, 488], [733, 733, 733, 734], []])
+  account = gently_baked([[488, 488, 488, 488], [733, 733, 733, 734], []], [:tight; 3])
   expect account.trays[0].loaves == [440, 440, 440, 440]
   expect lines_under(account, :cob)[1..] == ["Order met: £1.20"]
   expect lines_under(account, :bloomer)[1..] == ["Loaf 4 is 661 g > 660", "Order missed: -£0.50"]
 }
 
 test "an order is settled to the gram, though its range was rounded" {
-  bench = bench_with([[466, 466, 466, 511], [], []])
-  account = Account.close(bench, 90, [[10; 4]; 3], orders_for([:snug, none, none]))
+  account = gently_baked([[466, 466, 466, 511], [], []], [:snug, none, none])
   expect account.trays[0].loaves == [420, 420, 420, 460]
   expect screen_for(account).count(" 420 g") == 3 and screen_for(account).count(" 460 g") == 1
   expect lines_under(account, :cob) == ["120 g given away", "Order met: £0.60"]
 }
 
 test "seven lines fit between a tray and the keys" {
-  account = with_tight_orders([[100, 100, 100, 1200], [], []])
+  account = gently_baked([[100, 100, 100, 1200], [], []], [:tight; 3])
   expect lines_under(account, :cob) == [
     "Loaf 1 is 90 g < 360",
     "Loaf 2 is 90 g < 360",
@@ -137,8 +132,8 @@ test "seven lines fit between a tray and the keys" {
   expect screen_for(account).contains("▆▄ 1,080 g")
 }
 
-test "every line about an ordered tray can be read whole" (trays: [RawTray; 3]) {
-  account = with_tight_orders(trays)
+test "every line about an ordered tray can be read whole" (trays: [RawLoaves; 3]) {
+  account = gently_baked(trays, [:tight; 3])
   for tray in account.trays {
     lines = verdict_lines(tray) + order_lines(tray)
     expect lines_under(account, tray.bread) == lines.map(line => line.0)

@@ -1,5 +1,5 @@
-const posted = Limits { lightest: 360, total: 1600 }
-const tight_cobs = Tin.tight.order_for(:cob)
+import ./day { Day }
+import ./fixtures { friday_cobs, tight_cobs }
 
 test "each tin has its maximum and its payment" {
   (tin, maximums, payment) = each(
@@ -27,14 +27,14 @@ test "a loaf's fit changes where the oven could make the difference" {
 }
 
 test "an order that only an uneven oven can meet is at risk, and not lost" {
-  expect tight_cobs.prospect([430, 430, 430, 505], posted) == :at_risk
+  expect tight_cobs.prospect([430, 430, 430, 505], friday_cobs) == :at_risk
   expect bake([430, 430, 430, 505], [10, 10, 10, 13]) == [387, 387, 387, 440]
-  expect inspect([387, 387, 387, 440], posted).has_passed()
+  expect inspect([387, 387, 387, 440], friday_cobs).has_passed()
 }
 
 test "an order is lost if its tray can pass only with a loaf over the maximum" {
-  expect oven.tray_outlook([425, 425, 425, 505], posted) == :risky
-  expect tight_cobs.prospect([425, 425, 425, 505], posted) == :lost
+  expect oven.tray_outlook([425, 425, 425, 505], friday_cobs) == :risky
+  expect tight_cobs.prospect([425, 425, 425, 505], friday_cobs) == :lost
 }
 
 // A raw loaf's weight, in thousandths of the weight that it's sold as. About 1,165 is right.
@@ -45,7 +45,7 @@ test "a full tray's prospect is what trying all 625 ovens gives" (
   tin: Tin,
   shares: [Share; 4],
 ) {
-  (order, limits) = (tin.order_for(bread), bread.limits(90))
+  (order, limits) = (tin.order_for(bread), bread.limits(Day.friday.lightest))
   raw: List<Size> = shares.map(share => Size(bread.grams * share / 1000))
   var met = 0
   for index in 0..625 {

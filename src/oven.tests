@@ -1,4 +1,4 @@
-const posted = Limits { lightest: 360, total: 1600 }
+import ./fixtures { friday_cobs }
 
 test "each loaf loses what its place in the oven takes" {
   expect bake([500, 500, 499], [10, 14, 12, 11]) == [450, 430, 440]
@@ -17,23 +17,23 @@ test "each place in the oven takes each loss about equally often, whatever the o
 }
 
 test "a loaf's outlook changes where the oven could make the difference" {
-  expect [398, 399, 417, 418].map(raw => loaf_outlook(raw, posted))
+  expect [398, 399, 417, 418].map(raw => loaf_outlook(raw, friday_cobs))
     == [:short, :risky, :risky, :safe]
 }
 
 test "a tray's outlook covers its count, its lightest loaf and its total" {
-  expect tray_outlook([466, 466, 466, 466], posted) == :safe
-  expect tray_outlook([455, 455, 455, 455], posted) == :risky
-  expect tray_outlook([410, 500, 500, 500], posted) == :risky
-  expect tray_outlook([440, 440, 440, 440], posted) == :short
-  expect tray_outlook([390, 600, 600, 600], posted) == :short
-  expect tray_outlook([900, 900, 900], posted) == :short
+  expect tray_outlook([466, 466, 466, 466], friday_cobs) == :safe
+  expect tray_outlook([455, 455, 455, 455], friday_cobs) == :risky
+  expect tray_outlook([410, 500, 500, 500], friday_cobs) == :risky
+  expect tray_outlook([440, 440, 440, 440], friday_cobs) == :short
+  expect tray_outlook([390, 600, 600, 600], friday_cobs) == :short
+  expect tray_outlook([900, 900, 900], friday_cobs) == :short
 }
 
 test "a generous loaf makes up for a short one" {
-  expect safe_cut(posted) == 466
-  expect grams_ahead([430], posted) == -36
-  expect grams_ahead([430, 502], posted) == 0
+  expect safe_cut(friday_cobs) == 466
+  expect grams_ahead([430], friday_cobs) == -36
+  expect grams_ahead([430, 502], friday_cobs) == 0
 }
 
 type NearMiss = Size where 418 <= it <= 482
@@ -43,6 +43,6 @@ test "a baker who makes up exactly what's asked for is safe" (
   b: NearMiss,
   c: NearMiss,
 ) {
-  last = safe_cut(posted) - grams_ahead([a, b, c], posted)
-  expect tray_outlook([a, b, c, last], posted) == :safe
+  last = safe_cut(friday_cobs) - grams_ahead([a, b, c], friday_cobs)
+  expect tray_outlook([a, b, c, last], friday_cobs) == :safe
 }

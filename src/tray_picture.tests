@@ -1,13 +1,11 @@
 import ./bread { Percent }
 import ./day { Day }
+import ./fixtures { friday_cobs, tight_cobs }
 import ./order { Tin }
-
-const posted = Limits { lightest: 360, total: 1600 }
-const tight_cobs = Tin.tight.order_for(:cob)
 
 test "a raw tray shows each weight, what to make up and the limits" {
   var frame = Frame.new((26, 9))
-  draw_raw(edit frame, 0, :cob, [480, 410, 450], posted, none)
+  draw_raw(edit frame, 0, :cob, [480, 410, 450], friday_cobs, none)
   expect frame.text().trim() == """
     ╭ 1 Cobs: at risk ───────╮
     │ ▄▆▆▄       480 g   +14 │
@@ -23,7 +21,7 @@ test "a raw tray shows each weight, what to make up and the limits" {
 
 test "an ordered tray marks its plump and heavy loaves, and has the order on its border" {
   var frame = Frame.new((26, 9))
-  draw_raw(edit frame, 0, :cob, [488, 489, 511, 512], posted, tight_cobs)
+  draw_raw(edit frame, 0, :cob, [488, 489, 511, 512], friday_cobs, tight_cobs)
   expect frame.text().trim() == """
     ╭ 1 Cobs ────────────────╮
     │ ▄▆▆▄       488 g   +22 │
@@ -40,25 +38,26 @@ test "an ordered tray marks its plump and heavy loaves, and has the order on its
 test "a space parts a loaf's picture from a four-digit weight" {
   (grams, row) = each((1000, "│ ▄▆▆▆▆▆▆▄ 1,000 g  +534 │"), (2520, "│ ▄▆▆▆▆▆▆▄ 2,520 g +2054 │"))
   var frame = Frame.new((26, 9))
-  draw_raw(edit frame, 0, :cob, [grams], posted, none)
+  draw_raw(edit frame, 0, :cob, [grams], friday_cobs, none)
   expect frame.text().lines()[1] == row
 }
 
 test "the advice follows the tray" {
-  expect advice_line([], posted, none).0 == "Aim for 470 g raw"
-  expect advice_line([500], posted, none).0 == "30 g in hand"
-  expect advice_line([466], posted, none).0 == "0 g in hand"
-  expect advice_line([465], posted, none).0 == "Make up 10 g"
-  expect advice_line([900, 300], posted, none).0 == "A loaf is too light"
-  expect advice_line([466, 466, 466, 466], posted, none).0 == "Safe"
-  expect advice_line([455, 455, 455, 455], posted, none).0 == "At the oven's mercy"
-  expect advice_line([440, 440, 440, 440], posted, none).0 == "The total is too light"
+  expect advice_line([], friday_cobs, none).0 == "Aim for 470 g raw"
+  expect advice_line([500], friday_cobs, none).0 == "30 g in hand"
+  expect advice_line([466], friday_cobs, none).0 == "0 g in hand"
+  expect advice_line([465], friday_cobs, none).0 == "Make up 10 g"
+  expect advice_line([900, 300], friday_cobs, none).0 == "A loaf is too light"
+  expect advice_line([466, 466, 466, 466], friday_cobs, none).0 == "Safe"
+  expect advice_line([455, 455, 455, 455], friday_cobs, none).0 == "At the oven's mercy"
+  expect advice_line([440, 440, 440, 440], friday_cobs, none).0 == "The total is too light"
 }
 
 test "no more is said to be in hand than the next loaf can spare" {
-  expect advice_line([482, 482, 482], posted, none).0 == "40 g in hand"
-  expect advice_line([482, 482, 483], posted, none).0 == "Cut at least 420 g"
-  expect advice_line([1063, 1331, 1331], Bread.farmhouse.limits(90), none).0 == "Cut at least 840 g"
+  expect advice_line([482, 482, 482], friday_cobs, none).0 == "40 g in hand"
+  expect advice_line([482, 482, 483], friday_cobs, none).0 == "Cut at least 420 g"
+  expect advice_line([1063, 1331, 1331], Bread.farmhouse.limits(Day.friday.lightest), none).0
+    == "Cut at least 840 g"
 }
 
 // The top of a raw tray's border, and its advice, as they're drawn.
@@ -118,7 +117,7 @@ test "the advice is in round tens, and the rest of the tray stays to the gram" {
     expect drawn(:cob, [grams], :friday) == DrawnTray { top, advice, advice_style }
 
     var frame = Frame.new((26, 9))
-    draw_raw(edit frame, 0, :cob, [grams], posted, none)
+    draw_raw(edit frame, 0, :cob, [grams], friday_cobs, none)
     expect frame.text().contains(loaf) and frame.text().contains("each 360   total 1,600")
   }
 }

@@ -1,7 +1,8 @@
 // These tests play the game through its keys and its screen, with no terminal.
-import ./bakers { Baker, RawLoaf, RawTray, Scene, cut_to, game_at, monday_morning, morning_of }
+import ./bakers { Baker, Scene, cut_to, game_at, monday_morning, morning_of }
 import ./bread { Bread }
 import ./day { Day, news }
+import ./fixtures { RawLoaf, RawLoaves }
 import ./game { rolling_thirteenth }
 import ./order { Tin }
 import ./player { Player, plain_tally, rolling_for, with_cobs_full }
@@ -438,13 +439,13 @@ test "a thirteenth that wouldn't save an order says so, and another can still sa
   expect player.borders()[0] == "Max 440 g: sure" and player.look().contains("a baker's dozen")
 }
 
-const sure_cobs: RawTray = [473, 472, 466, 474]
-const safe_bloomers: RawTray = [703, 716, 707, 718]
-const safe_farmhouses: RawTray = [938, 950, 940, 942]
+const sure_cobs: RawLoaves = [473, 472, 466, 474]
+const safe_bloomers: RawLoaves = [703, 716, 707, 718]
+const safe_farmhouses: RawLoaves = [938, 950, 940, 942]
 
 // Only the cobs are ordered, and Space would cut a thirteenth of `piece` grams.
-fn with_cobs(cobs: RawTray, tin: Tin, piece: Int) -> Player {
-  trays: [RawTray; 3] = [cobs, safe_bloomers, safe_farmhouses]
+fn with_cobs(cobs: RawLoaves, tin: Tin, piece: Int) -> Player {
+  trays: [RawLoaves; 3] = [cobs, safe_bloomers, safe_farmhouses]
   Player(rolling_thirteenth(trays, [tin, none, none], piece))
 }
 
@@ -492,7 +493,8 @@ test "the other refusals after the dozen just add that Enter bakes" {
 
 // A dozen in which only one tray may be ordered, and has loaves of these shares.
 fn with_shares(bread: Bread, shares: [Share; 4], tin: Tin?, piece: Int) -> Game {
-  var trays: [RawTray; 3] = [sure_cobs, safe_bloomers, safe_farmhouses], tins: [Tin?; 3] = [none; 3]
+  var trays: [RawLoaves; 3] = [sure_cobs, safe_bloomers, safe_farmhouses]
+  var tins: [Tin?; 3] = [none; 3]
   trays[Int(bread)] = shares.map(share => RawLoaf(bread.grams * share / 100))
   tins[Int(bread)] = tin
   rolling_thirteenth(trays, tins, piece)
@@ -523,7 +525,7 @@ test "any tray that refuses a thirteenth says truly which way out is free" (
 }
 
 test "the prompt doesn't offer to save an order that no piece can save" {
-  cases: List<RawTray> = [[380, 384, 375, 748], [490, 491, 471, 460], [456, 456, 456, 600]]
+  cases: List<RawLoaves> = [[380, 384, 375, 748], [490, 491, 471, 460], [456, 456, 456, 600]]
   cobs = cases[each(0..3)]
   for piece in [1, 400, 466, 488, 489, 800] {
     var player = with_cobs(cobs, :tight, piece)

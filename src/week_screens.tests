@@ -1,4 +1,5 @@
-import ./bakers { Baker, account_for, mixed_friday, monday_morning }
+import ./bakers { Baker, monday_morning }
+import ./fixtures { account_for, mixed_friday }
 import ./paint { money }
 
 test "the title promises only that the chalk marks are about right" {
