@@ -56,11 +56,11 @@ test "the money agrees with a plain reading of the rules" (
   expect account.profit() == sales - fines - dough
 }
 
-// A raw loaf's weight, as a percentage of the weight that it's sold as. About 116 is right.
-type Share = Int where 100 <= it <= 136
+// A raw loaf as a percentage of its selling weight, from much too light to plump in any tin.
+type ShareNearTin = Int where 100 <= it <= 136
 
 test "orders add what the met ones pay, less 50p for each that's missed, and change nothing else" (
-  shares: [[Share; 4]; 3],
+  shares: [[ShareNearTin; 4]; 3],
   tins: [Tin?; 3],
   heats: [Heat; 3],
 ) {

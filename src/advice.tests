@@ -26,14 +26,15 @@ fn Advice.could_say(self, figure: Int, raw: [Size], bread: Bread, day: Day, orde
   })
 }
 
-type Miss = Int where -60 <= it <= 60
-type Misses = List<Miss> where it.size <= 2
+// How far a fairly well cut loaf is from the aim, in grams.
+type NearMiss = Int where -60 <= it <= 60
+type NearMisses = List<NearMiss> where it.size <= 2
 
 test "each figure is the nearest ten that's safe to follow, or else exact" (
   day: Day,
   bread: Bread,
   tin: Tin?,
-  misses: Misses,
+  misses: NearMisses,
 ) {
   (limits, order) = (bread.limits(day.lightest), tin?.order_for(bread))
   for last_miss in -100..=200 {

@@ -43,6 +43,9 @@ pub fn account_for(cuts: [Cuts; 3], binned_slices: Int = 0) -> Account {
 pub type RawLoaf = Size where 1 <= it <= knife_to_end * 30
 pub type RawLoaves = List<RawLoaf> where it.size <= 4
 
+// A loaf's raw weight, as a percentage of the weight that it's sold as. About 116 is right.
+pub type Share = Int where 90 <= it <= 140
+
 pub fn slices_of(grams: Int) -> List<Slice> {
   List.filled_by(grams.ceil_div(30), index => Slice { grams: min(grams - index * 30, 30) })
 }

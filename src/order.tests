@@ -38,15 +38,15 @@ test "an order is lost if its tray can pass only with a loaf over the maximum" {
 }
 
 // A raw loaf's weight, in thousandths of the weight that it's sold as. About 1,165 is right.
-type Share = Int where 1000 <= it <= 1350
+type Thousandths = Int where 1000 <= it <= 1350
 
 test "a full tray's prospect is what trying all 625 ovens gives" (
   bread: Bread,
   tin: Tin,
-  shares: [Share; 4],
+  sizes: [Thousandths; 4],
 ) {
   (order, limits) = (tin.order_for(bread), bread.limits(Day.friday.lightest))
-  raw: List<Size> = shares.map(share => Size(bread.grams * share / 1000))
+  raw: List<Size> = sizes.map(size => Size(bread.grams * size / 1000))
   var met = 0
   for index in 0..625 {
     baked = bake(raw, [10 + index % 5, 10 + index / 5 % 5, 10 + index / 25 % 5, 10 + index / 125])

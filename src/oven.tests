@@ -36,13 +36,10 @@ test "a generous loaf makes up for a short one" {
   expect grams_ahead([430, 502], friday_cobs) == 0
 }
 
-type NearMiss = Size where 418 <= it <= 482
+// A raw cob that's safe by itself, and light enough that three leave a safe one to cut.
+type SafeCob = Size where 418 <= it <= 482
 
-test "a baker who makes up exactly what's asked for is safe" (
-  a: NearMiss,
-  b: NearMiss,
-  c: NearMiss,
-) {
+test "a baker who makes up exactly what's asked for is safe" (a: SafeCob, b: SafeCob, c: SafeCob) {
   last = safe_cut(friday_cobs) - grams_ahead([a, b, c], friday_cobs)
   expect tray_outlook([a, b, c, last], friday_cobs) == :safe
 }

@@ -187,13 +187,14 @@ fn next_cut(raw: [Size], limits: Limits, aim: Int, order: Order? = none) -> Int?
   }
 }
 
-type Miss = Int where -250 <= it <= 400
-type Misses = List<Miss> where it.size <= 3
+// How far a loaf is from the aim, in grams, from much too light to more than the next can spare.
+type WildMiss = Int where -250 <= it <= 400
+type WildMisses = List<WildMiss> where it.size <= 3
 
 test "a baker who follows the advice is safe, unless an earlier loaf was marked" (
   day: Day,
   bread: Bread,
-  misses: Misses,
+  misses: WildMisses,
   counts_from_shown_aim: Bool,
 ) {
   limits = bread.limits(day.lightest)
@@ -340,14 +341,14 @@ test "the longest warning fits inside its tray" {
 }
 
 // How far a loaf is from the aim, in grams. Most of these leave an order some chance.
-type NearMiss = Int where -120 <= it <= 60
-type NearMisses = List<NearMiss> where it.size <= 2
+type OrderedMiss = Int where -120 <= it <= 60
+type OrderedMisses = List<OrderedMiss> where it.size <= 2
 
 test "while an order isn't lost, the advice warns of just the mark that its loaf would get" (
   day: Day,
   bread: Bread,
   tin: Tin,
-  misses: NearMisses,
+  misses: OrderedMisses,
 ) {
   (limits, order) = (bread.limits(day.lightest), tin.order_for(bread))
   aim = [470, 700, 931][Int(bread)]

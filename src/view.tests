@@ -2,7 +2,7 @@
 import ./bakers { Baker, Scene, cut_to, game_at, monday_morning, morning_of }
 import ./bread { Bread }
 import ./day { Day, news }
-import ./fixtures { RawLoaf, RawLoaves }
+import ./fixtures { RawLoaf, RawLoaves, Share }
 import ./game { rolling_thirteenth }
 import ./order { Tin }
 import ./player { Player, plain_tally, rolling_for, with_cobs_full }
@@ -202,9 +202,6 @@ test "each day's limits are posted in the bakery, and are the same at the inspec
     expect shown.contains(posted[tray]) and shown.contains("FAIL")
   }
 }
-
-// A loaf's raw weight, as a percentage of the weight that it's sold as. About 116 is right.
-type Share = Int where 90 <= it <= 140
 
 test "what the bakery says of a tray comes true at the inspection" (
   seed: u32,
