@@ -1,4 +1,5 @@
 import ./fixtures { Cut, Cuts, account_for, mixed_friday }
+import ./reading { rows_of }
 
 test "the account shows dough given away alongside the fines" {
   var frame = Frame.new((paint.width, paint.height))
@@ -42,7 +43,7 @@ test "orders have two lines of their own, which count in the profit" {
   account = mixed_friday(is_ordered)
   var frame = Frame.new((paint.width, paint.height))
   draw(edit frame, account)
-  rows = frame.text().lines().map(line => line.words().list().join(" "))
+  rows = rows_of(frame)
   expect rows.has("Orders met {met}") and rows.has("Orders missed {missed}")
   expect rows.has("Profit {profit}")
   expect entries(account).filter_map(line => line.pence).sum() == account.profit()

@@ -15,7 +15,7 @@ fn past_knife(game: Game) -> [Slice] {
   game.bench.rope[game.bench.tip..game.bench.slices_past_knife()]
 }
 
-pub fn Baker.would_chop(self, game: Game, bread: Bread) -> Bool {
+fn Baker.would_chop(self, game: Game, bread: Bread) -> Bool {
   limits = bread.limits(game.day.lightest)
   piece = past_knife(game)
   aim = oven.safe_cut(limits)
@@ -27,22 +27,30 @@ pub fn Baker.would_chop(self, game: Game, bread: Bread) -> Bool {
   }
 }
 
-fn cut_when(edit game: Game, bread: Bread, is_ready: fn(Game) -> Bool) {
+fn roll_until(edit game: Game, is_ready: fn(Game) -> Bool) {
   while not is_ready(game) {
     expect game.stage is :rolling and not game.bench.has_run_out()
     game.tick()
   }
+}
 
+fn chop_and_flick(edit game: Game, bread: Bread) {
   expect game.play(:chop)
   expect game.play(:flick(bread))
 }
 
 pub fn cut_to(edit game: Game, bread: Bread, grams: Int) {
-  cut_when(edit game, bread, now => weigh(past_knife(now)) >= grams)
+  roll_until(edit game, now => weigh(past_knife(now)) >= grams)
+  chop_and_flick(edit game, bread)
 }
 
-pub fn Baker.cut_loaf(self, edit game: Game, bread: Bread) {
-  cut_when(edit game, bread, now => @would_chop(now, bread))
+pub fn Baker.wait_for_loaf(self, edit game: Game, bread: Bread) {
+  roll_until(edit game, now => @would_chop(now, bread))
+}
+
+fn Baker.cut_loaf(self, edit game: Game, bread: Bread) {
+  @wait_for_loaf(edit game, bread)
+  chop_and_flick(edit game, bread)
 }
 
 pub fn Baker.cut_dozen(self, edit game: Game) {

@@ -1,5 +1,6 @@
 import ./bread { Bread }
 import ./fixtures { Cuts, RawLoaves, account_for, gently_baked, mixed_friday }
+import ./reading { tray_columns }
 
 fn screen_for(account: Account) -> Text {
   var frame = Frame.new((paint.width, paint.height))
@@ -74,18 +75,12 @@ test "there's room for every complaint about a tray, and its fine" {
   expect shown.count("Only {count} of 4 loaves") == if count < 4 { 3 } else { 0 }
 }
 
-// The lines beneath one tray, down to the row above the keys.
+// The lines beneath one tray, down to the row above the keys. They line up with its loaves.
 fn lines_under(account: Account, bread: Bread) -> List<Text> {
-  left = tray_picture.left_of(bread)
-  rows = screen_for(account).lines().first_items(paint.height - 1)[complaints_top..]
-  rows.filter_map(row => {
-    var text = ""
-    for column, char in row.char_list() {
-      if left <= column < left + 26 { text.push_char(char) }
-    }
-
-    if text.is_blank() { none } else { Text(text.trim()) }
-  })
+  rows = tray_columns(screen_for(account), bread)
+  rows.first_items(paint.height - 1)[complaints_top..]
+    .filter(row => not row.is_blank())
+    .map(row => Text(row[tray_picture.left_of(:cob)..].trim()))
 }
 
 test "an order is settled beneath its tray's usual lines" {

@@ -3,6 +3,7 @@ import extra/term_ui as ui
 import ./bakers { Baker, monday_morning }
 import ./bread { Bread }
 import ./game { Game }
+import ./reading { border_words, tray_columns }
 import ./view { App, show }
 
 pub type Player { pub app: App, session: ui.Session, size: (Int, Int) = (80, 24) }
@@ -25,25 +26,13 @@ pub fn Player.bottom_line(edit self) -> Text { @look().lines()[23].trim() }
 // All that's on the screen, however it's wrapped.
 pub fn Player.read_all(edit self) -> Text { @look().words().list().join(" ") }
 
-// The columns of the screen that one tray takes up, with the inspector's remarks below it.
-pub fn Player.look_at(edit self, bread: Bread) -> Text {
-  left = Int(bread) * 27
-  var strip = ""
-  for line in @look().lines() {
-    for column, char in line.char_list() {
-      if left <= column < left + 26 { strip.push_char(char) }
-    }
-
-    strip.add("\n")
-  }
-
-  strip
-}
+// One tray, with the inspector's remarks below it.
+pub fn Player.look_at(edit self, bread: Bread) -> Text { tray_columns(@look(), bread).join("\n") }
 
 // What's written on each tray's bottom border.
 pub fn Player.borders(edit self) -> List<Text> {
-  row = @look().lines()[21].replace("─", "").replace("╯", "")
-  row.split_text("╰").map(border => Text(border.trim()))[1..]
+  screen = @look()
+  Bread.all.map(bread => border_words(screen, bread, row: 21))
 }
 
 pub const ctrl_z = "\x1a"
@@ -77,11 +66,7 @@ pub fn Player.wait(edit self, beats: Int) {
 pub fn Player.has_quit(self) -> Bool { @session.has_quit() }
 
 pub fn Player.cut_loaf(edit self, baker: Baker, bread: Bread) {
-  while not baker.would_chop(@app.game, bread) {
-    expect @app.game.stage is :rolling and not @app.game.bench.has_run_out()
-    @app.game.tick()
-  }
-
+  baker.wait_for_loaf(edit @app.game, bread)
   @press(" {Int(bread) + 1}")
 }
 

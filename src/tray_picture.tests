@@ -2,6 +2,7 @@ import ./bread { Percent }
 import ./day { Day }
 import ./fixtures { friday_cobs, tight_cobs }
 import ./order { Tin }
+import ./reading { border_words }
 
 test "a raw tray shows each weight, what to make up and the limits" {
   var frame = Frame.new((26, 9))
@@ -225,7 +226,7 @@ fn marks_and_border(bread: Bread, raw: [Size], day: Day, order: Order) -> (Text,
     .filter(word => { word is "light" | "risky" | "plump" | "heavy" })
     .join(" ")
 
-  (marks, text.lines()[bottom_row].replace("╰", "").replace("─", "").replace("╯", "").trim())
+  (marks, border_words(text, bread, bottom_row))
 }
 
 test "an ordered tray's marks, order and advice follow its loaves" {

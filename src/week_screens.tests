@@ -1,6 +1,7 @@
 import ./bakers { Baker, monday_morning }
 import ./fixtures { account_for, mixed_friday }
 import ./paint { money }
+import ./reading { rows_of }
 
 test "the title promises only that the chalk marks are about right" {
   var frame = Frame.new((paint.width, paint.height))
@@ -35,11 +36,6 @@ fn uneven_week() -> Game {
   var game = monday_morning(1)
   for baker in [Baker.exact, :generous, :mean, :chalk, :exact] { baker.play_day(edit game) }
   game
-}
-
-// Each line of the frame, with one space between its words.
-fn rows_of(frame: Frame) -> List<Text> {
-  frame.text().lines().map(line => line.words().list().join(" "))
 }
 
 test "each day has its own row in the book, and the week's row adds them up" {
