@@ -1,5 +1,6 @@
 import ./day { Day }
-import ./fixtures { friday_cobs, slices_of, tight_cobs }
+import ./fixtures { friday_cobs, tight_cobs }
+import ./game { rolling_thirteenth }
 import ./order { Prospect, Tin }
 
 fn even_bench(slices: Size) -> Bench { Bench(List.filled(slices, Slice { grams: 20 })) }
@@ -63,45 +64,22 @@ test "the belt stops when the end of the rope reaches the knife" {
   expect bench.has_run_out() and bench.board.size == 10
 }
 
-// Each tray has loaves of 100, 60, 60 and 80 g.
-fn full_bench() -> Bench {
-  var bench = even_bench(200)
-  for bread in Bread.all {
-    for slices in [5, 3, 3, 4] {
-      bench.cut_after(slices)
-      bench.flick_to(bread)
-    }
-  }
-
-  bench
-}
-
 test "a thirteenth loaf replaces the lightest, and there's no fourteenth" {
-  var bench = full_bench()
-  bench.cut_after(6)
+  var bench = rolling_thirteenth([100, 60, 60, 80], none, piece: 120, bread: :bloomer).bench
+  bench.chop()
   bench.flick_to(:bloomer)
   expect bench.tray(:bloomer) == [100, 120, 60, 80] and bench.binned == 60
-  bench.cut_after(6)
+
+  // This is heavier than any loaf on the trays.
+  bench.cut_after(33)
   expect bench.flick_to(each(Bread.all)) fails :tray_full
 }
 
 test "a thirteenth that wouldn't help isn't used up" {
-  var bench = full_bench()
-  bench.cut_after(each(2, 3))
+  var bench = rolling_thirteenth([100, 60, 60, 80], none, piece: each(40, 60)).bench
+  bench.chop()
   expect bench.flick_to(:cob) fails :no_heavier
   expect bench.allows_thirteenth()
-}
-
-// A dozen with these cobs, and a thirteenth of `piece` grams on the board.
-fn with_thirteenth(cobs: [Int; 4], piece: Int) -> Bench {
-  weights = cobs[..] + [700, 700, 700, 700, 940, 940, 940, 940, piece]
-  var bench = Bench(weights.flat_map(grams => slices_of(grams)))
-  for index, grams in weights {
-    bench.cut_after(slices_of(grams).size)
-    if index < 12 { bench.flick_to(Bread.all[index / 4]) }
-  }
-
-  bench
 }
 
 fn Bench.tight_cobs(self) -> Prospect { tight_cobs.prospect(@tray(:cob), friday_cobs) }
@@ -109,7 +87,8 @@ fn Bench.tight_cobs(self) -> Prospect { tight_cobs.prospect(@tray(:cob), friday_
 test "a thirteenth replaces a safe tray's heaviest loaf if that makes its order sure" {
   (over, prospect) = each((530, Prospect.lost), (489, Prospect.at_risk))
   piece = each(461, 488)
-  var bench = with_thirteenth([466, over, 466, 466], piece)
+  var bench = rolling_thirteenth([466, over, 466, 466], :tight, piece, day: :friday).bench
+  bench.chop()
   expect bench.tight_cobs() == prospect
   bench.flick_to(:cob, :tight)
   expect bench.tray(:cob) == [466, piece, 466, 466] and bench.binned == over
@@ -118,20 +97,23 @@ test "a thirteenth replaces a safe tray's heaviest loaf if that makes its order 
 
 test "such a tray refuses any other piece, which stays on the board" {
   (third_cob, piece) = each((466, 460), (466, 489), (530, 470), (489, 470))
-  var bench = with_thirteenth([466, 530, third_cob, 466], piece)
+  var bench = rolling_thirteenth([466, 530, third_cob, 466], :tight, piece, day: :friday).bench
+  bench.chop()
   before = copy bench
   expect bench.flick_to(:cob, :tight) fails :order_not_sure
   expect bench == before
 }
 
 test "a thirteenth replaces the lightest loaf of an ordered tray that isn't safe" {
-  var bench = with_thirteenth([410, 530, 466, 466], 470)
+  var bench = rolling_thirteenth([410, 530, 466, 466], :tight, 470, day: :friday).bench
+  bench.chop()
   bench.flick_to(:cob, :tight)
   expect bench.tray(:cob) == [470, 530, 466, 466] and bench.tight_cobs() == :lost
 }
 
 test "a sure order refuses a plump or heavy thirteenth, which stays on the board" {
-  var bench = with_thirteenth([470, 466, 470, 470], each(489, 530))
+  var bench = rolling_thirteenth([470, 466, 470, 470], :tight, each(489, 530), day: :friday).bench
+  bench.chop()
   expect bench.tight_cobs() == :sure
   before = copy bench
   expect bench.flick_to(:cob, :tight) fails :spoils_order

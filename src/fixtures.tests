@@ -46,6 +46,9 @@ pub type RawLoaves = List<RawLoaf> where it.size <= 4
 // A loaf's raw weight, as a percentage of the weight that it's sold as. About 116 is right.
 pub type Share = Int where 90 <= it <= 140
 
+// These make any order sure.
+pub const sure_cobs: RawLoaves = [473, 472, 466, 474]
+
 pub fn slices_of(grams: Int) -> List<Slice> {
   List.filled_by(grams.ceil_div(30), index => Slice { grams: min(grams - index * 30, 30) })
 }

@@ -1,14 +1,28 @@
 import ./bakers { Baker, monday_morning, morning_of }
-import ./fixtures { RawLoaves, bench_with, orders_for, slices_of }
+import ./fixtures { RawLoaves, bench_with, slices_of, sure_cobs }
 import ./order { Tin }
 
-// A Monday with exactly this dozen and these orders, and `piece` grams rolling past the knife.
-pub fn rolling_thirteenth(trays: [RawLoaves; 3], tins: [Tin?; 3], piece: Int) -> Game {
-  var game = monday_morning(1)
-  game.bench = bench_with(trays, uncut: slices_of(piece) + slices_of(1000))
-  game.orders = orders_for(tins)
-  for tray in 0..3 { game.offers[tray] = game.orders[tray] else game.offers[tray] }
+// A dozen in which one tray has these loaves and this order, and the others are safe. The belt is
+// running, and a chop would cut a thirteenth of `piece` grams. This is here since it sets fields
+// that only the game's own tests may.
+pub fn rolling_thirteenth(
+  loaves: RawLoaves,
+  tin: Tin?,
+  piece: Int,
+  bread: Bread = :cob,
+  day: Day = :monday,
+) -> Game {
+  var trays: [RawLoaves; 3] = [sure_cobs, [703, 716, 707, 718], [938, 950, 940, 942]]
+  trays[Int(bread)] = loaves
+
+  var game = morning_of(day, 1)
+  if tin is some(ordered) {
+    game.offers[Int(bread)] = ordered.order_for(bread)
+    game.toggle_order(bread)
+  }
+
   game.start_belt()
+  game.bench = bench_with(trays, uncut: slices_of(piece) + slices_of(1000))
   for _ in slices_of(piece) { game.tick() }
   game
 }

@@ -2,7 +2,7 @@
 import ./bakers { Baker, Scene, cut_to, game_at, monday_morning, morning_of }
 import ./bread { Bread }
 import ./day { Day, news }
-import ./fixtures { RawLoaf, RawLoaves, Share }
+import ./fixtures { RawLoaf, RawLoaves, Share, sure_cobs }
 import ./game { rolling_thirteenth }
 import ./order { Tin }
 import ./player { Player, plain_tally, rolling_for, with_cobs_full }
@@ -402,15 +402,6 @@ test "R offers the same orders on each day" {
   expect shown[..5] == shown[5..]
 }
 
-// Monday's dozen, with the cobs' order of 440 g taken or not, and a heavy second cob.
-fn with_heavy_cob(is_ordered: Bool) -> Player {
-  var player = Player(monday_morning(1))
-  player.press(if is_ordered { "1 " } else { " " })
-  for grams in [464, 530, 464, 464] { cut_to(edit player.app.game, :cob, grams) }
-  Baker.exact.cut_dozen(edit player.app.game)
-  player
-}
-
 const ordinary_prompt = "The thirteenth replaces a tray's lightest loaf. Enter bakes without it."
 
 const saving_prompt =
@@ -418,16 +409,14 @@ const saving_prompt =
 
 test "the thirteenth's prompt mentions the heaviest loaf only if an order needs a lighter one" {
   is_ordered = each(true, false)
-  var player = with_heavy_cob(is_ordered)
-  player.press(" ")
+  tin: Tin? = if is_ordered { :tight } else { none }
+  var player = Player(rolling_thirteenth([466, 530, 466, 466], tin, piece: 0))
   expect player.prompt() == if is_ordered { saving_prompt } else { ordinary_prompt }
 }
 
 test "a thirteenth that wouldn't save an order says so, and another can still save it" {
-  var player = with_heavy_cob(true)
+  var player = Player(rolling_thirteenth([466, 530, 466, 466], :tight, piece: 800))
   expect player.look_at(:cob).contains("Safe") and player.borders()[0] == "Max 440 g: lost"
-  player.press(" ")
-  player.wait(40)
   player.press(" 1")
   player.wait(1)
   expect player.prompt() == "That wouldn't make the order sure. {ways_out}"
@@ -436,18 +425,8 @@ test "a thirteenth that wouldn't save an order says so, and another can still sa
   expect player.borders()[0] == "Max 440 g: sure" and player.look().contains("a baker's dozen")
 }
 
-const sure_cobs: RawLoaves = [473, 472, 466, 474]
-const safe_bloomers: RawLoaves = [703, 716, 707, 718]
-const safe_farmhouses: RawLoaves = [938, 950, 940, 942]
-
-// Only the cobs are ordered, and Space would cut a thirteenth of `piece` grams.
-fn with_cobs(cobs: RawLoaves, tin: Tin, piece: Int) -> Player {
-  trays: [RawLoaves; 3] = [cobs, safe_bloomers, safe_farmhouses]
-  Player(rolling_thirteenth(trays, [tin, none, none], piece))
-}
-
 test "a sure order refuses a heavy or plump thirteenth, and is paid" {
-  var player = with_cobs(sure_cobs, :snug, piece: each(785, 512))
+  var player = Player(rolling_thirteenth(sure_cobs, :snug, piece: each(785, 512)))
   player.press(" ")
   before = copy player.app.game.bench
   player.press("1")
@@ -458,21 +437,21 @@ test "a sure order refuses a heavy or plump thirteenth, and is paid" {
 }
 
 test "a sure order takes a thirteenth that just fits" {
-  var player = with_cobs(sure_cobs, :snug, piece: 511)
+  var player = Player(rolling_thirteenth(sure_cobs, :snug, piece: 511))
   player.press(" 1")
   expect player.app.game.bench.tray(:cob) == [473, 472, 511, 474]
   expect player.borders()[0] == "Max 460 g: sure"
 }
 
 test "a thirteenth that a sure order refused can go to another tray" {
-  var player = with_cobs(sure_cobs, :snug, piece: 785)
+  var player = Player(rolling_thirteenth(sure_cobs, :snug, piece: 785))
   player.press(" 12")
   expect player.app.game.bench.tray(:bloomer) == [785, 716, 707, 718]
   expect player.app.game.bench.tray(:cob) == [473, 472, 466, 474]
 }
 
 test "a thirteenth that's too light is saved by Enter and wasted by X, as I'm told" {
-  var player = with_cobs(sure_cobs, :snug, piece: 882)
+  var player = Player(rolling_thirteenth(sure_cobs, :snug, piece: 882))
   player.press(" 3")
   expect player.prompt() == "That's no heavier than the lightest. {ways_out}"
   (keys, bin) = each(("\r ", "0 g £0.00"), ("x\r ", "882 g -£0.88"))
@@ -481,20 +460,11 @@ test "a thirteenth that's too light is saved by Enter and wasted by X, as I'm to
 }
 
 test "the other refusals after the dozen just add that Enter bakes" {
-  var player = with_cobs(sure_cobs, :snug, piece: 882)
+  var player = Player(rolling_thirteenth(sure_cobs, :snug, piece: 882))
   player.press("1")
   expect player.prompt() == "Chop a piece first, with Space. Enter bakes."
   player.press("  ")
   expect player.prompt() == "Flick that piece first: 1, 2, 3, or X for the bin. Enter bakes."
-}
-
-// A dozen in which only one tray may be ordered, and has loaves of these shares.
-fn with_shares(bread: Bread, shares: [Share; 4], tin: Tin?, piece: Int) -> Game {
-  var trays: [RawLoaves; 3] = [sure_cobs, safe_bloomers, safe_farmhouses]
-  var tins: [Tin?; 3] = [none; 3]
-  trays[Int(bread)] = shares.map(share => RawLoaf(bread.grams * share / 100))
-  tins[Int(bread)] = tin
-  rolling_thirteenth(trays, tins, piece)
 }
 
 test "any tray that refuses a thirteenth says truly which way out is free" (
@@ -506,8 +476,9 @@ test "any tray that refuses a thirteenth says truly which way out is free" (
   piece = bread.grams * piece_share / 100
 
   // Few drawn trays have a sure order, so try one that does as well.
-  for loaves in [shares, [118; 4]] {
-    var player = Player(with_shares(bread, loaves, tin, piece))
+  for tried in [shares, [118; 4]] {
+    loaves = tried.map(share => RawLoaf(bread.grams * share / 100))
+    var player = Player(rolling_thirteenth(loaves, tin, piece, bread))
     player.press(" {Int(bread) + 1}")
     if player.app.game.bench.has_used_thirteenth { continue }
 
@@ -525,7 +496,7 @@ test "the prompt doesn't offer to save an order that no piece can save" {
   cases: List<RawLoaves> = [[380, 384, 375, 748], [490, 491, 471, 460], [456, 456, 456, 600]]
   cobs = cases[each(0..3)]
   for piece in [1, 400, 466, 488, 489, 800] {
-    var player = with_cobs(cobs, :tight, piece)
+    var player = Player(rolling_thirteenth(cobs, :tight, piece))
     expect player.prompt() == ordinary_prompt
     player.press(" 1")
     expect player.app.game.refusal == :order_not_sure and player.app.game.bench.tray(:cob) == cobs
@@ -534,7 +505,7 @@ test "the prompt doesn't offer to save an order that no piece can save" {
 
 test "the prompt offers to save an order that just one weight can save" {
   (piece, prospect) = each((487, "lost"), (488, "sure"), (489, "lost"))
-  var player = with_cobs([457, 456, 456, 600], :tight, piece)
+  var player = Player(rolling_thirteenth([457, 456, 456, 600], :tight, piece))
   expect player.prompt() == saving_prompt
   player.press(" 1")
   expect player.borders()[0] == "Max 440 g: {prospect}"
