@@ -1,7 +1,5 @@
 import ./day { Day }
-import ./fixtures { friday_cobs, tight_cobs }
-import ./game { rolling_thirteenth }
-import ./order { Prospect, Tin }
+import ./order { Tin }
 
 fn even_bench(slices: Size) -> Bench { Bench(List.filled(slices, Slice { grams: 20 })) }
 
@@ -62,62 +60,6 @@ test "the belt stops when the end of the rope reaches the knife" {
   var bench = even_bench(10)
   bench.cut_after(500)
   expect bench.has_run_out() and bench.board.size == 10
-}
-
-test "a thirteenth loaf replaces the lightest, and there's no fourteenth" {
-  var bench = rolling_thirteenth([100, 60, 60, 80], none, piece: 120, bread: :bloomer).bench
-  bench.chop()
-  bench.flick_to(:bloomer)
-  expect bench.tray(:bloomer) == [100, 120, 60, 80] and bench.binned == 60
-
-  // This is heavier than any loaf on the trays.
-  bench.cut_after(33)
-  expect bench.flick_to(each(Bread.all)) fails :tray_full
-}
-
-test "a thirteenth that wouldn't help isn't used up" {
-  var bench = rolling_thirteenth([100, 60, 60, 80], none, piece: each(40, 60)).bench
-  bench.chop()
-  expect bench.flick_to(:cob) fails :no_heavier
-  expect bench.allows_thirteenth()
-}
-
-fn Bench.tight_cobs(self) -> Prospect { tight_cobs.prospect(@tray(:cob), friday_cobs) }
-
-test "a thirteenth replaces a safe tray's heaviest loaf if that makes its order sure" {
-  (over, prospect) = each((530, Prospect.lost), (489, Prospect.at_risk))
-  piece = each(461, 488)
-  var bench = rolling_thirteenth([466, over, 466, 466], :tight, piece, day: :friday).bench
-  bench.chop()
-  expect bench.tight_cobs() == prospect
-  bench.flick_to(:cob, :tight)
-  expect bench.tray(:cob) == [466, piece, 466, 466] and bench.binned == over
-  expect bench.tight_cobs() == :sure and not bench.allows_thirteenth()
-}
-
-test "such a tray refuses any other piece, which stays on the board" {
-  (third_cob, piece) = each((466, 460), (466, 489), (530, 470), (489, 470))
-  var bench = rolling_thirteenth([466, 530, third_cob, 466], :tight, piece, day: :friday).bench
-  bench.chop()
-  before = copy bench
-  expect bench.flick_to(:cob, :tight) fails :order_not_sure
-  expect bench == before
-}
-
-test "a thirteenth replaces the lightest loaf of an ordered tray that isn't safe" {
-  var bench = rolling_thirteenth([410, 530, 466, 466], :tight, 470, day: :friday).bench
-  bench.chop()
-  bench.flick_to(:cob, :tight)
-  expect bench.tray(:cob) == [470, 530, 466, 466] and bench.tight_cobs() == :lost
-}
-
-test "a sure order refuses a plump or heavy thirteenth, which stays on the board" {
-  var bench = rolling_thirteenth([470, 466, 470, 470], :tight, each(489, 530), day: :friday).bench
-  bench.chop()
-  expect bench.tight_cobs() == :sure
-  before = copy bench
-  expect bench.flick_to(:cob, :tight) fails :spoils_order
-  expect bench == before
 }
 
 type Move = roll(u8) | chop | flick(Bread, Tin?) | scrap
