@@ -3,10 +3,17 @@ import ./fixtures { sure_cobs }
 import ./game { rolling_thirteenth }
 import ./player { Player, plain_tally, rolling_for, with_cobs_full }
 
-test "a second chop says why it did nothing" {
+test "a second chop says why it did nothing, until the next move, except during a pause" {
+  refusal = "Flick that piece first: 1, 2, 3, or X for the bin."
   var player = rolling_for(3)
   player.press("  ")
-  expect player.look().contains("Flick that piece first")
+  expect player.prompt() == refusal
+  player.press("p")
+  expect player.prompt() == "The dough is resting. Space carries on, and Q quits."
+  player.press(" ")
+  expect player.prompt() == refusal
+  player.press("1")
+  expect player.prompt() == ""
 }
 
 test "the screen stops saying that there's no dough once some has passed the knife" {

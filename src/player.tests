@@ -1,5 +1,6 @@
 // Plays the game for the tests, through its keys and its screen, with no terminal.
 import extra/term_ui as ui
+import extra/tui { Frame }
 import ./bakers { Baker, monday_morning }
 import ./bread { Bread }
 import ./game { Game }
@@ -14,10 +15,12 @@ pub fn Player.new(take game: Game) -> Player {
   player
 }
 
-pub fn Player.look(edit self) -> Text {
+pub fn Player.frame(edit self) -> Frame {
   edit app = @app
-  @session.render((edit provider) => with ui.View = edit provider { show(edit app) }).text()
+  @session.render((edit provider) => with ui.View = edit provider { show(edit app) })
 }
+
+pub fn Player.look(edit self) -> Text { @frame().text() }
 
 pub fn Player.prompt(edit self) -> Text { @look().lines()[12].trim() }
 

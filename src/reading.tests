@@ -1,5 +1,5 @@
 // Reads back what was drawn, for the tests.
-import extra/tui { Frame }
+import extra/tui { Frame, Style }
 import ./bread { Bread }
 
 // The columns of a screen that one tray takes up, from the top row to the bottom.
@@ -22,4 +22,9 @@ pub fn border_words(screen: Str, bread: Bread, row: Size) -> Text {
 // Each line of the frame, with one space between its words.
 pub fn rows_of(frame: Frame) -> List<Text> {
   frame.text().lines().map(line => line.words().list().join(" "))
+}
+
+// The style of each stretch of the frame that has these words in it.
+pub fn styles_of(frame: Frame, words: Str) -> List<Style> {
+  frame.runs().flat_map(row => row.filter(run => run.text.contains(words)).map(run => run.style))
 }

@@ -1,6 +1,7 @@
 // What happens to the game when it's suspended, or when its terminal changes size.
-import ./bakers { Scene, game_at }
+import ./bakers { Scene, game_at, monday_morning }
 import ./day { Day }
+import ./paint
 import ./player { AnyKey, Player, ctrl_z, plain_tally, rolling_for }
 
 test "after Ctrl-Z the rope is hidden, and the tally stays still until Space" {
@@ -47,6 +48,13 @@ test "a terminal that's too small pauses the game" {
   player.resize((80, 24))
   player.wait(5)
   expect player.app.game.stage is :paused and player.app.game.bench.slices_past_knife() == 3
+}
+
+test "a large terminal has the same picture in its middle" {
+  var player = Player(monday_morning(1)), expected = paint.blank(120, 30)
+  expected.put_frame(20, 3, player.frame())
+  player.resize((120, 30))
+  expect player.frame().runs() == expected.runs()
 }
 
 test "a screen of any size can be drawn" (columns: u8, rows: u8) {

@@ -107,6 +107,20 @@ test "a thirteenth loaf can be binned, tried again and given up" {
   expect player.app.game.stage is :rolling and not player.look().contains("no heavier")
 }
 
+test "Enter doesn't bake while the thirteenth is paused" {
+  var player = Player(monday_morning(1))
+  player.cut_dozen(:exact)
+  player.press(" ")
+  player.wait(8)  // until the twelfth loaf has flown past the prompt
+  expect player.prompt() == ordinary_prompt
+  player.press("p")
+  paused = copy player.app.game
+  player.press("\r")
+  expect player.app.game == paused
+  player.press(" \r")
+  expect player.look().contains("An honest dozen. How very disappointing.")
+}
+
 test "a thirteenth goes where I send it" {
   (day, bread) = each((Day.monday, Bread.bloomer), (Day.tuesday, Bread.farmhouse))
   var player = Player(morning_of(day, 1))
@@ -157,6 +171,27 @@ test "a sure order takes a thirteenth that just fits" {
   player.press(" 1")
   expect player.app.game.bench.tray(:cob) == [473, 472, 511, 474]
   expect player.borders()[0] == "Max 460 g: sure"
+}
+
+test "a sure order takes a thirteenth only if it's a gram or more above the lightest" {
+  (piece, prompt) = each(
+    (466, "That's no heavier than the lightest. Enter bakes and saves it. X wastes it."),
+    (467, "That's a baker's dozen. Enter bakes."),
+  )
+
+  var player = Player(rolling_thirteenth(sure_cobs, :snug, piece))
+  player.press(" 1")
+  expect player.prompt() == prompt and player.borders()[0] == "Max 460 g: sure"
+  expect player.app.game.bench.tray(:cob) == [473, 472, piece, 474]
+}
+
+test "a thirteenth replaces the first of four equal loaves, which can make the order sure" {
+  var player = Player(rolling_thirteenth([460, 460, 460, 460], :tight, piece: 488))
+  expect player.look_at(:cob).contains("At the oven's mercy")
+  expect player.borders() == ["Max 440 g: at risk", "", ""] and player.prompt() == ordinary_prompt
+  player.press(" 1")
+  expect player.app.game.bench.tray(:cob) == [488, 460, 460, 460]
+  expect player.look_at(:cob).contains("Safe") and player.borders()[0] == "Max 440 g: sure"
 }
 
 test "a thirteenth that a sure order refused can go to another tray" {

@@ -2,7 +2,7 @@ import ./bread { Percent }
 import ./day { Day }
 import ./fixtures { friday_cobs, tight_cobs }
 import ./order { Tin }
-import ./reading { border_words }
+import ./reading { border_words, styles_of }
 
 test "a raw tray shows each weight, what to make up and the limits" {
   var frame = Frame.new((26, 9))
@@ -252,6 +252,22 @@ test "an ordered tray's marks, order and advice follow its loaves" {
     expect drawn(:cob, raw, :friday, tight_cobs) == DrawnTray { top, advice, advice_style }
     (marks, border) = marks_and_border(:cob, raw, :friday, tight_cobs)
     expect marks == mark and border == "Max 440 g: {prospect}"
+  }
+}
+
+test "an order's border has the color of its prospect, and so does the mark that's to blame" {
+  cases: List<(List<Size>, Str?, Str, Style)> = [
+    ([], none, "open", paint.plain),
+    ([490], "plump", "at risk", paint.doubtful),
+    ([540], "heavy", "lost", paint.bad),
+    ([473, 472, 466, 474], none, "sure", paint.good),
+  ]
+
+  for (raw, mark, prospect, style) in cases {
+    var frame = Frame.new((26, 9))
+    draw_raw(edit frame, 0, :cob, raw, Bread.cob.limits(Day.monday.lightest), tight_cobs)
+    expect styles_of(frame, "Max 440 g: {prospect}") == [style]
+    if mark is some(word) { expect styles_of(frame, word) == [style] }
   }
 }
 

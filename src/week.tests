@@ -3,9 +3,10 @@ import ./bakers { Baker, cut_to, monday_morning, morning_of }
 import ./bread { Bread }
 import ./day { Day, news }
 import ./fixtures { Share }
-import ./game { Game }
+import ./game { Game, rolling_thirteenth }
 import ./paint
 import ./player { Player }
+import ./reading { styles_of }
 
 test "each day's limits are posted in the bakery, and are the same at the inspection" {
   (day, lightest) = each(
@@ -29,6 +30,34 @@ test "each day's limits are posted in the bakery, and are the same at the inspec
     shown = player.look_at(bread)
     expect shown.contains(posted[tray]) and shown.contains("FAIL")
   }
+}
+
+test "a light loaf is red in the bakery, and so is its tray's verdict" {
+  var player = Player(rolling_thirteenth([360, 300, 480, 480], none, piece: 0))
+  expect player.look().contains("360 g risky") and player.look().contains("300 g light")
+  expect styles_of(player.frame(), "risky") == [paint.doubtful]
+
+  // The word is in the thirteenth's prompt, beside the loaf and in the advice.
+  expect styles_of(player.frame(), "light") == [paint.plain, paint.bad, paint.bad]
+
+  player.press("\r")
+  expect player.look().contains("Well, well. What have we here?")
+  expect styles_of(player.frame(), "FAIL") == [paint.bad]
+  expect styles_of(player.frame(), "PASS") == [paint.good, paint.good]
+}
+
+test "an order that's still open when the dough runs out is missed" {
+  var player = Player(monday_morning(1))
+  player.press("1 ")
+  cut_to(edit player.app.game, :cob, 468)
+  while not player.app.game.bench.has_run_out() { player.app.game.tick() }
+  expect player.look_at(:cob).contains("468 g    +2") and player.borders()[0] == "Max 440 g: open"
+
+  player.press("\r")
+  expect player.look().contains("I shall need a longer pencil.")
+  cobs = player.look_at(:cob)
+  expect cobs.contains("Only 1 of 4 loaves") and cobs.contains("Order missed: -£0.50")
+  expect player.look().count("Order missed") == 1
 }
 
 test "what the bakery says of a tray comes true at the inspection" (
