@@ -61,7 +61,7 @@ fn bake_tray(
 
   // However a tray fails, it would have been cheaper to cut four loaves to the advised weight.
   claim if not result.findings.has_passed() {
-    result.findings.fine() * 10 > 4 * oven.safe_cut(result.limits) - bench.tray(bread).sum()
+    result.findings.fine() * 10 > 4 * oven.exact_aim(result.limits) - bench.tray(bread).sum()
   }
 
   limits = bread.limits(lightest)

@@ -3,7 +3,7 @@ import ./bread { Bread }
 import ./day { Day }
 import ./inspector { Limits, loaves_per_tray }
 import ./order { CutRange, Fit, Order, Tin }
-import ./oven { Outlook, grams_ahead, loaf_outlook, safe_cut, tray_outlook }
+import ./oven { Outlook, grams_ahead, loaf_outlook, exact_aim, tray_outlook }
 
 pub type Advice =
   | aim_for(Int)
@@ -18,8 +18,8 @@ pub type Advice =
 spec fn Advice.next_cut(self, limits: Limits) -> Int? {
   match self {
     :aim_for(grams) | :cut_at_least(grams) => grams
-    :make_up(grams) => safe_cut(limits) + grams
-    :in_hand(grams) => safe_cut(limits) - grams
+    :make_up(grams) => exact_aim(limits) + grams
+    :in_hand(grams) => exact_aim(limits) - grams
     :cut_between(range) => range.low
     :loaf_too_light | :full(_) => none
   }
@@ -67,7 +67,7 @@ pub fn advise(raw: [Size], limits: Limits, order: Order?) -> Advice {
   }
 
   // A baker may count from the exact aim or from the rounded one, so allow for the lighter.
-  aim = min(safe_cut(limits), nearest_ten(safe_cut(limits)))
+  aim = min(exact_aim(limits), nearest_ten(exact_aim(limits)))
   match exact_advice(raw, limits, order) {
     :aim_for(grams) => :aim_for(round_figure(grams, next => is_enough(next, raw, limits)))
     :make_up(grams) =>
@@ -152,13 +152,13 @@ fn exact_advice(raw: [Size], limits: Limits, order: Order?) -> Advice {
 
   ahead = grams_ahead(raw, limits)
   lightest = oven.lightest_safe_cut(limits)
-  if safe_cut(limits) - ahead < lightest { return :cut_at_least(lightest) }
-  if raw.is_empty() { return :aim_for(safe_cut(limits)) }
+  if exact_aim(limits) - ahead < lightest { return :cut_at_least(lightest) }
+  if raw.is_empty() { return :aim_for(exact_aim(limits)) }
   if ahead < 0 { :make_up(-ahead) } else { :in_hand(ahead) }
 }
 
 // Whether the oven may fail an unfilled tray, however well the rest of its loaves are cut.
-pub fn is_at_risk(raw: [Size], limits: Limits) -> Bool {
+pub fn risks_fine(raw: [Size], limits: Limits) -> Bool {
   raw.size < loaves_per_tray
     and raw.any(grams => loaf_outlook(grams, limits) is :risky)
     and not raw.any(grams => loaf_outlook(grams, limits) is :short)
@@ -184,7 +184,7 @@ pub fn make_up_warning(grams: Size, raw: [Size], limits: Limits, order: Order?) 
   if taken.prospect(raw, limits) is :lost { return none }
 
   // A baker may count from the exact aim or from the rounded one, so allow for the heavier.
-  fit = taken.fit(max(safe_cut(limits), nearest_ten(safe_cut(limits))) + grams)
+  fit = taken.fit(max(exact_aim(limits), nearest_ten(exact_aim(limits))) + grams)
   if fit is :fits { none } else { fit }
 }
 

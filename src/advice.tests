@@ -38,8 +38,8 @@ test "each figure is the nearest ten that's safe to follow, or else exact" (
 ) {
   (limits, order) = (bread.limits(day.lightest), tin?.order_for(bread))
   for last_miss in -100..=200 {
-    var raw: List<Size> = misses.map(miss => Size(safe_cut(limits) + miss))
-    raw.push(safe_cut(limits) + last_miss)
+    var raw: List<Size> = misses.map(miss => Size(exact_aim(limits) + miss))
+    raw.push(exact_aim(limits) + last_miss)
     exact = exact_advice(raw, limits, order)
     expected = exact.figures().map(grams => {
       List

@@ -18,7 +18,7 @@ fn past_knife(game: Game) -> [Slice] {
 fn Baker.would_chop(self, game: Game, bread: Bread) -> Bool {
   limits = bread.limits(game.day.lightest)
   piece = past_knife(game)
-  aim = oven.safe_cut(limits)
+  aim = oven.exact_aim(limits)
   match self {
     :exact => weigh(piece) >= aim - oven.grams_ahead(game.bench.tray(bread), limits)
     :chalk => piece.size * even_girth >= aim

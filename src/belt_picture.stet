@@ -80,7 +80,7 @@ fn draw_cloth(edit frame: Frame) {
 // Each mark is where the tip of an even rope would be when it's long enough for that tray.
 fn draw_chalk_marks(edit frame: Frame, game: Game) {
   for index, bread in Bread.all {
-    slices = oven.safe_cut(bread.limits(game.day.lightest)).ceil_div(even_girth)
+    slices = oven.exact_aim(bread.limits(game.day.lightest)).ceil_div(even_girth)
     column = knife_column + (slices - 1) / slices_per_column
     frame.put(column, belt_row + 1, "↑{index + 1}", paint.plain)
   }

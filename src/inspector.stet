@@ -4,8 +4,8 @@ pub const loaves_per_tray = 4
 
 // A failed tray costs `flat_fine` pence, and a penny more for each `grams_per_penny_fined` that its
 // total is short.
-pub const flat_fine = 100
-pub const grams_per_penny_fined = 5
+const flat_fine = 100
+const grams_per_penny_fined = 5
 
 // The posted limits, in grams after baking.
 pub data Limits { lightest: u16, total: u16 }

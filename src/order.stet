@@ -65,7 +65,7 @@ pub data CutRange { low: Int, high: Int }
 pub fn Order.cut_range(self, raw: [Size], limits: Limits) -> CutRange? {
   require raw.size < loaves_per_tray
 
-  lacking = loaves_per_tray * oven.safe_cut(limits) - raw.sum()
+  lacking = loaves_per_tray * oven.exact_aim(limits) - raw.sum()
   low = max(lacking.ceil_div(loaves_per_tray - raw.size), oven.lightest_safe_cut(limits))
   high = @heaviest_fitting_cut()
   if low <= high { CutRange { low, high } } else { none }

@@ -76,8 +76,9 @@ pub proof fn outlook_comes_true(raw: [Size], limits: Limits, heat: Heat) {
   }
 }
 
-// The raw weight to aim for. A tray of such loaves makes its total in the fiercest oven.
-pub fn safe_cut(limits: Limits) -> Int {
+// The raw weight to aim for, before the advice rounds it. A tray of such loaves makes its total in
+// the fiercest oven.
+pub fn exact_aim(limits: Limits) -> Int {
   (Int(limits.total) * 100).ceil_div((100 - most_loss) * loaves_per_tray)
 }
 
@@ -91,5 +92,5 @@ pub fn lightest_safe_cut(limits: Limits) -> Int {
 // How many raw grams these loaves are above that aim. If it's negative, the next have to make it
 // up.
 pub fn grams_ahead(raw: [Size], limits: Limits) -> Int {
-  raw.sum(grams => grams - safe_cut(limits))
+  raw.sum(grams => grams - exact_aim(limits))
 }

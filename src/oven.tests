@@ -31,7 +31,7 @@ test "a tray's outlook covers its count, its lightest loaf and its total" {
 }
 
 test "a generous loaf makes up for a short one" {
-  expect safe_cut(friday_cobs) == 466
+  expect exact_aim(friday_cobs) == 466
   expect grams_ahead([430], friday_cobs) == -36
   expect grams_ahead([430, 502], friday_cobs) == 0
 }
@@ -40,6 +40,6 @@ test "a generous loaf makes up for a short one" {
 type SafeCob = Size where 418 <= it <= 482
 
 test "a baker who makes up exactly what's asked for is safe" (a: SafeCob, b: SafeCob, c: SafeCob) {
-  last = safe_cut(friday_cobs) - grams_ahead([a, b, c], friday_cobs)
+  last = exact_aim(friday_cobs) - grams_ahead([a, b, c], friday_cobs)
   expect tray_outlook([a, b, c, last], friday_cobs) == :safe
 }

@@ -3,9 +3,9 @@ import math { pi }
 import random { Rng }
 
 // A gram of dough takes up one unit of girth, so a rope with no bubbles weighs what it looks.
-pub const min_girth = 10
+const min_girth = 10
 pub const even_girth = 20
-pub const max_girth = 32
+const max_girth = 32
 
 type Girth = Int where 0 <= it <= max_girth
 

@@ -1,7 +1,7 @@
 // The three trays, side by side, each with its posted limits.
 import extra/tui { Frame, Style }
 import ./account { BakedTray }
-import ./advice { advise, is_at_risk, make_up_warning }
+import ./advice { advise, risks_fine, make_up_warning }
 import ./bread { Bread }
 import ./inspector { Limits, loaves_per_tray }
 import ./order { Order, Prospect }
@@ -50,7 +50,7 @@ pub fn draw_raw(
   limits: Limits,
   order: Order?,
 ) {
-  warning = if is_at_risk(raw, limits) { ": at risk" } else { "" }
+  warning = if risks_fine(raw, limits) { ": at risk" } else { "" }
   draw_outline(edit frame, top, bread, "{bread.title}{warning}", limits)
   left = left_of(bread)
   for place, grams in raw {
@@ -59,7 +59,7 @@ pub fn draw_raw(
     paint.right_aligned(edit frame, left + text_width, top + 1 + place, remark, style)
   }
 
-  gap = "·".repeat(loaf_shape(oven.safe_cut(limits)).char_count())
+  gap = "·".repeat(loaf_shape(oven.exact_aim(limits)).char_count())
   for place in raw.size..loaves_per_tray { frame.put(left, top + 1 + place, gap, paint.faint) }
 
   (text, style) = advice_line(raw, limits, order)
@@ -92,7 +92,7 @@ fn loaf_remark(raw: Size, limits: Limits, order: Order?) -> (Text, Style) {
   if fit == :plump { return ("plump", paint.doubtful) }
   if fit == :heavy { return ("heavy", paint.bad) }
 
-  over = raw - oven.safe_cut(limits)
+  over = raw - oven.exact_aim(limits)
   match oven.loaf_outlook(raw, limits) {
     :safe => (if over < 0 { "{over}" } else { "+{over}" }, paint.faint)
     :risky => ("risky", paint.doubtful)
@@ -109,7 +109,7 @@ fn advice_line(raw: [Size], limits: Limits, order: Order?) -> (Text, Style) {
   }
 
   // Dough in hand helps the total, but can't make up for a risky loaf.
-  ahead_style = if is_at_risk(raw, limits) { paint.doubtful } else { paint.good }
+  ahead_style = if risks_fine(raw, limits) { paint.doubtful } else { paint.good }
   match advise(raw, limits, order) {
     :aim_for(grams) => ("Aim for {paint.grams(grams)} raw", paint.plain)
     :make_up(grams) => {

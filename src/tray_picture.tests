@@ -200,10 +200,10 @@ test "a baker who follows the advice is safe, unless an earlier loaf was marked"
 ) {
   limits = bread.limits(day.lightest)
   var raw = List<Size>()
-  for miss in misses { raw.push(oven.safe_cut(limits) + miss) }
+  for miss in misses { raw.push(oven.exact_aim(limits) + miss) }
   remarks = raw.map(grams => loaf_remark(grams, limits, none).0)
 
-  aim = if counts_from_shown_aim { [470, 700, 930][Int(bread)] } else { oven.safe_cut(limits) }
+  aim = if counts_from_shown_aim { [470, 700, 930][Int(bread)] } else { oven.exact_aim(limits) }
   while next_cut(raw, limits, aim) is some(grams) { raw.push(grams) }
   expect advice_line(raw, limits, none).0
     == if remarks.has("light") {

@@ -17,7 +17,11 @@ pub fn show(edit app: App) {
   ui.with_size((columns, rows) => {
     fits = columns >= paint.width and rows >= paint.height
     ui.intercept_keys(event => event is :key(key, mods) and handle_key(edit app, key, mods, fits))
-    if not fits { return ask_for_room(edit app) }
+    if not fits {
+      ui.text(small_terminal_message(app))
+      pause_unseen_belt(edit app.game)
+      return
+    }
 
     if app.game.stage is :rolling and ui.every("belt", app.game.day.beat) { app.game.tick() }
     if app.motion is some(moving) and ui.every("motion", motion.frame_time) {
@@ -35,15 +39,17 @@ const quit_question = "Give up the week? Y quits, and any other key stays."
 
 fn is_under_way(game: Game) -> Bool { game.stage is not :title | :week_over }
 
-fn ask_for_room(edit app: App) {
-  if app.is_asking_to_quit {
-    ui.text(quit_question)
-  } else {
-    waiting = if is_under_way(app.game) { " Your week is waiting." } else { "" }
-    ui.text("The bakery needs {paint.width} columns and {paint.height} rows.{waiting} Q quits.")
-  }
+fn small_terminal_message(app: App) -> Text {
+  if app.is_asking_to_quit { return quit_question }
 
-  if app.game.stage is :rolling and ui.after("pause", 1ms) { app.game.pause() }
+  waiting = if is_under_way(app.game) { " Your week is waiting." } else { "" }
+  "The bakery needs {paint.width} columns and {paint.height} rows.{waiting} Q quits."
+}
+
+// A view may change the state only in a handler, and `with_size` isn't one. So a timer that's due
+// at once stands in for an event that says the terminal is too small.
+fn pause_unseen_belt(edit game: Game) {
+  if game.stage is :rolling and ui.after("pause", 1ms) { game.pause() }
 }
 
 // Returns whether the key is used up. Ctrl-C, Ctrl-Z and Ctrl-L have to go on to term_ui.
