@@ -1,10 +1,11 @@
 // The closing account of a day: what the inspector found, where the dough went, and the profit.
 // Weights are in grams, and money is in pence.
 import ./bench { Bench, grams_in }
-import ./bread { Bread, Percent }
+import ./bread { Bread }
 import ./inspector { Findings, Limits, inspect, meets_limits }
 import ./order { Order, Prospect, miss_charge, prospect_comes_true }
 import ./oven { Heat }
+import ./raw_tray { RawTray }
 
 const grams_per_penny = 10
 
@@ -25,53 +26,47 @@ pub type BakedTray {
   claim @findings.has_passed() == meets_limits(@loaves, @limits)
   claim @findings.are_true_of(@loaves, @limits)
 
-// Whether these are the bench's loaves of one kind, baked at `heat` and held to `lightest`.
-spec fn BakedTray.is_from(self, bench: Bench, bread: Bread, lightest: Percent, heat: Heat) -> Bool {
-  raw = bench.trays[Int(bread)]
-  @bread == bread
-    and @limits == bread.limits(lightest)
-    and @loaves.size == raw.size
-    and every place in 0..raw.size { @loaves[place] == oven.baked_weight(raw[place], heat[place]) }
+// Whether this is the raw tray, with its limits and its order, baked at `heat`.
+spec fn BakedTray.is_from(self, tray: RawTray, heat: Heat) -> Bool {
+  @bread == tray.bread
+    and @limits == tray.limits
+    and @order == tray.order
+    and @loaves.size == tray.loaves.size
+    and every place, raw in tray.loaves { @loaves[place] == oven.baked_weight(raw, heat[place]) }
 }
 
-// An order that was sure with these raw loaves is met, and one that was lost isn't.
-pub spec fn BakedTray.bears_out_prospect(self, raw: [Size]) -> Bool {
+// An order that was sure on the raw tray is met, and one that was lost isn't.
+pub spec fn BakedTray.bears_out_prospect(self, tray: RawTray) -> Bool {
   taken = @order else return true
   ruled_out: Prospect = if taken.is_met_by(@loaves, @limits) { :lost } else { :sure }
-  raw.size <= 4 and taken.prospect(raw, @limits) != ruled_out
+  tray.prospect() != ruled_out
 }
 
-fn bake_tray(
-  bench: Bench,
-  bread: Bread,
-  lightest: Percent,
-  heat: Heat,
-  order: Order?,
-) -> BakedTray {
-  claim result.is_from(bench, bread, lightest, heat)
-  claim result.order == order and result.bears_out_prospect(bench.tray(bread))
-  claim 0 <= result.loaves.sum() <= bench.tray(bread).sum()
+fn bake_tray(tray: RawTray, heat: Heat) -> BakedTray {
+  proved require tray.limits.total == tray.bread.grams * 4
+
+  claim result.is_from(tray, heat)
+  claim result.bears_out_prospect(tray)
+  claim 0 <= result.loaves.sum() <= tray.loaves.sum()
   claim if result.findings.has_passed() {
     result.given_away() == result.loaves.sum() - result.limits.total
   }
 
-  claim if oven.tray_outlook(bench.tray(bread), result.limits) is :safe {
-    result.findings.fine() == 0
-  }
+  claim if tray.outlook() is :safe { result.findings.fine() == 0 }
 
   // However a tray fails, it would have been cheaper to cut four loaves to the advised weight.
   claim if not result.findings.has_passed() {
-    result.findings.fine() * 10 > 4 * oven.exact_aim(result.limits) - bench.tray(bread).sum()
+    result.findings.fine() * 10 > 4 * oven.exact_aim(result.limits) - tray.loaves.sum()
   }
 
-  limits = bread.limits(lightest)
-  loaves = oven.bake(bench.tray(bread), heat)
-  proof oven.outlook_comes_true(bench.tray(bread), limits, heat)
-  if order is some(taken) {
-    proof prospect_comes_true(taken, bench.tray(bread), limits, heat)
+  loaves = oven.bake(tray.loaves, heat)
+  proof oven.outlook_comes_true(tray.loaves, tray.limits, heat)
+  if tray.order is some(taken) {
+    proof prospect_comes_true(taken, tray.loaves, tray.limits, heat)
   }
 
-  BakedTray { bread, limits, order, findings: inspect(loaves, limits), loaves }
+  findings = inspect(loaves, tray.limits)
+  BakedTray { bread: tray.bread, limits: tray.limits, order: tray.order, loaves, findings }
 }
 
 pub fn BakedTray.total(self) -> Int { @loaves.sum() }
@@ -131,9 +126,9 @@ pub data Account {
   leftover: Int,
 }
 
-pub spec fn Account.has_trays_of(self, bench: Bench, lightest: Percent, heats: [Heat; 3]) -> Bool {
+pub spec fn Account.has_trays_of(self, bench: Bench, heats: [Heat; 3]) -> Bool {
   every bread: Bread {
-    @trays[Int(bread)].is_from(bench, bread, lightest, heats[Int(bread)])
+    @trays[Int(bread)].is_from(bench.trays[Int(bread)], heats[Int(bread)])
   }
 }
 
@@ -145,36 +140,24 @@ pub spec fn Account.has_weights_of(self, bench: Bench) -> Bool {
   @mixed == grams_in(bench.rope[..end])
     and @given_away == extra
     and @sold == baked - extra
-    and @lost_in_oven == bench.trays.sum(raw => raw.sum()) - baked
+    and @lost_in_oven == bench.trays.sum(tray => tray.loaves.sum()) - baked
     and @binned == bench.binned
     and @leftover == grams_in(bench.rope[bench.tip..end]) + grams_in(bench.board)
 }
 
-pub spec fn Account.has_orders(self, orders: [Order?; 3]) -> Bool {
-  every bread: Bread { @trays[Int(bread)].order == orders[Int(bread)] }
-}
-
-pub fn Account.close(
-  bench: Bench,
-  lightest: Percent,
-  heats: [Heat; 3],
-  orders: [Order?; 3],
-) -> Account {
-  claim result.has_orders(orders)
+pub fn Account.close(bench: Bench, heats: [Heat; 3]) -> Account {
   claim every bread: Bread {
     result.trays[Int(bread)].bears_out_prospect(bench.tray(bread))
   }
 
-  claim result.has_trays_of(bench, lightest, heats)
+  claim result.has_trays_of(bench, heats)
   claim result.has_weights_of(bench)
   claim result.mixed == bench.tally().mixed
   claim result.mixed
     == result.sold + result.given_away + result.lost_in_oven + result.binned + result.leftover
 
   claim every bread: Bread {
-    if oven.tray_outlook(bench.tray(bread), bread.limits(lightest)) is :safe {
-      result.trays[Int(bread)].findings.has_passed()
-    }
+    if bench.tray(bread).outlook() is :safe { result.trays[Int(bread)].findings.has_passed() }
   }
 
   // No line hides dough by being negative.
@@ -182,9 +165,9 @@ pub fn Account.close(
 
   tally = bench.tally()
   trays = [
-    bake_tray(bench, :cob, lightest, heats[0], orders[0]),
-    bake_tray(bench, :bloomer, lightest, heats[1], orders[1]),
-    bake_tray(bench, :farmhouse, lightest, heats[2], orders[2]),
+    bake_tray(bench.tray(:cob), heats[0]),
+    bake_tray(bench.tray(:bloomer), heats[1]),
+    bake_tray(bench.tray(:farmhouse), heats[2]),
   ]
 
   Account {

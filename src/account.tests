@@ -1,5 +1,5 @@
-import ./day { Day }
-import ./fixtures { RawLoaf, RawLoaves, account_for, bench_with, orders_for }
+import ./bread { Percent }
+import ./fixtures { RawLoaf, RawLoaves, account_for, bench_with }
 import ./order { Tin }
 
 test "a close day's account has every gram and every penny" {
@@ -50,7 +50,7 @@ test "the money agrees with a plain reading of the rules" (
     given_away += max(total - count * weight, 0)
   }
 
-  account = Account.close(bench_with(trays), lightest, heats, [none; 3])
+  account = Account.close(bench_with(trays, lightest: lightest), heats)
   dough = (sold + 5) / 10 + (given_away + 5) / 10 + (lost + 5) / 10
   expect (account.sales(), account.fines()) == (sales, fines)
   expect account.profit() == sales - fines - dough
@@ -75,8 +75,8 @@ test "orders add what the met ones pay, less 50p for each that's missed, and cha
     if is_each_right and baked.sum() >= 4 * weight { paid += payment } else { charged += 50 }
   }
 
-  ordered = Account.close(bench_with(trays), Day.friday.lightest, heats, orders_for(tins))
-  plain = Account.close(bench_with(trays), Day.friday.lightest, heats, [none; 3])
+  ordered = Account.close(bench_with(trays, tins), heats)
+  plain = Account.close(bench_with(trays), heats)
   expect (ordered.order_payments(), ordered.order_charges()) == (paid, charged)
   expect ordered.fines() == plain.fines() and ordered.profit() == plain.profit() + paid - charged
 }

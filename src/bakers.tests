@@ -16,11 +16,11 @@ fn past_knife(game: Game) -> [Slice] {
 }
 
 fn Baker.would_chop(self, game: Game, bread: Bread) -> Bool {
-  limits = bread.limits(game.day.lightest)
+  tray = game.bench.tray(bread)
   piece = past_knife(game)
-  aim = oven.exact_aim(limits)
+  aim = oven.exact_aim(tray.limits)
   match self {
-    :exact => weigh(piece) >= aim - oven.grams_ahead(game.bench.tray(bread), limits)
+    :exact => weigh(piece) >= aim - oven.grams_ahead(tray.loaves, tray.limits)
     :chalk => piece.size * even_girth >= aim
     :generous => weigh(piece) >= aim * 5 / 4
     :mean => weigh(piece) >= aim * 3 / 4
@@ -56,7 +56,7 @@ fn Baker.cut_loaf(self, edit game: Game, bread: Bread) {
 pub fn Baker.cut_dozen(self, edit game: Game) {
   game.start_belt()
   for bread in Bread.all {
-    while game.bench.tray(bread).size < 4 { @cut_loaf(edit game, bread) }
+    while game.bench.tray(bread).loaves.size < 4 { @cut_loaf(edit game, bread) }
   }
 }
 

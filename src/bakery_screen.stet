@@ -18,11 +18,10 @@ pub fn draw(edit frame: Frame, game: Game) {
   frame.put(37, 1, day.news(game.day), paint.faint)
   frame.put(0, 9, "The oven takes {oven.least_loss}-{oven.most_loss}%", paint.faint)
   frame.put(0, 10, "off every loaf.", paint.faint)
-  for bread in Bread.all {
-    (limits, order) = (game.limits(bread), game.order(bread))
-    tray_picture.draw_raw(edit frame, trays_top, bread, game.bench.tray(bread), limits, order)
-    if game.stage is :morning and order is none {
-      tray_picture.draw_offer(edit frame, trays_top, bread, game.offers[Int(bread)])
+  for tray in game.bench.trays {
+    tray_picture.draw_raw(edit frame, trays_top, tray.bread, tray.loaves, tray.limits, tray.order)
+    if game.stage is :morning and tray.order is none {
+      tray_picture.draw_offer(edit frame, trays_top, tray.bread, game.offers[Int(tray.bread)])
     }
   }
 
@@ -54,14 +53,10 @@ fn prompt(game: Game) -> Text {
 
 fn has_order_to_save(game: Game) -> Bool {
   claim result == any bread: Bread {
-    any piece: Size {
-      would_save(game.bench.trays[Int(bread)], piece, game.limits(bread), game.order(bread))
-    }
+    any piece: Size { would_save(game.bench.trays[Int(bread)], piece) }
   }
 
-  Bread.all.any(
-    bread => can_save_order(game.bench.tray(bread), game.limits(bread), game.order(bread))
-  )
+  game.bench.trays.any(tray => can_save_order(tray))
 }
 
 table explain(refusal: Refusal) -> Str {

@@ -35,7 +35,7 @@ test "a chop after the rope's last piece doesn't promise more dough" {
 test "a full tray says that it's full, however light the piece is" {
   var player = with_cobs_full()
   before = copy player.app.game.bench
-  expect before.tray(:cob).all(grams => grams > 400)
+  expect before.tray(:cob).loaves.all(grams => grams > 400)
   expect 150 < before.board.sum(slice => slice.grams) < 250
   player.press("1")
   expect player.look().contains("That tray is full.") and player.app.game.bench == before

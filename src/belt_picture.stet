@@ -1,7 +1,6 @@
 // The top half of the bakery: the mixer, the belt, the knife, the board and the bin.
 import extra/tui { Frame, Style }
 import ./bench { Bench, knife_to_end, mixer_to_knife }
-import ./bread { Bread }
 import ./game { Game }
 import ./oven
 import ./paint
@@ -26,7 +25,7 @@ const hole = Style { ..paint.dough, reverse: true }
 pub fn draw(edit frame: Frame, game: Game) {
   draw_machine(edit frame, game.bench.travel)
   draw_bin(edit frame, game.bench.binned)
-  if game.day.has_chalk_marks() { draw_chalk_marks(edit frame, game) }
+  if game.day.has_chalk_marks() { draw_chalk_marks(edit frame, game.bench) }
 
   // Without the cloth, a player could pause and measure the rope.
   if game.stage is :paused { draw_cloth(edit frame) } else { draw_rope(edit frame, game.bench) }
@@ -78,9 +77,9 @@ fn draw_cloth(edit frame: Frame) {
 }
 
 // Each mark is where the tip of an even rope would be when it's long enough for that tray.
-fn draw_chalk_marks(edit frame: Frame, game: Game) {
-  for index, bread in Bread.all {
-    slices = oven.exact_aim(bread.limits(game.day.lightest)).ceil_div(even_girth)
+fn draw_chalk_marks(edit frame: Frame, bench: Bench) {
+  for index, tray in bench.trays {
+    slices = oven.exact_aim(tray.limits).ceil_div(even_girth)
     column = knife_column + (slices - 1) / slices_per_column
     frame.put(column, belt_row + 1, "↑{index + 1}", paint.plain)
   }

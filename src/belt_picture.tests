@@ -55,12 +55,12 @@ test "the piece that's cut is the dough that was drawn past the blade" (seed: u3
 test "an even rope is as long as a chalk mark when it has that tray's weight" {
   // These are the fewest 20 g slices that make 466, 698 and 931 g.
   (tray, slices) = each(('1', 24), ('2', 35), ('3', 47))
-  var bench = Bench(List.filled(200, Slice { grams: 20 }))
+  var bench = Bench(List.filled(200, Slice { grams: 20 }), Day.monday.lightest)
   for _ in 0..slices { bench.roll() }
 
   var frame = Frame.new((paint.width, paint.height))
   draw_rope(edit frame, bench)
-  draw_chalk_marks(edit frame, Game(1))
+  draw_chalk_marks(edit frame, bench)
   rows = frame.text().lines().map(line => line.char_list())
   tip = rows[belt_row - 1].find_last_where(char => char != ' ') else panic("no rope is drawn")
   expect rows[belt_row + 1].find(Char(tray)) == tip + 1 and rows[belt_row + 1][tip] == '↑'
@@ -95,7 +95,8 @@ test "every bubble shows as a blister before the knife, and nothing else does" (
 test "a bubble is out of sight well before it reaches the knife" {
   pictures = [Slice { grams: 20 }, Slice { grams: 11, air: 9 }].map(slice => {
     var frame = Frame.new((paint.width, paint.height))
-    draw_rope(edit frame, Bench(List.filled(26, slice) + List.filled(100, Slice { grams: 20 })))
+    dough = List.filled(26, slice) + List.filled(100, Slice { grams: 20 })
+    draw_rope(edit frame, Bench(dough, Day.monday.lightest))
     frame.text()
   })
 

@@ -1,8 +1,8 @@
 // Where all the dough is. The belt carries the rope from the mixer and under the knife. A piece
 // that's cut off drops onto the board, and from there it's flicked to a tray or into the bin.
-import ./bread { Bread }
-import ./inspector { Limits, loaves_per_tray }
+import ./bread { Bread, Percent }
 import ./order { Order }
+import ./raw_tray { RawTray }
 import ./rope { Slice, weigh }
 
 // The two parts of the belt, in slices.
@@ -18,28 +18,35 @@ pub type Bench {
   pub readonly tip: Size = 0,
   // The piece that's waiting to be flicked. It's empty if there's none.
   pub readonly board: List<Slice> = [],
-  // The raw weight of each loaf, for each kind of bread.
-  pub readonly trays: [List<Size>; 3] = [[], [], []],
+  // One for each kind of bread.
+  pub readonly trays: [RawTray; 3],
   // The grams in the bin.
   pub readonly binned: Size = 0,
   pub readonly has_used_thirteenth: Bool = false,
 }
   claim mixer_to_knife <= @travel <= @rope.size + mixer_to_knife
   claim 0 <= @travel - mixer_to_knife - @tip <= knife_to_end
-  claim every tray in @trays { tray.size <= loaves_per_tray }
+  claim every bread: Bread {
+    @trays[Int(bread)].bread == bread and @trays[Int(bread)].limits.total == bread.grams * 4
+  }
   claim if @has_used_thirteenth { is_dozen(@trays) }
   claim grams_in(@rope[..@tip]) == grams_in(@board) + grams_on(@trays) + @binned
 
 pub spec fn grams_in(slices: [Slice]) -> Int { slices.sum(slice => slice.grams) }
 
-spec fn grams_on(trays: [List<Size>; 3]) -> Int { trays[0].sum() + trays[1].sum() + trays[2].sum() }
-
-pub spec fn is_dozen(trays: [List<Size>; 3]) -> Bool {
-  trays[0].size == 4 and trays[1].size == 4 and trays[2].size == 4
+spec fn grams_on(trays: [RawTray; 3]) -> Int {
+  trays[0].loaves.sum() + trays[1].loaves.sum() + trays[2].loaves.sum()
 }
 
-// The rope starts with its tip under the knife.
-pub fn Bench.new(take rope: List<Slice>) -> Bench { Bench { rope, travel: mixer_to_knife } }
+pub spec fn is_dozen(trays: [RawTray; 3]) -> Bool {
+  trays[0].loaves.size == 4 and trays[1].loaves.size == 4 and trays[2].loaves.size == 4
+}
+
+// The rope starts with its tip under the knife. `lightest` is how light a loaf may be that day.
+pub fn Bench.new(take rope: List<Slice>, lightest: Percent) -> Bench {
+  trays = [RawTray(:cob, lightest), RawTray(:bloomer, lightest), RawTray(:farmhouse, lightest)]
+  Bench { rope, travel: mixer_to_knife, trays }
+}
 
 pub fn Bench.slices_mixed(self) -> Size { min(@travel, @rope.size) }
 
@@ -49,9 +56,17 @@ pub fn Bench.has_dough_to_cut(self) -> Bool { @slices_past_knife() > @tip }
 
 pub fn Bench.has_run_out(self) -> Bool { @slices_past_knife() == @rope.size }
 
-pub fn Bench.tray(self, bread: Bread) -> [Size] { @trays[Int(bread)] }
+pub fn Bench.tray(self, bread: Bread) -> read RawTray { @trays[Int(bread)] }
 
-pub fn Bench.has_dozen(self) -> Bool { @trays.all(tray => tray.size == loaves_per_tray) }
+pub fn Bench.set_order(edit self, bread: Bread, order: Order?) { @trays[Int(bread)].order = order }
+
+pub spec fn Bench.differs_only_in_orders(self, other: Bench) -> Bool {
+  identical(self, Bench { ..other, trays: @trays }) and every place, tray in @trays {
+    identical(tray, RawTray { ..other.trays[place], order: tray.order })
+  }
+}
+
+pub fn Bench.has_dozen(self) -> Bool { @trays.all(tray => tray.is_full()) }
 
 pub fn Bench.allows_thirteenth(self) -> Bool { @has_dozen() and not @has_used_thirteenth }
 
@@ -66,7 +81,7 @@ pub fn Bench.tally(self) -> Tally {
 
   Tally {
     mixed: weigh(@rope[..@slices_mixed()]),
-    on_trays: @trays.sum(tray => tray.sum()),
+    on_trays: @trays.sum(tray => tray.loaves.sum()),
     binned: @binned,
     on_bench: weigh(@rope[@tip..@slices_mixed()]) + weigh(@board),
   }
@@ -137,148 +152,138 @@ spec fn may_replace(bench: Bench) -> Bool {
   is_dozen(bench.trays) and not bench.has_used_thirteenth
 }
 
-spec fn gives_up_heaviest(tray: [Int], limits: Limits, order: Order?) -> Bool {
-  order is some(taken) and taken.is_safe_but_over(tray, limits)
+spec fn gives_up_heaviest(tray: RawTray) -> Bool {
+  tray.order is some(taken) and taken.is_safe_but_over(tray.loaves, tray.limits)
 }
 
 // Whether the order would be sure with the piece in place of any one of the tray's loaves.
-spec fn could_make_sure(tray: [Int], piece: Int, limits: Limits, order: Order?) -> Bool {
-  order is some(taken) and any place in 0..tray.size {
-    taken.is_sure_with(tray[..place] + [piece] + tray[place + 1..], limits)
+spec fn could_make_sure(tray: RawTray, piece: Int) -> Bool {
+  loaves: [Int] = tray.loaves
+  tray.order is some(taken) and any place in 0..loaves.size {
+    taken.is_sure_with(loaves[..place] + [piece] + loaves[place + 1..], tray.limits)
   }
 }
 
 // Whether a thirteenth would be taken in place of the heaviest loaf, and make the order sure.
-pub spec fn would_save(tray: [Int], piece: Int, limits: Limits, order: Order?) -> Bool {
-  gives_up_heaviest(tray, limits, order) and could_make_sure(tray, piece, limits, order)
+pub spec fn would_save(tray: RawTray, piece: Int) -> Bool {
+  gives_up_heaviest(tray) and could_make_sure(tray, piece)
 }
 
 // Whether the tray's order is sure, and the piece would be plump or heavy there.
-spec fn would_spoil(tray: [Int], piece: Int, limits: Limits, order: Order?) -> Bool {
-  order is some(taken) and taken.is_sure_with(tray, limits) and not taken.always_fits([piece])
+spec fn would_spoil(tray: RawTray, piece: Int) -> Bool {
+  tray.has_sure_order() and tray.order is some(taken) and not taken.always_fits([piece])
 }
 
 // A tray with room takes any piece. A full one takes only a thirteenth that's an improvement.
-pub spec fn takes_piece(bench: Bench, bread: Bread, limits: Limits, order: Order?) -> Bool {
+pub spec fn takes_piece(bench: Bench, bread: Bread) -> Bool {
   tray = bench.trays[Int(bread)]
   piece = grams_in(bench.board)
-  is_improvement = if gives_up_heaviest(tray, limits, order) {
-    could_make_sure(tray, piece, limits, order)
+  is_improvement = if gives_up_heaviest(tray) {
+    could_make_sure(tray, piece)
   } else {
-    tray.any(grams => grams < piece) and not would_spoil(tray, piece, limits, order)
+    tray.loaves.any(grams => grams < piece) and not would_spoil(tray, piece)
   }
 
-  not bench.board.is_empty() and (tray.size < 4 or (may_replace(bench) and is_improvement))
+  not bench.board.is_empty() and (tray.loaves.size < 4 or (may_replace(bench) and is_improvement))
 }
 
 // The whole piece lands on the chosen tray, and no other tray changes.
-pub spec fn lands_on_tray(
-  before: Bench,
-  bread: Bread,
-  limits: Limits,
-  order: Order?,
-  after: Bench,
-) -> Bool {
+pub spec fn lands_on_tray(before: Bench, bread: Bread, after: Bench) -> Bool {
   had = before.trays[Int(bread)]
+  has = after.trays[Int(bread)]
   weight = grams_in(before.board)
   after.board.is_empty()
     and every other: Bread {
       other == bread or after.trays[Int(other)] == before.trays[Int(other)]
     }
-    and if had.size < 4 {
-      after.trays[Int(bread)] == had + [weight] and not after.has_used_thirteenth
-    } else if gives_up_heaviest(had, limits, order) {
+    and if had.loaves.size < 4 {
+      has.loaves == had.loaves + [weight] and not after.has_used_thirteenth
+    } else if gives_up_heaviest(had) {
       after.has_used_thirteenth
-        and replaces_heaviest(had, weight, after.trays[Int(bread)])
-        and order is some(taken)
-        and taken.is_sure_with(after.trays[Int(bread)], limits)
+        and replaces_heaviest(had.loaves, weight, has.loaves)
+        and has.has_sure_order()
     } else {
-      after.has_used_thirteenth and replaces_lightest(had, weight, after.trays[Int(bread)])
+      after.has_used_thirteenth and replaces_lightest(had.loaves, weight, has.loaves)
     }
 }
 
 // Whether this is the true reason that a flick to the chosen tray is refused.
-pub spec fn Refusal.explains_flick(
-  self,
-  bench: Bench,
-  bread: Bread,
-  limits: Limits,
-  order: Order?,
-) -> Bool {
+pub spec fn Refusal.explains_flick(self, bench: Bench, bread: Bread) -> Bool {
   tray = bench.trays[Int(bread)]
   piece = grams_in(bench.board)
   has_piece = not bench.board.is_empty()
   is_thirteenth = has_piece and may_replace(bench)
-  is_for_order = gives_up_heaviest(tray, limits, order)
+  is_for_order = gives_up_heaviest(tray)
   match self {
     :board_empty => not has_piece
-    :tray_full => has_piece and tray.size == 4 and not may_replace(bench)
-    :no_heavier => is_thirteenth and not is_for_order and tray.all(grams => grams >= piece)
-    :order_not_sure =>
-      is_thirteenth and is_for_order and not could_make_sure(tray, piece, limits, order)
-    :spoils_order => is_thirteenth and would_spoil(tray, piece, limits, order)
+    :tray_full => has_piece and tray.loaves.size == 4 and not may_replace(bench)
+    :no_heavier => is_thirteenth and not is_for_order and tray.loaves.all(grams => grams >= piece)
+    :order_not_sure => is_thirteenth and is_for_order and not could_make_sure(tray, piece)
+    :spoils_order => is_thirteenth and would_spoil(tray, piece)
     :nothing_to_cut | :board_taken => false
   }
 }
 
-// Once the dozen is cut, a thirteenth loaf may push one of its tray's into the bin. The tray's
-// limits and order decide which.
-pub fn Bench.flick(edit self, bread: Bread, limits: Limits, order: Order?) {
+// Once the dozen is cut, a thirteenth loaf may push one of its tray's into the bin.
+pub fn Bench.flick(edit self, bread: Bread) {
   claim if fails { identical(self, old self) }
-  claim if not gives_up_heaviest((old @trays)[Int(bread)], limits, order) {
-    every place, grams in (old @trays)[Int(bread)] { @trays[Int(bread)][place] >= grams }
+  claim if not gives_up_heaviest((old @trays)[Int(bread)]) {
+    every place, grams in (old @trays)[Int(bread)].loaves {
+      @trays[Int(bread)].loaves[place] >= grams
+    }
   }
 
-  claim succeeds == takes_piece(old self, bread, limits, order)
-  claim if succeeds { lands_on_tray(old self, bread, limits, order, self) }
-  claim if fails Refusal(reason) { reason.explains_flick(old self, bread, limits, order) }
+  claim succeeds == takes_piece(old self, bread)
+  claim if succeeds { lands_on_tray(old self, bread, self) }
+  claim if fails Refusal(reason) { reason.explains_flick(old self, bread) }
   claim @rope == old @rope and @travel == old @travel and @tip == old @tip
+  claim every place, tray in old @trays {
+    @trays[place].limits == tray.limits and @trays[place].order == tray.order
+  }
 
   if @board.is_empty() { fail Refusal.board_empty }
 
   piece = weigh(@board)
-  if @tray(bread).size < loaves_per_tray {
-    @trays[Int(bread)].push(piece)
+  if not @tray(bread).is_full() {
+    @trays[Int(bread)].loaves.push(piece)
   } else {
     if not @allows_thirteenth() { fail Refusal.tray_full }
 
-    place = place_for_thirteenth(@tray(bread), piece, limits, order)
-    @binned += replace(edit @trays[Int(bread)][place], piece)
+    place = place_for_thirteenth(@tray(bread), piece)
+    @binned += replace(edit @trays[Int(bread)].loaves[place], piece)
     @has_used_thirteenth = true
   }
 
   @board.clear()
 }
 
-fn place_for_thirteenth(tray: [Size], piece: Size, limits: Limits, order: Order?) -> Size {
-  if order is some(taken) and taken.needs_lighter_loaf(tray, limits) {
-    heaviest = tray.find_max_by(grams => grams) else panic("a full tray has a heaviest loaf")
+fn place_for_thirteenth(tray: RawTray, piece: Size) -> Size {
+  if tray.order is some(taken) and taken.needs_lighter_loaf(tray.loaves, tray.limits) {
+    heaviest = tray.loaves.find_max_by(grams => grams) else panic("a full tray has a heaviest loaf")
     var swapped = copy tray
-    swapped[heaviest] = piece
-    if taken.prospect(swapped, limits) is not :sure { fail Refusal.order_not_sure }
+    swapped.loaves[heaviest] = piece
+    if swapped.prospect() != :sure { fail Refusal.order_not_sure }
     return heaviest
   }
 
-  if order?.prospect(tray, limits) == :sure and order?.fit(piece) != :fits {
-    fail Refusal.spoils_order
-  }
+  if tray.prospect() == :sure and tray.order?.fit(piece) != :fits { fail Refusal.spoils_order }
 
-  lightest = tray.find_min_by(grams => grams) else panic("a full tray has a lightest loaf")
-  if piece <= tray[lightest] { fail Refusal.no_heavier }
+  lightest = tray.loaves.find_min_by(grams => grams) else panic("a full tray has a lightest loaf")
+  if piece <= tray.loaves[lightest] { fail Refusal.no_heavier }
   lightest
 }
 
 // Whether a thirteenth of some weight would replace the heaviest loaf, and make the order sure.
-pub fn can_save_order(tray: [Size], limits: Limits, order: Order?) -> Bool {
-  claim result == any piece: Size { would_save(tray, piece, limits, order) }
+pub fn can_save_order(tray: RawTray) -> Bool {
+  claim result == any piece: Size { would_save(tray, piece) }
 
-  taken = order else return false
-  if not taken.needs_lighter_loaf(tray, limits) { return false }
+  taken = tray.order else return false
+  if not taken.needs_lighter_loaf(tray.loaves, tray.limits) { return false }
 
   // If any piece would do, so would the heaviest that fits.
   best = taken.heaviest_fitting_cut()
-  _ = place_for_thirteenth(tray, best, limits, order) catch Refusal(_) { return false }
-  prove would_save(tray, best, limits, order)
+  _ = place_for_thirteenth(tray, best) catch Refusal(_) { return false }
+  prove would_save(tray, best)
   true
 }
 

@@ -1,22 +1,21 @@
 import ./day { Day }
 import ./order { Tin }
 
-fn even_bench(slices: Size) -> Bench { Bench(List.filled(slices, Slice { grams: 20 })) }
+fn even_bench(slices: Size) -> Bench {
+  Bench(List.filled(slices, Slice { grams: 20 }), Day.friday.lightest)
+}
 
 fn Bench.cut_after(edit self, slices: Int) {
   for _ in 0..slices { @roll() }
   @chop()
 }
 
-fn Bench.flick_to(edit self, bread: Bread, tin: Tin? = none) {
-  @flick(bread, bread.limits(Day.friday.lightest), tin?.order_for(bread))
-}
-
 test "a piece is the dough that passed the knife, and its air weighs nothing" {
-  var bench = Bench([Slice { grams: 20 }, Slice { grams: 11, air: 9 }, Slice { grams: 25 }])
+  dough: List<Slice> = [Slice { grams: 20 }, Slice { grams: 11, air: 9 }, Slice { grams: 25 }]
+  var bench = Bench(dough, Day.friday.lightest)
   bench.cut_after(2)
-  bench.flick_to(:bloomer)
-  expect bench.tray(:bloomer) == [31] and bench.tray(:cob).is_empty()
+  bench.flick(:bloomer)
+  expect bench.tray(:bloomer).loaves == [31] and bench.tray(:cob).loaves.is_empty()
   expect bench.tally() == Tally { mixed: 56, on_trays: 31, binned: 0, on_bench: 25 }
 }
 
@@ -32,7 +31,7 @@ test "the knife waits until the board is clear" {
 
 test "there's nothing to flick from an empty board" {
   var bench = even_bench(100)
-  expect bench.flick_to(:cob) fails :board_empty
+  expect bench.flick(:cob) fails :board_empty
   expect bench.scrap() fails :board_empty
 }
 
@@ -40,11 +39,11 @@ test "a full tray leaves the piece on the board" {
   var bench = even_bench(100)
   for _ in 0..4 {
     bench.cut_after(2)
-    bench.flick_to(:cob)
+    bench.flick(:cob)
   }
 
   bench.cut_after(3)
-  expect bench.flick_to(:cob) fails :tray_full
+  expect bench.flick(:cob) fails :tray_full
   expect bench.board.size == 3
 }
 
@@ -65,13 +64,16 @@ test "the belt stops when the end of the rope reaches the knife" {
 type Move = roll(u8) | chop | flick(Bread, Tin?) | scrap
 
 test "the dough adds up after every move" (rope: List<Slice>, moves: List<Move>) {
-  var bench = Bench(rope + List.filled(300, Slice { grams: 17 }))
+  var bench = Bench(rope + List.filled(300, Slice { grams: 17 }), Day.friday.lightest)
   for move in moves {
     {
       match move {
         :roll(slices) => for _ in 0..slices { bench.roll() }
         :chop => bench.chop()
-        :flick(bread, tin) => bench.flick_to(bread, tin)
+        :flick(bread, tin) => {
+          bench.set_order(bread, tin?.order_for(bread))
+          bench.flick(bread)
+        }
         :scrap => bench.scrap()
       }
     } catch Refusal(_) {}

@@ -1,10 +1,10 @@
 // Limits, benches and accounts that the tests make by hand. Unless one says otherwise, it's Friday.
 import ./account { Account }
 import ./bench { Bench, knife_to_end }
-import ./bread { Bread }
+import ./bread { Bread, Percent }
 import ./day { Day }
 import ./inspector { Limits }
-import ./order { Order, Tin }
+import ./order { Tin }
 import ./oven { Heat }
 import ./rope { Slice }
 
@@ -17,7 +17,7 @@ const gentlest_oven: [Heat; 3] = [[10; 4]; 3]
 fn cut_slices(edit bench: Bench, bread: Bread, slices: Int) {
   for _ in 0..slices { bench.roll() }
   bench.chop()
-  bench.flick(bread, bread.limits(Day.friday.lightest), none)
+  bench.flick(bread)
 }
 
 pub type Cut = Int where 1 <= it <= knife_to_end
@@ -25,7 +25,7 @@ pub type Cuts = List<Cut> where it.size <= 4
 
 // Cuts loaves of these many 20 g slices for each tray, and bakes 10% off them.
 pub fn account_for(cuts: [Cuts; 3], binned_slices: Int = 0) -> Account {
-  var bench = Bench(List.filled(1200, Slice { grams: 20 }))
+  var bench = Bench(List.filled(1200, Slice { grams: 20 }), Day.friday.lightest)
   for bread in Bread.all {
     for slices in cuts[Int(bread)] { cut_slices(edit bench, bread, slices) }
   }
@@ -36,7 +36,7 @@ pub fn account_for(cuts: [Cuts; 3], binned_slices: Int = 0) -> Account {
     bench.scrap()
   }
 
-  Account.close(bench, Day.friday.lightest, gentlest_oven, [none; 3])
+  Account.close(bench, gentlest_oven)
 }
 
 // Up to a whole belt of the thickest dough.
@@ -54,26 +54,28 @@ pub fn slices_of(grams: Int) -> List<Slice> {
 }
 
 // A bench whose loaves have exactly these raw weights, with only `uncut` left of its rope.
-pub fn bench_with(trays: [RawLoaves; 3], uncut: [Slice] = []) -> Bench {
+pub fn bench_with(
+  trays: [RawLoaves; 3],
+  tins: [Tin?; 3] = [none; 3],
+  lightest: Percent = Day.friday.lightest,
+  uncut: [Slice] = [],
+) -> Bench {
   var dough = List<Slice>()
   for tray in trays {
     for grams in tray { dough.append(slices_of(grams)) }
   }
 
-  var bench = Bench(dough + uncut)
+  var bench = Bench(dough + uncut, lightest)
   for bread in Bread.all {
+    bench.set_order(bread, tins[Int(bread)]?.order_for(bread))
     for grams in trays[Int(bread)] { cut_slices(edit bench, bread, grams.ceil_div(30)) }
   }
 
   bench
 }
 
-pub fn orders_for(tins: [Tin?; 3]) -> [Order?; 3] {
-  [tins[0]?.order_for(:cob), tins[1]?.order_for(:bloomer), tins[2]?.order_for(:farmhouse)]
-}
-
 pub fn gently_baked(trays: [RawLoaves; 3], tins: [Tin?; 3] = [none; 3]) -> Account {
-  Account.close(bench_with(trays), Day.friday.lightest, gentlest_oven, orders_for(tins))
+  Account.close(bench_with(trays, tins), gentlest_oven)
 }
 
 // Good cobs, one large bloomer and short farmhouses, with all three orders taken or with none.

@@ -4,7 +4,6 @@ import ./account { Account }
 import ./bench { Bench, Refusal, grams_in, lands_on_tray, mixer_to_knife, takes_piece }
 import ./bread { Bread }
 import ./day { Day }
-import ./inspector { Limits }
 import ./order { Order, deal_offers }
 import ./oven { Heat, random_heat }
 import ./rope
@@ -36,19 +35,17 @@ spec fn is_true_of(refusal: Refusal, game: Game) -> Bool {
     :nothing_to_cut => bench.tip == bench.travel - mixer_to_knife
     :board_taken => not bench.board.is_empty()
     :board_empty => bench.board.is_empty()
-    :tray_full => any bread: Bread { bench.trays[Int(bread)].size == 4 }
+    :tray_full => any bread: Bread { bench.trays[Int(bread)].loaves.size == 4 }
     :no_heavier => any bread: Bread {
-      bench.trays[Int(bread)].size == 4
-        and bench.trays[Int(bread)].all(grams => grams >= grams_in(bench.board))
+      bench.trays[Int(bread)].loaves.size == 4
+        and bench.trays[Int(bread)].loaves.all(grams => grams >= grams_in(bench.board))
     }
-    :order_not_sure | :spoils_order => any bread: Bread {
-      refusal.explains_flick(bench, bread, game.limits(bread), game.order(bread))
-    }
+    :order_not_sure | :spoils_order => any bread: Bread { refusal.explains_flick(bench, bread) }
   }
 }
 
-spec fn Game.has_sure_order(self, bread: Bread) -> Bool {
-  @order(bread) is some(taken) and taken.is_sure_with(@bench.trays[Int(bread)], @limits(bread))
+spec fn orders_on(bench: Bench) -> [Order?; 3] {
+  [bench.trays[0].order, bench.trays[1].order, bench.trays[2].order]
 }
 
 pub type Game {
@@ -56,9 +53,8 @@ pub type Game {
   pub readonly day: Day,
   pub readonly stage: Stage = :title,
   pub readonly bench: Bench,
-  // The day's offer for each tray, and those that the player has taken.
+  // The day's offer for each tray. One that the player has taken is also on its tray.
   pub readonly offers: [Order; 3],
-  pub readonly orders: [Order?; 3] = [none; 3],
   // Why the player's last move did nothing, for as long as that's still true.
   pub readonly refusal: Refusal? = none,
   // One for each day that has been baked.
@@ -74,38 +70,43 @@ pub type Game {
   // The inspection and the account are about the player's dough and orders of that day.
   claim if @stage.is_after_baking() {
     today = @accounts[Int(@day)]
-    today.has_trays_of(@bench, @day.lightest, @heats)
-      and today.has_weights_of(@bench)
-      and today.has_orders(@orders)
+    today.has_trays_of(@bench, @heats) and today.has_weights_of(@bench)
   }
 
   // The reason that's shown for a refused move is still true.
   claim if @refusal is some(refusal) { @stage is :rolling | :paused and is_true_of(refusal, self) }
 
+  // Each tray on the bench has the day's limits.
+  claim every bread: Bread {
+    @bench.trays[Int(bread)].limits == bread.limits(@day.lightest)
+  }
+
   // A tray's order is the one that was offered for it.
   claim every bread: Bread {
-    @orders[Int(bread)] is none or @orders[Int(bread)] == @offers[Int(bread)]
+    orders_on(@bench)[Int(bread)] is none or orders_on(@bench)[Int(bread)] == @offers[Int(bread)]
   }
 
   // Each day starts with no orders, and they're fixed once its morning is over.
   claim every method {
-    if @day != old @day { @orders == [none; 3] }
+    if @day != old @day { orders_on(@bench) == [none; 3] }
   }
   claim every method {
     if @day == old @day and old @stage is not :title | :morning {
-      @orders == old @orders and @stage is not :title | :morning
+      orders_on(@bench) == orders_on(old @bench) and @stage is not :title | :morning
     }
   }
 
   // While an order can still be dropped, its tray is empty.
   claim every bread: Bread {
-    if @stage is :title | :morning { @bench.trays[Int(bread)].is_empty() }
+    if @stage is :title | :morning { @bench.trays[Int(bread)].loaves.is_empty() }
   }
 
   // An order that's sure stays so for the rest of its day, whatever the player does.
   claim every method {
     every bread: Bread {
-      if @day == old @day and (old self).has_sure_order(bread) { @has_sure_order(bread) }
+      if @day == old @day and (old @bench).trays[Int(bread)].has_sure_order() {
+        @bench.trays[Int(bread)].has_sure_order()
+      }
     }
   }
 
@@ -116,7 +117,7 @@ pub type Game {
   claim if @stage is :title | :morning | :rolling | :paused { not @bench.has_used_thirteenth }
 
 pub fn Game.new(seed: u32) -> Game {
-  claim result.orders == [none; 3]
+  claim orders_on(result.bench) == [none; 3]
 
   (bench, heats, offers) = prepare(seed, :monday)
   Game { seed, day: :monday, bench, heats, offers }
@@ -127,16 +128,12 @@ fn prepare(seed: u32, day: Day) -> (Bench, [Heat; 3], [Order; 3]) {
   var rng = random.stream(seed, Int(day))
 
   // A bubble shows only as it leaves the mixer, so the dough that starts on the belt has none.
-  bench = Bench(rope.mix(batch_grams, day.swell, day.bubbles, solid_lead: mixer_to_knife, edit rng))
+  dough = rope.mix(batch_grams, day.swell, day.bubbles, solid_lead: mixer_to_knife, edit rng)
   heats = [random_heat(edit rng), random_heat(edit rng), random_heat(edit rng)]
 
   // Anything that's drawn sooner would change the dough or the ovens of every seed.
-  (bench, heats, deal_offers(edit rng))
+  (Bench(dough, day.lightest), heats, deal_offers(edit rng))
 }
-
-pub fn Game.limits(self, bread: Bread) -> Limits { bread.limits(@day.lightest) }
-
-pub fn Game.order(self, bread: Bread) -> Order? { @orders[Int(bread)] }
 
 // The week's profit so far, in pence.
 pub fn Game.till(self) -> Int { @accounts.sum(account => account.profit()) }
@@ -164,14 +161,17 @@ pub fn Game.tick(edit self) {
 
 // Takes a tray's order, or drops it again.
 pub fn Game.toggle_order(edit self, bread: Bread) {
-  claim identical(self, Game { ..old self, orders: @orders })
+  claim identical(self, Game { ..old self, bench: @bench })
+  claim @bench.differs_only_in_orders(old @bench)
   claim every other: Bread {
-    (@orders[Int(other)] != (old @orders)[Int(other)]) == (other == bread and @stage is :morning)
+    (orders_on(@bench)[Int(other)] != orders_on(old @bench)[Int(other)])
+      == (other == bread and @stage is :morning)
   }
 
   if @stage is not :morning { return }
 
-  @orders[Int(bread)] = if @orders[Int(bread)] is none { @offers[Int(bread)] } else { none }
+  is_taken = @bench.tray(bread).order is not none
+  @bench.set_order(bread, if is_taken { none } else { @offers[Int(bread)] })
 }
 
 pub fn Game.start_belt(edit self) {
@@ -190,7 +190,7 @@ spec fn Move.is_allowed(self, game: Game) -> Bool {
   bench = game.bench
   match self {
     :chop => bench.board.is_empty() and bench.tip < bench.travel - mixer_to_knife
-    :flick(bread) => takes_piece(bench, bread, game.limits(bread), game.order(bread))
+    :flick(bread) => takes_piece(bench, bread)
     :scrap => not bench.board.is_empty()
   }
 }
@@ -200,7 +200,7 @@ spec fn Move.is_made(self, game: Game, after: Bench) -> Bool {
   match self {
     :chop => after.trays == before.trays
       and after.board == before.rope[before.tip..before.travel - mixer_to_knife]
-    :flick(bread) => lands_on_tray(before, bread, game.limits(bread), game.order(bread), after)
+    :flick(bread) => lands_on_tray(before, bread, after)
     :scrap => after.trays == before.trays
       and after.board.is_empty()
       and after.binned == before.binned + grams_in(before.board)
@@ -210,7 +210,7 @@ spec fn Move.is_made(self, game: Game, after: Bench) -> Bool {
 spec fn Move.is_refused_for(self, reason: Refusal, game: Game) -> Bool {
   match self {
     :chop => reason is :board_taken | :nothing_to_cut and is_true_of(reason, game)
-    :flick(bread) => reason.explains_flick(game.bench, bread, game.limits(bread), game.order(bread))
+    :flick(bread) => reason.explains_flick(game.bench, bread)
     :scrap => reason is :board_empty and is_true_of(reason, game)
   }
 }
@@ -235,7 +235,7 @@ pub fn Game.play(edit self, move: Move) -> Bool {
   {
     match move {
       :chop => @bench.chop()
-      :flick(bread) => @bench.flick(bread, @limits(bread), @order(bread))
+      :flick(bread) => @bench.flick(bread)
       :scrap => @bench.scrap()
     }
   } catch refusal {
@@ -280,9 +280,7 @@ fn Game.bake(edit self) {
 
   // A tray that looked safe on the bench isn't fined.
   claim every bread: Bread {
-    if oven.tray_outlook(@bench.tray(bread), bread.limits(@day.lightest)) is :safe {
-      @latest_account().trays[Int(bread)].fine() == 0
-    }
+    if @bench.tray(bread).outlook() is :safe { @latest_account().trays[Int(bread)].fine() == 0 }
   }
 
   // An order that looked sure is met, and one that looked lost isn't.
@@ -290,7 +288,7 @@ fn Game.bake(edit self) {
     @latest_account().trays[Int(bread)].bears_out_prospect(@bench.tray(bread))
   }
 
-  @accounts.push(Account.close(@bench, @day.lightest, @heats, @orders))
+  @accounts.push(Account.close(@bench, @heats))
   @refusal = none
   @stage = :inspection
 }
@@ -304,6 +302,5 @@ fn Game.start_next_day(edit self) {
   }
 
   (@bench, @heats, @offers) = prepare(@seed, @day)
-  @orders = [none; 3]
   @stage = :morning
 }

@@ -16,13 +16,13 @@ pub fn rolling_thirteenth(
   trays[Int(bread)] = loaves
 
   var game = morning_of(day, 1)
-  if tin is some(ordered) {
-    game.offers[Int(bread)] = ordered.order_for(bread)
-    game.toggle_order(bread)
+  game.start_belt()
+  game.bench = bench_with(trays, lightest: day.lightest, uncut: slices_of(piece) + slices_of(1000))
+  if tin?.order_for(bread) is some(order) {
+    game.offers[Int(bread)] = order
+    game.bench.set_order(bread, order)
   }
 
-  game.start_belt()
-  game.bench = bench_with(trays, uncut: slices_of(piece) + slices_of(1000))
   for _ in slices_of(piece) { game.tick() }
   game
 }
@@ -43,7 +43,7 @@ test "a good eye beats the chalk marks, generosity and meanness" {
 
 test "each day starts with a whole batch, with that day's lumps and bubbles" (seed: u32, day: Day) {
   bench = copy morning_of(day, seed).bench
-  expect bench == Bench(bench.rope)
+  expect bench == Bench(bench.rope, day.lightest)
   expect 12_000 <= bench.rope.sum(slice => slice.grams) < 12_800
 
   // A bubble is seven slices long.

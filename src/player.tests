@@ -100,7 +100,7 @@ pub fn with_cobs_full() -> Player {
 // Whatever has left the mixer, and isn't on a tray or in the bin, has to be on the bench.
 pub fn plain_tally(game: Game) -> Text {
   mixed = game.bench.rope.first_items(game.bench.travel).sum(slice => slice.grams)
-  (trays, bin) = (game.bench.trays.sum(tray => tray.sum()), game.bench.binned)
+  (trays, bin) = (game.bench.trays.sum(tray => tray.loaves.sum()), game.bench.binned)
   "Mixed {mixed.with_commas()} g = trays {trays.with_commas()} g + bin {bin.with_commas()} g"
     + " + bench {(mixed - trays - bin).with_commas()} g"
 }

@@ -2,7 +2,10 @@
 import ./bakers { Baker, monday_morning }
 import ./day { Day }
 import ./game { Game }
+import ./order { Order }
 import ./player { Player }
+
+fn Player.orders(self) -> List<Order?> { @app.game.bench.trays.map(tray => tray.order) }
 
 test "a tray's keys take its order or drop it, until the belt first starts" {
   var player = Player(monday_morning(1))
@@ -21,16 +24,16 @@ test "no key changes an order after the morning, and the next day starts with no
   key = each("1", "2", "3", "\x1b[D", "\x1b[B", "\x1b[C")
   var player = Player(monday_morning(1))
   player.press("12")
-  taken = player.app.game.orders
+  taken = player.orders()
   for lead_in in [" ", "p"] {
     player.press("{lead_in}{key}")
-    expect player.app.game.orders == taken
+    expect player.orders() == taken
   }
 
   player.cut_dozen(:exact)
   for lead_in in ["", "\r", " "] {
     player.press("{lead_in}{key}")
-    expect player.app.game.orders == taken and not player.look().contains("pays")
+    expect player.orders() == taken and not player.look().contains("pays")
   }
 
   player.press("\r")

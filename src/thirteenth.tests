@@ -1,8 +1,7 @@
 import ./bakers { cut_to, monday_morning, morning_of }
-import ./bench { Bench }
 import ./bread { Bread }
 import ./day { Day }
-import ./fixtures { RawLoaf, RawLoaves, Share, friday_cobs, sure_cobs, tight_cobs }
+import ./fixtures { RawLoaf, RawLoaves, Share, sure_cobs }
 import ./game { rolling_thirteenth }
 import ./order { Prospect, Tin }
 import ./player { Player, rolling_for }
@@ -14,25 +13,22 @@ const saving_prompt =
 
 const ways_out = "Enter bakes and saves it. X wastes it."
 
-fn Bench.tight_cobs(self) -> Prospect { tight_cobs.prospect(@tray(:cob), friday_cobs) }
-
 test "a thirteenth loaf replaces the lightest, and there's no fourteenth" {
   var bench = rolling_thirteenth([100, 60, 60, 80], none, piece: 120, bread: :bloomer).bench
   bench.chop()
-  bench.flick(:bloomer, Bread.bloomer.limits(Day.friday.lightest), none)
-  expect bench.tray(:bloomer) == [100, 120, 60, 80] and bench.binned == 60
+  bench.flick(:bloomer)
+  expect bench.tray(:bloomer).loaves == [100, 120, 60, 80] and bench.binned == 60
 
   // This is heavier than any loaf on the trays.
   for _ in 0..33 { bench.roll() }
   bench.chop()
-  bread = each(Bread.all)
-  expect bench.flick(bread, bread.limits(Day.friday.lightest), none) fails :tray_full
+  expect bench.flick(each(Bread.all)) fails :tray_full
 }
 
 test "a thirteenth that wouldn't help isn't used up" {
   var bench = rolling_thirteenth([100, 60, 60, 80], none, piece: each(40, 60)).bench
   bench.chop()
-  expect bench.flick(:cob, friday_cobs, none) fails :no_heavier
+  expect bench.flick(:cob) fails :no_heavier
   expect bench.allows_thirteenth()
 }
 
@@ -41,10 +37,10 @@ test "a thirteenth replaces a safe tray's heaviest loaf if that makes its order 
   piece = each(461, 488)
   var bench = rolling_thirteenth([466, over, 466, 466], :tight, piece, day: :friday).bench
   bench.chop()
-  expect bench.tight_cobs() == prospect
-  bench.flick(:cob, friday_cobs, tight_cobs)
-  expect bench.tray(:cob) == [466, piece, 466, 466] and bench.binned == over
-  expect bench.tight_cobs() == :sure and not bench.allows_thirteenth()
+  expect bench.tray(:cob).prospect() == prospect
+  bench.flick(:cob)
+  expect bench.tray(:cob).loaves == [466, piece, 466, 466] and bench.binned == over
+  expect bench.tray(:cob).prospect() == :sure and not bench.allows_thirteenth()
 }
 
 test "such a tray refuses any other piece, which stays on the board" {
@@ -52,23 +48,23 @@ test "such a tray refuses any other piece, which stays on the board" {
   var bench = rolling_thirteenth([466, 530, third_cob, 466], :tight, piece, day: :friday).bench
   bench.chop()
   before = copy bench
-  expect bench.flick(:cob, friday_cobs, tight_cobs) fails :order_not_sure
+  expect bench.flick(:cob) fails :order_not_sure
   expect bench == before
 }
 
 test "a thirteenth replaces the lightest loaf of an ordered tray that isn't safe" {
   var bench = rolling_thirteenth([410, 530, 466, 466], :tight, 470, day: :friday).bench
   bench.chop()
-  bench.flick(:cob, friday_cobs, tight_cobs)
-  expect bench.tray(:cob) == [470, 530, 466, 466] and bench.tight_cobs() == :lost
+  bench.flick(:cob)
+  expect bench.tray(:cob).loaves == [470, 530, 466, 466] and bench.tray(:cob).prospect() == :lost
 }
 
 test "a sure order refuses a plump or heavy thirteenth, which stays on the board" {
   var bench = rolling_thirteenth([470, 466, 470, 470], :tight, each(489, 530), day: :friday).bench
   bench.chop()
-  expect bench.tight_cobs() == :sure
+  expect bench.tray(:cob).prospect() == :sure
   before = copy bench
-  expect bench.flick(:cob, friday_cobs, tight_cobs) fails :spoils_order
+  expect bench.flick(:cob) fails :spoils_order
   expect bench == before
 }
 
@@ -137,11 +133,11 @@ test "a thirteenth goes where I send it" {
   player.wait(70)
   player.press(" ")
   var expected = copy cut.trays
-  place = cut.tray(bread).find_min_by(grams => grams) else panic("the tray is empty")
-  expected[Int(bread)][place] = player.app.game.bench.board.sum(slice => slice.grams)
+  place = cut.tray(bread).loaves.find_min_by(grams => grams) else panic("the tray is empty")
+  expected[Int(bread)].loaves[place] = player.app.game.bench.board.sum(slice => slice.grams)
   player.press("{Int(bread) + 1}")
   expect player.app.game.bench.trays == expected and player.app.game.bench.board.is_empty()
-  expect player.app.game.bench.binned == scrapped.binned + cut.tray(bread)[place]
+  expect player.app.game.bench.binned == scrapped.binned + cut.tray(bread).loaves[place]
 }
 
 test "a thirteenth that wouldn't save an order says so, and another can still save it" {
@@ -169,7 +165,7 @@ test "a sure order refuses a heavy or plump thirteenth, and is paid" {
 test "a sure order takes a thirteenth that just fits" {
   var player = Player(rolling_thirteenth(sure_cobs, :snug, piece: 511))
   player.press(" 1")
-  expect player.app.game.bench.tray(:cob) == [473, 472, 511, 474]
+  expect player.app.game.bench.tray(:cob).loaves == [473, 472, 511, 474]
   expect player.borders()[0] == "Max 460 g: sure"
 }
 
@@ -182,7 +178,7 @@ test "a sure order takes a thirteenth only if it's a gram or more above the ligh
   var player = Player(rolling_thirteenth(sure_cobs, :snug, piece))
   player.press(" 1")
   expect player.prompt() == prompt and player.borders()[0] == "Max 460 g: sure"
-  expect player.app.game.bench.tray(:cob) == [473, 472, piece, 474]
+  expect player.app.game.bench.tray(:cob).loaves == [473, 472, piece, 474]
 }
 
 test "a thirteenth replaces the first of four equal loaves, which can make the order sure" {
@@ -190,15 +186,15 @@ test "a thirteenth replaces the first of four equal loaves, which can make the o
   expect player.look_at(:cob).contains("At the oven's mercy")
   expect player.borders() == ["Max 440 g: at risk", "", ""] and player.prompt() == ordinary_prompt
   player.press(" 1")
-  expect player.app.game.bench.tray(:cob) == [488, 460, 460, 460]
+  expect player.app.game.bench.tray(:cob).loaves == [488, 460, 460, 460]
   expect player.look_at(:cob).contains("Safe") and player.borders()[0] == "Max 440 g: sure"
 }
 
 test "a thirteenth that a sure order refused can go to another tray" {
   var player = Player(rolling_thirteenth(sure_cobs, :snug, piece: 785))
   player.press(" 12")
-  expect player.app.game.bench.tray(:bloomer) == [785, 716, 707, 718]
-  expect player.app.game.bench.tray(:cob) == [473, 472, 466, 474]
+  expect player.app.game.bench.tray(:bloomer).loaves == [785, 716, 707, 718]
+  expect player.app.game.bench.tray(:cob).loaves == [473, 472, 466, 474]
 }
 
 test "a thirteenth that's too light is saved by Enter and wasted by X, as I'm told" {
@@ -249,7 +245,8 @@ test "the prompt doesn't offer to save an order that no piece can save" {
     var player = Player(rolling_thirteenth(cobs, :tight, piece))
     expect player.prompt() == ordinary_prompt
     player.press(" 1")
-    expect player.app.game.refusal == :order_not_sure and player.app.game.bench.tray(:cob) == cobs
+    expect player.app.game.refusal == :order_not_sure
+      and player.app.game.bench.tray(:cob).loaves == cobs
   }
 }
 

@@ -25,7 +25,7 @@ test "a digit or an arrow flicks the piece to its tray" {
   (key, tray) = each(("1", 0), ("2", 1), ("3", 2), ("\x1b[D", 0), ("\x1b[B", 1), ("\x1b[C", 2))
   var player = rolling_for(3)
   player.press(" {key}")
-  expect player.app.game.bench.trays[tray].size == 1
+  expect player.app.game.bench.trays[tray].loaves.size == 1
 }
 
 test "X bins the piece, and the tally shows it" {
