@@ -1,13 +1,13 @@
 // The screen on which the dough is cut.
 import extra/tui { Frame }
 import ./belt_picture
-import ./bench { Refusal, can_save_order, would_save }
-import ./bread { Bread }
+import ./bench { Refusal }
 import ./day
 import ./game { Game }
 import ./order { miss_charge }
 import ./oven
 import ./paint
+import ./thirteenth { has_order_to_save }
 import ./tray_picture
 
 const prompt_row = 12
@@ -43,7 +43,7 @@ fn prompt(game: Game) -> Text {
     :stopped if bench.has_used_thirteenth => "That's a baker's dozen. Enter bakes."
     _ if bench.has_run_out() => "That's all the dough. Use what you can, then Enter bakes."
     :stopped => "That's the dozen. Enter bakes, or Space rolls out a thirteenth."
-    _ if bench.has_dozen() and has_order_to_save(game) =>
+    _ if bench.has_dozen() and has_order_to_save(bench.trays) =>
       "The thirteenth replaces the lightest, or heaviest to save an order. Enter bakes."
     _ if bench.has_dozen() =>
       "The thirteenth replaces a tray's lightest loaf. Enter bakes without it."
@@ -51,29 +51,21 @@ fn prompt(game: Game) -> Text {
   }
 }
 
-fn has_order_to_save(game: Game) -> Bool {
-  claim result == any bread: Bread {
-    any piece: Size { would_save(game.bench.trays[Int(bread)], piece) }
-  }
-
-  game.bench.trays.any(tray => can_save_order(tray))
-}
-
 table explain(refusal: Refusal) -> Str {
-  :nothing_to_cut => "There's no dough past the knife."
-  :board_taken    => "Flick that piece first: 1, 2, 3, or X for the bin."
-  :board_empty    => "Chop a piece first, with Space."
-  :tray_full      => "That tray is full."
-  :no_heavier     => "That's no heavier than the lightest."
-  :order_not_sure => "That wouldn't make the order sure."
-  :spoils_order   => "That would spoil a sure order."
+  :nothing_to_cut              => "There's no dough past the knife."
+  :board_taken                 => "Flick that piece first: 1, 2, 3, or X for the bin."
+  :board_empty                 => "Chop a piece first, with Space."
+  :tray_full                   => "That tray is full."
+  :thirteenth(:no_heavier)     => "That's no heavier than the lightest."
+  :thirteenth(:order_not_sure) => "That wouldn't make the order sure."
+  :thirteenth(:spoils_order)   => "That would spoil a sure order."
 }
 
 // A piece that's left on the board is free, but one in the bin is paid for.
 table way_out(refusal: Refusal, can_bake: Bool) -> Str {
-  :no_heavier or :order_not_sure or :spoils_order | _ => " Enter bakes and saves it. X wastes it."
-  _ | true  => " Enter bakes."
-  _ | false => ""
+  :thirteenth(_) | _     => " Enter bakes and saves it. X wastes it."
+  _              | true  => " Enter bakes."
+  _              | false => ""
 }
 
 fn tally_line(game: Game) -> Text {

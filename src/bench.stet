@@ -4,6 +4,7 @@ import ./bread { Bread, Percent }
 import ./order { Order }
 import ./raw_tray { RawTray }
 import ./rope { Slice, weigh }
+import ./thirteenth
 
 // The two parts of the belt, in slices.
 pub const mixer_to_knife = 44
@@ -108,9 +109,7 @@ pub type Refusal =
   | board_taken
   | board_empty
   | tray_full
-  | no_heavier
-  | order_not_sure
-  | spoils_order
+  | thirteenth(thirteenth.Refusal)
 
 // Cuts off all the dough that has passed the knife.
 pub fn Bench.chop(edit self) {
@@ -130,61 +129,16 @@ pub fn Bench.chop(edit self) {
   @tip = cut
 }
 
-spec fn replaces_lightest(before: [Size], piece: Int, after: [Size]) -> Bool {
-  after.size == before.size and any lightest in 0..before.size {
-    every place in 0..before.size {
-      before[lightest] <= before[place]
-        and after[place] == if place == lightest { piece } else { before[place] }
-    }
-  }
-}
-
-spec fn replaces_heaviest(before: [Size], piece: Int, after: [Size]) -> Bool {
-  after.size == before.size and any heaviest in 0..before.size {
-    every place in 0..before.size {
-      before[heaviest] >= before[place]
-        and after[place] == if place == heaviest { piece } else { before[place] }
-    }
-  }
-}
-
 spec fn may_replace(bench: Bench) -> Bool {
   is_dozen(bench.trays) and not bench.has_used_thirteenth
 }
 
-spec fn gives_up_heaviest(tray: RawTray) -> Bool {
-  tray.order is some(taken) and taken.is_safe_but_over(tray.loaves, tray.limits)
-}
-
-// Whether the order would be sure with the piece in place of any one of the tray's loaves.
-spec fn could_make_sure(tray: RawTray, piece: Int) -> Bool {
-  loaves: [Int] = tray.loaves
-  tray.order is some(taken) and any place in 0..loaves.size {
-    taken.is_sure_with(loaves[..place] + [piece] + loaves[place + 1..], tray.limits)
-  }
-}
-
-// Whether a thirteenth would be taken in place of the heaviest loaf, and make the order sure.
-pub spec fn would_save(tray: RawTray, piece: Int) -> Bool {
-  gives_up_heaviest(tray) and could_make_sure(tray, piece)
-}
-
-// Whether the tray's order is sure, and the piece would be plump or heavy there.
-spec fn would_spoil(tray: RawTray, piece: Int) -> Bool {
-  tray.has_sure_order() and tray.order is some(taken) and not taken.always_fits([piece])
-}
-
-// A tray with room takes any piece. A full one takes only a thirteenth that's an improvement.
+// A tray with room takes any piece. A full one takes only a thirteenth, by that loaf's rules.
 pub spec fn takes_piece(bench: Bench, bread: Bread) -> Bool {
   tray = bench.trays[Int(bread)]
   piece = grams_in(bench.board)
-  is_improvement = if gives_up_heaviest(tray) {
-    could_make_sure(tray, piece)
-  } else {
-    tray.loaves.any(grams => grams < piece) and not would_spoil(tray, piece)
-  }
-
-  not bench.board.is_empty() and (tray.loaves.size < 4 or (may_replace(bench) and is_improvement))
+  not bench.board.is_empty()
+    and (tray.loaves.size < 4 or (may_replace(bench) and thirteenth.is_taken(tray, piece)))
 }
 
 // The whole piece lands on the chosen tray, and no other tray changes.
@@ -198,12 +152,8 @@ pub spec fn lands_on_tray(before: Bench, bread: Bread, after: Bench) -> Bool {
     }
     and if had.loaves.size < 4 {
       has.loaves == had.loaves + [weight] and not after.has_used_thirteenth
-    } else if gives_up_heaviest(had) {
-      after.has_used_thirteenth
-        and replaces_heaviest(had.loaves, weight, has.loaves)
-        and has.has_sure_order()
     } else {
-      after.has_used_thirteenth and replaces_lightest(had.loaves, weight, has.loaves)
+      after.has_used_thirteenth and thirteenth.replaces_right_loaf(had, weight, has)
     }
 }
 
@@ -212,14 +162,10 @@ pub spec fn Refusal.explains_flick(self, bench: Bench, bread: Bread) -> Bool {
   tray = bench.trays[Int(bread)]
   piece = grams_in(bench.board)
   has_piece = not bench.board.is_empty()
-  is_thirteenth = has_piece and may_replace(bench)
-  is_for_order = gives_up_heaviest(tray)
   match self {
     :board_empty => not has_piece
     :tray_full => has_piece and tray.loaves.size == 4 and not may_replace(bench)
-    :no_heavier => is_thirteenth and not is_for_order and tray.loaves.all(grams => grams >= piece)
-    :order_not_sure => is_thirteenth and is_for_order and not could_make_sure(tray, piece)
-    :spoils_order => is_thirteenth and would_spoil(tray, piece)
+    :thirteenth(reason) => has_piece and may_replace(bench) and reason.is_true_of(tray, piece)
     :nothing_to_cut | :board_taken => false
   }
 }
@@ -227,7 +173,7 @@ pub spec fn Refusal.explains_flick(self, bench: Bench, bread: Bread) -> Bool {
 // Once the dozen is cut, a thirteenth loaf may push one of its tray's into the bin.
 pub fn Bench.flick(edit self, bread: Bread) {
   claim if fails { identical(self, old self) }
-  claim if not gives_up_heaviest((old @trays)[Int(bread)]) {
+  claim if not thirteenth.gives_up_heaviest((old @trays)[Int(bread)]) {
     every place, grams in (old @trays)[Int(bread)].loaves {
       @trays[Int(bread)].loaves[place] >= grams
     }
@@ -249,42 +195,15 @@ pub fn Bench.flick(edit self, bread: Bread) {
   } else {
     if not @allows_thirteenth() { fail Refusal.tray_full }
 
-    place = place_for_thirteenth(@tray(bread), piece)
+    place = thirteenth.place_for(@tray(bread), piece) catch reason {
+      fail Refusal.thirteenth(reason)
+    }
+
     @binned += replace(edit @trays[Int(bread)].loaves[place], piece)
     @has_used_thirteenth = true
   }
 
   @board.clear()
-}
-
-fn place_for_thirteenth(tray: RawTray, piece: Size) -> Size {
-  if tray.order is some(taken) and taken.needs_lighter_loaf(tray.loaves, tray.limits) {
-    heaviest = tray.loaves.find_max_by(grams => grams) else panic("a full tray has a heaviest loaf")
-    var swapped = copy tray
-    swapped.loaves[heaviest] = piece
-    if swapped.prospect() != :sure { fail Refusal.order_not_sure }
-    return heaviest
-  }
-
-  if tray.prospect() == :sure and tray.order?.fit(piece) != :fits { fail Refusal.spoils_order }
-
-  lightest = tray.loaves.find_min_by(grams => grams) else panic("a full tray has a lightest loaf")
-  if piece <= tray.loaves[lightest] { fail Refusal.no_heavier }
-  lightest
-}
-
-// Whether a thirteenth of some weight would replace the heaviest loaf, and make the order sure.
-pub fn can_save_order(tray: RawTray) -> Bool {
-  claim result == any piece: Size { would_save(tray, piece) }
-
-  taken = tray.order else return false
-  if not taken.needs_lighter_loaf(tray.loaves, tray.limits) { return false }
-
-  // If any piece would do, so would the heaviest that fits.
-  best = taken.heaviest_fitting_cut()
-  _ = place_for_thirteenth(tray, best) catch Refusal(_) { return false }
-  prove would_save(tray, best)
-  true
 }
 
 pub fn Bench.scrap(edit self) {

@@ -34,13 +34,9 @@ spec fn is_true_of(refusal: Refusal, game: Game) -> Bool {
   match refusal {
     :nothing_to_cut => bench.tip == bench.travel - mixer_to_knife
     :board_taken => not bench.board.is_empty()
-    :board_empty => bench.board.is_empty()
-    :tray_full => any bread: Bread { bench.trays[Int(bread)].loaves.size == 4 }
-    :no_heavier => any bread: Bread {
-      bench.trays[Int(bread)].loaves.size == 4
-        and bench.trays[Int(bread)].loaves.all(grams => grams >= grams_in(bench.board))
+    :board_empty | :tray_full | :thirteenth(_) => any bread: Bread {
+      refusal.explains_flick(bench, bread)
     }
-    :order_not_sure | :spoils_order => any bread: Bread { refusal.explains_flick(bench, bread) }
   }
 }
 
@@ -146,6 +142,7 @@ pub fn Game.tick(edit self) {
   claim identical(self, Game { ..old self, bench: @bench, refusal: @refusal })
   claim if @stage is not :rolling { identical(self, old self) }
   claim if old @refusal is some(refusal) and is_true_of(refusal, self) { @refusal == refusal }
+  claim if old @refusal != :nothing_to_cut { @refusal == old @refusal }
   claim @refusal is none or @refusal == old @refusal
 
   // The belt doesn't wait for the player. It moves a slice at each beat, until the rope ends.

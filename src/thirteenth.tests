@@ -28,7 +28,7 @@ test "a thirteenth loaf replaces the lightest, and there's no fourteenth" {
 test "a thirteenth that wouldn't help isn't used up" {
   var bench = rolling_thirteenth([100, 60, 60, 80], none, piece: each(40, 60)).bench
   bench.chop()
-  expect bench.flick(:cob) fails :no_heavier
+  expect bench.flick(:cob) fails :thirteenth(:no_heavier)
   expect bench.allows_thirteenth()
 }
 
@@ -48,7 +48,7 @@ test "such a tray refuses any other piece, which stays on the board" {
   var bench = rolling_thirteenth([466, 530, third_cob, 466], :tight, piece, day: :friday).bench
   bench.chop()
   before = copy bench
-  expect bench.flick(:cob) fails :order_not_sure
+  expect bench.flick(:cob) fails :thirteenth(:order_not_sure)
   expect bench == before
 }
 
@@ -64,7 +64,7 @@ test "a sure order refuses a plump or heavy thirteenth, which stays on the board
   bench.chop()
   expect bench.tray(:cob).prospect() == :sure
   before = copy bench
-  expect bench.flick(:cob) fails :spoils_order
+  expect bench.flick(:cob) fails :thirteenth(:spoils_order)
   expect bench == before
 }
 
@@ -245,7 +245,7 @@ test "the prompt doesn't offer to save an order that no piece can save" {
     var player = Player(rolling_thirteenth(cobs, :tight, piece))
     expect player.prompt() == ordinary_prompt
     player.press(" 1")
-    expect player.app.game.refusal == :order_not_sure
+    expect player.app.game.refusal == :thirteenth(:order_not_sure)
       and player.app.game.bench.tray(:cob).loaves == cobs
   }
 }
