@@ -1,9 +1,10 @@
 // What the baker is told about a tray that hasn't been baked yet. Weights are in raw grams.
 import ./bread { Bread }
 import ./day { Day }
-import ./inspector { Limits, loaves_per_tray }
-import ./order { CutRange, Fit, Order, Tin }
-import ./oven { Outlook, grams_ahead, loaf_outlook, exact_aim, tray_outlook }
+import ./inspector { Limits, meets_limits }
+import ./order { CutRange, Fit, Tin }
+import ./oven { Outlook, grams_ahead, loaf_outlook, exact_aim }
+import ./raw_tray { RawTray }
 
 pub type Advice =
   | aim_for(Int)
@@ -42,42 +43,38 @@ spec fn Advice.is_close_to(self, exact: Advice) -> Bool {
 spec fn lightest_baked(raw: Int) -> Int { raw - raw * 14 / 100 }
 
 // Whether the next loaf meets its limit however it bakes, and so does the total if it's the fourth.
-spec fn is_never_short(next: Int, raw: [Int], limits: Limits) -> Bool {
-  if lightest_baked(next) < limits.lightest { return false }
-  [first, second, third] = raw else return true
+spec fn is_never_short(next: Int, tray: RawTray) -> Bool {
+  if lightest_baked(next) < tray.limits.lightest { return false }
+  [first, second, third] = tray.loaves else return true
   lightest_baked(first) + lightest_baked(second) + lightest_baked(third) + lightest_baked(next)
-    >= limits.total
+    >= tray.limits.total
 }
 
 // The exact grams choose the advice, and then its figures are rounded.
-pub fn advise(raw: [Size], limits: Limits, order: Order?) -> Advice {
-  require raw.size <= loaves_per_tray
-
-  claim result.is_close_to(exact_advice(raw, limits, order))
+pub fn advise(tray: RawTray) -> Advice {
+  claim result.is_close_to(exact_advice(tray))
   claim if result is :make_up(grams) { grams >= 10 }
   claim if result is :cut_between(range) {
-    0 <= range.low <= range.high and order?.fit(range.high) == :fits
+    0 <= range.low <= range.high and tray.order?.fit(range.high) == :fits
   }
 
   // A loaf that's cut as advised, or heavier, is safe, and so is the total if it's the last.
   claim every next: Size {
-    if result.next_cut(limits) is some(advised) and next >= advised {
-      is_never_short(next, raw, limits)
+    if result.next_cut(tray.limits) is some(advised) and next >= advised {
+      is_never_short(next, tray)
     }
   }
 
   // A baker may count from the exact aim or from the rounded one, so allow for the lighter.
-  aim = min(exact_aim(limits), nearest_ten(exact_aim(limits)))
-  match exact_advice(raw, limits, order) {
-    :aim_for(grams) => :aim_for(round_figure(grams, next => is_enough(next, raw, limits)))
-    :make_up(grams) =>
-      :make_up(round_figure(max(grams, 10), extra => is_enough(aim + extra, raw, limits)))
-    :in_hand(grams) => :in_hand(round_figure(grams, spare => is_enough(aim - spare, raw, limits)))
-    :cut_at_least(grams) => :cut_at_least(round_figure(grams, next => is_enough(next, raw, limits)))
+  aim = min(exact_aim(tray.limits), nearest_ten(exact_aim(tray.limits)))
+  match exact_advice(tray) {
+    :aim_for(grams) => :aim_for(round_figure(grams, next => is_enough(next, tray)))
+    :make_up(grams) => :make_up(round_figure(max(grams, 10), extra => is_enough(aim + extra, tray)))
+    :in_hand(grams) => :in_hand(round_figure(grams, spare => is_enough(aim - spare, tray)))
+    :cut_at_least(grams) => :cut_at_least(round_figure(grams, next => is_enough(next, tray)))
     :cut_between(range) => {
-      taken = order else panic("only an ordered tray has a range")
-      low = round_figure(range.low, next => suits_order(next, raw, limits, taken))
-      high = round_figure(range.high, next => suits_order(next, raw, limits, taken))
+      low = round_figure(range.low, next => suits_order(next, tray))
+      high = round_figure(range.high, next => suits_order(next, tray))
       :cut_between(CutRange { low, high })
     }
     :loaf_too_light => :loaf_too_light
@@ -98,79 +95,73 @@ fn round_figure(grams: Int, is_safe_to_follow: fn(Int) -> Bool) -> Int {
 }
 
 // Whether the next loaf is heavy enough in the fiercest oven, and so is the total if it's the last.
-fn is_enough(next: Int, raw: [Size], limits: Limits) -> Bool {
-  claim result == (next >= 0 and is_never_short(next, raw, limits))
+fn is_enough(next: Int, tray: RawTray) -> Bool {
+  claim result == (next >= 0 and is_never_short(next, tray))
 
-  if next < oven.lightest_safe_cut(limits) { return false }
-  [first, second, third] = raw else return true
-  oven.bake([first, second, third, next], oven.fiercest).sum() >= limits.total
+  if next < oven.lightest_safe_cut(tray.limits) { return false }
+  [first, second, third] = tray.loaves else return true
+  oven.bake([first, second, third, next], oven.fiercest).sum() >= tray.limits.total
 }
 
 // Whether the next loaf is enough and fits the tin, and leaves a range for any loaf after it.
-fn suits_order(next: Int, raw: [Size], limits: Limits, order: Order) -> Bool {
-  require raw.size < loaves_per_tray
+fn suits_order(next: Int, tray: RawTray) -> Bool {
+  require not tray.is_full()
 
-  claim if order.cut_range(raw, limits) is some(range) and range.low <= next <= range.high {
-    result
-  }
+  claim if tray.cut_range() is some(range) and range.low <= next <= range.high { result }
 
-  if not is_enough(next, raw, limits) or order.fit(next) is not :fits { return false }
-  loaves = raw + [Size(next)]
-  loaves.size == loaves_per_tray or order.cut_range(loaves, limits) is not none
+  if not is_enough(next, tray) or tray.order?.fit(next) != :fits { return false }
+  after = tray.with_loaf(next)
+  after.is_full() or after.cut_range() is not none
 }
 
-fn exact_advice(raw: [Size], limits: Limits, order: Order?) -> Advice {
-  require raw.size <= loaves_per_tray
-
-  claim (result is :loaf_too_light) == raw.any(grams => loaf_outlook(grams, limits) is :short)
-  claim if result is not :loaf_too_light { (result is :full(_)) == (raw.size == 4) }
-  claim if result is :full(outlook) { outlook == tray_outlook(raw, limits) }
+fn exact_advice(tray: RawTray) -> Advice {
+  claim (result is :loaf_too_light)
+    == tray.loaves.any(grams => loaf_outlook(grams, tray.limits) is :short)
+  claim if result is not :loaf_too_light { (result is :full(_)) == (tray.loaves.size == 4) }
+  claim if result is :full(outlook) { outlook == tray.outlook() }
 
   // A range is advised for exactly the unfilled trays that have one, unless the order is lost.
   claim (result is :cut_between(_))
-    == (raw.size < 4
-      and order is some(taken)
-      and taken.prospect(raw, limits) is not :lost
-      and taken.cut_range(raw, limits) is not none)
+    == (tray.loaves.size < 4
+      and tray.order is some(taken)
+      and taken.prospect(tray.loaves, tray.limits) is not :lost
+      and taken.cut_range(tray.loaves, tray.limits) is not none)
 
   // A loaf that's cut as advised, or heavier, is safe, and so is the total if it's the last.
   claim every next: Size {
-    if result.next_cut(limits) is some(advised) and next >= advised {
-      loaf_outlook(next, limits) is :safe
-        and (raw.size < 3 or (raw.sum() + next) * 86 >= Int(limits.total) * 100)
+    if result.next_cut(tray.limits) is some(advised) and next >= advised {
+      loaf_outlook(next, tray.limits) is :safe
+        and (tray.loaves.size < 3
+          or (tray.loaves.sum() + next) * 86 >= Int(tray.limits.total) * 100)
     }
   }
 
-  if raw.any(grams => loaf_outlook(grams, limits) is :short) { return :loaf_too_light }
-  if raw.size == loaves_per_tray { return :full(tray_outlook(raw, limits)) }
+  if tray.loaves.any(grams => loaf_outlook(grams, tray.limits) is :short) { return :loaf_too_light }
+  if tray.is_full() { return :full(tray.outlook()) }
 
-  if order is some(taken)
-      and taken.prospect(raw, limits) is not :lost
-      and taken.cut_range(raw, limits) is some(range) {
-    return :cut_between(range)
-  }
+  if tray.prospect() != :lost and tray.cut_range() is some(range) { return :cut_between(range) }
 
-  ahead = grams_ahead(raw, limits)
-  lightest = oven.lightest_safe_cut(limits)
-  if exact_aim(limits) - ahead < lightest { return :cut_at_least(lightest) }
-  if raw.is_empty() { return :aim_for(exact_aim(limits)) }
+  ahead = grams_ahead(tray.loaves, tray.limits)
+  lightest = oven.lightest_safe_cut(tray.limits)
+  if exact_aim(tray.limits) - ahead < lightest { return :cut_at_least(lightest) }
+  if tray.loaves.is_empty() { return :aim_for(exact_aim(tray.limits)) }
   if ahead < 0 { :make_up(-ahead) } else { :in_hand(ahead) }
 }
 
 // Whether the oven may fail an unfilled tray, however well the rest of its loaves are cut.
-pub fn risks_fine(raw: [Size], limits: Limits) -> Bool {
-  raw.size < loaves_per_tray
-    and raw.any(grams => loaf_outlook(grams, limits) is :risky)
-    and not raw.any(grams => loaf_outlook(grams, limits) is :short)
+pub fn risks_fine(tray: RawTray) -> Bool {
+  not tray.is_full()
+    and tray.loaves.any(grams => loaf_outlook(grams, tray.limits) is :risky)
+    and not tray.loaves.any(grams => loaf_outlook(grams, tray.limits) is :short)
 }
 
 // The mark that a loaf which makes up `grams` would get, if it has one and the order isn't lost.
-pub fn make_up_warning(grams: Size, raw: [Size], limits: Limits, order: Order?) -> Fit? {
+pub fn make_up_warning(grams: Size, tray: RawTray) -> Fit? {
   // The loaf fits if there's no warning, whichever of the two aims it's counted from.
   claim every bread: Bread {
-    if limits.total == bread.grams * 4 and order is some(taken) {
+    if tray.limits.total == bread.grams * 4 and tray.order is some(taken) {
       heavier = [470, 700, 931][Int(bread)] + grams
-      if taken.prospect(raw, limits) is :lost {
+      if tray.prospect() == :lost {
         result is none
       } else if result is some(warning) {
         warning is not :fits and taken.fit(heavier) == warning
@@ -180,120 +171,124 @@ pub fn make_up_warning(grams: Size, raw: [Size], limits: Limits, order: Order?) 
     }
   }
 
-  taken = try order
-  if taken.prospect(raw, limits) is :lost { return none }
+  taken = try tray.order
+  if tray.prospect() == :lost { return none }
 
   // A baker may count from the exact aim or from the rounded one, so allow for the heavier.
-  fit = taken.fit(max(exact_aim(limits), nearest_ten(exact_aim(limits))) + grams)
+  fit = taken.fit(max(exact_aim(tray.limits), nearest_ten(exact_aim(tray.limits))) + grams)
   if fit is :fits { none } else { fit }
 }
 
-pub proof fn single_figures_are_tens(raw: [Size], day: Day, bread: Bread, order: Order?) {
-  require raw.size <= 4
-
-  claim match advise(raw, bread.limits(day.lightest), order) {
-    :aim_for(grams) | :make_up(grams) | :in_hand(grams) | :cut_at_least(grams) => grams % 10 == 0
-    :cut_between(_) | :loaf_too_light | :full(_) => true
-  } by {
-    cases bread
-  }
+// Whether the tray has the limits that are posted for its bread on that day.
+spec fn is_posted(tray: RawTray, day: Day) -> Bool {
+  tray.limits == tray.bread.limits(day.lightest)
 }
 
-// Only a range with no ten in it can be left unrounded.
-pub proof fn ranges_are_tens(raw: [Size], limits: Limits, order: Order, ten: Size) {
-  require raw.size < 4 and ten % 10 == 0
-  require exact_advice(raw, limits, order).has_in_range(ten)
-
-  claim advise(raw, limits, order) is :cut_between(range)
-    and range.low % 10 == 0
-    and range.high % 10 == 0
-}
-
-// The advice is also safe for a baker who counts from the aim that the empty tray gave.
-pub proof fn shown_aim_is_safe(raw: [Size], day: Day, bread: Bread, order: Order?) {
-  require raw.size <= 4
-
-  spec limits = bread.limits(day.lightest)
-  claim advise([], limits, none) is :aim_for(aim) and match advise(raw, limits, order) {
-    :make_up(grams) => is_never_short(aim + grams, raw, limits)
-    :in_hand(grams) => is_never_short(aim - grams, raw, limits)
-    else => true
-  } by {
-    cases bread
-  }
-}
-
-// After any three loaves that are safe by themselves, the advice leads to a tray that passes.
-pub proof fn following_advice_passes(raw: [Size], limits: Limits, order: Order?, heat: oven.Heat) {
-  require raw.size == 4
-  require every grams in raw[..3] { loaf_outlook(grams, limits) is :safe }
-
-  claim advise(raw[..3], limits, order).next_cut(limits) is some(advised)
-    and (raw[3] < advised or inspector.meets_limits(oven.bake(raw, heat), limits))
-
-  prove if is_never_short(raw[3], raw[..3], limits) {
-    inspector.meets_limits(oven.bake(raw, heat), limits)
-  }
+// The tray as it was when it had only `count` loaves.
+spec fn earlier(tray: RawTray, count: Int) -> RawTray {
+  RawTray { ..tray, loaves: tray.loaves[..count] }
 }
 
 spec fn Advice.has_in_range(self, grams: Int) -> Bool {
   self is :cut_between(range) and range.low <= grams <= range.high
 }
 
-proof fn loaf_in_range_is_right(next: Size, raw: [Size], limits: Limits, order: Order) {
-  require raw.size < 4 and advise(raw, limits, order).has_in_range(next)
+pub proof fn single_figures_are_tens(tray: RawTray, day: Day) {
+  require is_posted(tray, day)
 
-  claim is_never_short(next, raw, limits) and order.fit(next) is :fits
+  claim match advise(tray) {
+    :aim_for(grams) | :make_up(grams) | :in_hand(grams) | :cut_at_least(grams) => grams % 10 == 0
+    :cut_between(_) | :loaf_too_light | :full(_) => true
+  } by {
+    cases tray.bread
+  }
 }
 
-proof fn right_loaves_are_sure(raw: [Size], limits: Limits, order: Order) {
-  require raw.size == 4 and is_never_short(raw[3], raw[..3], limits)
-  require every grams in raw {
-    lightest_baked(grams) >= limits.lightest and order.fit(grams) is :fits
+// Only a range with no ten in it can be left unrounded.
+pub proof fn ranges_are_tens(tray: RawTray, ten: Size) {
+  require ten % 10 == 0 and exact_advice(tray).has_in_range(ten)
+
+  claim advise(tray) is :cut_between(range) and range.low % 10 == 0 and range.high % 10 == 0
+}
+
+// The advice is also safe for a baker who counts from the aim that the empty tray gave.
+pub proof fn shown_aim_is_safe(tray: RawTray, day: Day) {
+  require is_posted(tray, day)
+
+  claim advise(RawTray(tray.bread, day.lightest)) is :aim_for(aim) and match advise(tray) {
+    :make_up(grams) => is_never_short(aim + grams, tray)
+    :in_hand(grams) => is_never_short(aim - grams, tray)
+    else => true
+  } by {
+    cases tray.bread
+  }
+}
+
+// After any three loaves that are safe by themselves, the advice leads to a tray that passes.
+pub proof fn following_advice_passes(tray: RawTray, heat: oven.Heat) {
+  require tray.loaves.size == 4
+  require every grams in tray.loaves[..3] { loaf_outlook(grams, tray.limits) is :safe }
+
+  claim advise(earlier(tray, 3)).next_cut(tray.limits) is some(advised)
+    and (tray.loaves[3] < advised or meets_limits(oven.bake(tray.loaves, heat), tray.limits))
+
+  prove if is_never_short(tray.loaves[3], earlier(tray, 3)) {
+    meets_limits(oven.bake(tray.loaves, heat), tray.limits)
+  }
+}
+
+proof fn loaf_in_range_is_right(next: Size, tray: RawTray) {
+  require advise(tray).has_in_range(next)
+
+  claim is_never_short(next, tray) and tray.order?.fit(next) == :fits
+}
+
+proof fn right_loaves_are_sure(tray: RawTray) {
+  require tray.loaves.size == 4 and is_never_short(tray.loaves[3], earlier(tray, 3))
+  require every grams in tray.loaves {
+    lightest_baked(grams) >= tray.limits.lightest and tray.order?.fit(grams) == :fits
   }
 
-  claim order.is_sure_with(raw, limits)
+  claim tray.has_sure_order()
 }
 
-pub proof fn following_ranges_is_sure(raw: [Size], limits: Limits, order: Order) {
-  require raw.size == 4
-  require advise(raw[..0], limits, order).has_in_range(raw[0])
-  require advise(raw[..1], limits, order).has_in_range(raw[1])
-  require advise(raw[..2], limits, order).has_in_range(raw[2])
-  require advise(raw[..3], limits, order).has_in_range(raw[3])
+pub proof fn following_ranges_is_sure(tray: RawTray) {
+  require tray.loaves.size == 4
+  require advise(earlier(tray, 0)).has_in_range(tray.loaves[0])
+  require advise(earlier(tray, 1)).has_in_range(tray.loaves[1])
+  require advise(earlier(tray, 2)).has_in_range(tray.loaves[2])
+  require advise(earlier(tray, 3)).has_in_range(tray.loaves[3])
 
-  claim order.prospect(raw, limits) is :sure
+  claim tray.prospect() == :sure
 
-  loaf_in_range_is_right(raw[0], raw[..0], limits, order)
-  loaf_in_range_is_right(raw[1], raw[..1], limits, order)
-  loaf_in_range_is_right(raw[2], raw[..2], limits, order)
-  loaf_in_range_is_right(raw[3], raw[..3], limits, order)
-  right_loaves_are_sure(raw, limits, order)
+  loaf_in_range_is_right(tray.loaves[0], earlier(tray, 0))
+  loaf_in_range_is_right(tray.loaves[1], earlier(tray, 1))
+  loaf_in_range_is_right(tray.loaves[2], earlier(tray, 2))
+  loaf_in_range_is_right(tray.loaves[3], earlier(tray, 3))
+  right_loaves_are_sure(tray)
 }
 
 // Every order that's offered starts out open, with a range to follow.
 pub proof fn orders_start_open(day: Day, bread: Bread, tin: Tin) {
-  claim tin.order_for(bread).prospect([], bread.limits(day.lightest)) is :open
-  claim advise([], bread.limits(day.lightest), tin.order_for(bread)) is :cut_between(_)
+  spec tray = RawTray { bread, limits: bread.limits(day.lightest), order: tin.order_for(bread) }
+  claim tray.prospect() == :open
+  claim advise(tray) is :cut_between(_)
 }
 
 // The ranges never lead to a dead end.
-pub proof fn following_a_range_stays_open(raw: [Size], limits: Limits, order: Order) {
-  require 1 <= raw.size < 4
-  require order.prospect(raw[..raw.size - 1], limits) is :open
-  require advise(raw[..raw.size - 1], limits, order).has_in_range(raw[raw.size - 1])
+pub proof fn following_a_range_stays_open(tray: RawTray) {
+  require 1 <= tray.loaves.size < 4
+  require earlier(tray, tray.loaves.size - 1).prospect() == :open
+  require advise(earlier(tray, tray.loaves.size - 1))
+    .has_in_range(tray.loaves[tray.loaves.size - 1])
 
-  claim order.prospect(raw, limits) is :open and advise(raw, limits, order) is :cut_between(_)
+  claim tray.prospect() == :open and advise(tray) is :cut_between(_)
 }
 
 // While an order isn't lost, the only weights that are advised are a range and what to make up.
-pub proof fn live_order_gets_range_or_make_up(raw: [Size], day: Day, bread: Bread, tin: Tin) {
-  require raw.size <= 4
-  require tin.order_for(bread).prospect(raw, bread.limits(day.lightest)) is not :lost
+pub proof fn live_order_gets_range_or_make_up(tray: RawTray, day: Day, tin: Tin) {
+  require is_posted(tray, day) and tray.order == tin.order_for(tray.bread)
+  require tray.prospect() != :lost
 
-  claim advise(raw, bread.limits(day.lightest), tin.order_for(bread)) is :cut_between(_)
-      | :make_up(_)
-      | :full(_) by {
-    cases raw.size
-  }
+  claim advise(tray) is :cut_between(_) | :make_up(_) | :full(_) by { cases tray.loaves.size }
 }

@@ -1,3 +1,5 @@
+import ./fixtures { tray_of }
+
 fn Advice.figures(self) -> List<Int> {
   match self {
     :aim_for(grams) | :make_up(grams) | :in_hand(grams) | :cut_at_least(grams) => [grams]
@@ -7,22 +9,21 @@ fn Advice.figures(self) -> List<Int> {
 }
 
 // Cuts the loaf that this advice would ask for with `figure` in it, and looks at the tray.
-fn Advice.could_say(self, figure: Int, raw: [Size], bread: Bread, day: Day, order: Order?) -> Bool {
-  limits = bread.limits(day.lightest)
-  [[466, 470], [698, 700], [931, 930]][Int(bread)].all(aim => {
+fn Advice.could_say(self, figure: Int, tray: RawTray) -> Bool {
+  [[466, 470], [698, 700], [931, 930]][Int(tray.bread)].all(aim => {
     next = match self {
       :make_up(_) => if figure < 10 { return false } else { aim + figure }
       :in_hand(_) => aim - figure
       else => figure
     }
 
-    loaves = raw + [Size(next)]
+    loaves = tray.loaves + [Size(next)]
     baked = oven.bake(loaves, [14; 4])
-    if baked[raw.size] < limits.lightest { return false }
-    if loaves.size == 4 and baked.sum() < limits.total { return false }
+    if baked[tray.loaves.size] < tray.limits.lightest { return false }
+    if loaves.size == 4 and baked.sum() < tray.limits.total { return false }
     if self is not :cut_between(_) { return true }
-    order?.fit(next) == :fits
-      and (loaves.size == 4 or exact_advice(loaves, limits, order) is :cut_between(_))
+    tray.order?.fit(next) == :fits
+      and (loaves.size == 4 or exact_advice(RawTray { ..tray, loaves }) is :cut_between(_))
   })
 }
 
@@ -36,19 +37,20 @@ test "each figure is the nearest ten that's safe to follow, or else exact" (
   tin: Tin?,
   misses: NearMisses,
 ) {
-  (limits, order) = (bread.limits(day.lightest), tin?.order_for(bread))
+  aim = exact_aim(bread.limits(day.lightest))
   for last_miss in -100..=200 {
-    var raw: List<Size> = misses.map(miss => Size(exact_aim(limits) + miss))
-    raw.push(exact_aim(limits) + last_miss)
-    exact = exact_advice(raw, limits, order)
+    var raw: List<Size> = misses.map(miss => Size(aim + miss))
+    raw.push(aim + last_miss)
+    tray = tray_of(bread, raw, day, tin)
+    exact = exact_advice(tray)
     expected = exact.figures().map(grams => {
       List
           .filled_by(19, step => grams - 9 + step)
-          .filter(figure => figure % 10 == 0 and exact.could_say(figure, raw, bread, day, order))
+          .filter(figure => figure % 10 == 0 and exact.could_say(figure, tray))
           .min_by(figure => ((figure - grams).abs(), -figure))
         else grams
     })
 
-    expect advise(raw, limits, order).figures() == expected
+    expect advise(tray).figures() == expected
   }
 }

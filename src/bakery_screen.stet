@@ -19,7 +19,7 @@ pub fn draw(edit frame: Frame, game: Game) {
   frame.put(0, 9, "The oven takes {oven.least_loss}-{oven.most_loss}%", paint.faint)
   frame.put(0, 10, "off every loaf.", paint.faint)
   for tray in game.bench.trays {
-    tray_picture.draw_raw(edit frame, trays_top, tray.bread, tray.loaves, tray.limits, tray.order)
+    tray_picture.draw_raw(edit frame, trays_top, tray)
     if game.stage is :morning and tray.order is none {
       tray_picture.draw_offer(edit frame, trays_top, tray.bread, game.offers[Int(tray.bread)])
     }

@@ -6,6 +6,7 @@ import ./day { Day }
 import ./inspector { Limits }
 import ./order { Tin }
 import ./oven { Heat }
+import ./raw_tray { RawTray }
 import ./rope { Slice }
 
 pub const friday_cobs = Limits { lightest: 360, total: 1600 }
@@ -13,6 +14,10 @@ pub const tight_cobs = Tin.tight.order_for(:cob)
 
 // It takes 10% off every loaf of every tray.
 const gentlest_oven: [Heat; 3] = [[10; 4]; 3]
+
+pub fn tray_of(bread: Bread, loaves: [Size], day: Day = :friday, tin: Tin? = none) -> RawTray {
+  RawTray { bread, limits: bread.limits(day.lightest), order: tin?.order_for(bread), loaves }
+}
 
 fn cut_slices(edit bench: Bench, bread: Bread, slices: Int) {
   for _ in 0..slices { bench.roll() }

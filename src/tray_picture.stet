@@ -7,6 +7,7 @@ import ./inspector { Limits, loaves_per_tray }
 import ./order { Order, Prospect }
 import ./oven
 import ./paint
+import ./raw_tray { RawTray }
 
 const text_width = 22
 const weight_end = 16
@@ -42,30 +43,25 @@ fn draw_loaf(edit frame: Frame, left: Int, row: Int, grams: Int, style: Style) {
   paint.right_aligned(edit frame, left + weight_end, row, paint.grams(grams), paint.plain)
 }
 
-pub fn draw_raw(
-  edit frame: Frame,
-  top: Int,
-  bread: Bread,
-  raw: [Size],
-  limits: Limits,
-  order: Order?,
-) {
-  warning = if risks_fine(raw, limits) { ": at risk" } else { "" }
-  draw_outline(edit frame, top, bread, "{bread.title}{warning}", limits)
-  left = left_of(bread)
-  for place, grams in raw {
+pub fn draw_raw(edit frame: Frame, top: Int, tray: RawTray) {
+  warning = if risks_fine(tray) { ": at risk" } else { "" }
+  draw_outline(edit frame, top, tray.bread, "{tray.bread.title}{warning}", tray.limits)
+  left = left_of(tray.bread)
+  for place, grams in tray.loaves {
     draw_loaf(edit frame, left, top + 1 + place, grams, paint.dough)
-    (remark, style) = loaf_remark(grams, limits, order)
+    (remark, style) = loaf_remark(grams, tray)
     paint.right_aligned(edit frame, left + text_width, top + 1 + place, remark, style)
   }
 
-  gap = "·".repeat(loaf_shape(oven.exact_aim(limits)).char_count())
-  for place in raw.size..loaves_per_tray { frame.put(left, top + 1 + place, gap, paint.faint) }
+  gap = "·".repeat(loaf_shape(oven.exact_aim(tray.limits)).char_count())
+  for place in tray.loaves.size..loaves_per_tray {
+    frame.put(left, top + 1 + place, gap, paint.faint)
+  }
 
-  (text, style) = advice_line(raw, limits, order)
+  (text, style) = advice_line(tray)
   frame.put(left, top + status_row, text, style)
-  if order is some(taken) {
-    draw_order(edit frame, top, bread, taken, taken.prospect(raw, limits))
+  if tray.order is some(taken) and tray.prospect() is some(prospect) {
+    draw_order(edit frame, top, tray.bread, taken, prospect)
   }
 }
 
@@ -87,39 +83,39 @@ table prospect_label(prospect: Prospect) -> (Str, Style) {
   :lost    => ("lost", paint.bad)
 }
 
-fn loaf_remark(raw: Size, limits: Limits, order: Order?) -> (Text, Style) {
-  fit = order?.fit(raw)
+fn loaf_remark(raw: Size, tray: RawTray) -> (Text, Style) {
+  fit = tray.order?.fit(raw)
   if fit == :plump { return ("plump", paint.doubtful) }
   if fit == :heavy { return ("heavy", paint.bad) }
 
-  over = raw - oven.exact_aim(limits)
-  match oven.loaf_outlook(raw, limits) {
+  over = raw - oven.exact_aim(tray.limits)
+  match oven.loaf_outlook(raw, tray.limits) {
     :safe => (if over < 0 { "{over}" } else { "+{over}" }, paint.faint)
     :risky => ("risky", paint.doubtful)
     :short => ("light", paint.bad)
   }
 }
 
-fn advice_line(raw: [Size], limits: Limits, order: Order?) -> (Text, Style) {
+fn advice_line(tray: RawTray) -> (Text, Style) {
   // The advice is green only if no oven could make any of the tray's loaves too light.
   claim if result.1.color == paint.good.color {
-    every grams in raw {
-      every loss: oven.Loss { oven.baked_weight(grams, loss) >= limits.lightest }
+    every grams in tray.loaves {
+      every loss: oven.Loss { oven.baked_weight(grams, loss) >= tray.limits.lightest }
     }
   }
 
   // Dough in hand helps the total, but can't make up for a risky loaf.
-  ahead_style = if risks_fine(raw, limits) { paint.doubtful } else { paint.good }
-  match advise(raw, limits, order) {
+  ahead_style = if risks_fine(tray) { paint.doubtful } else { paint.good }
+  match advise(tray) {
     :aim_for(grams) => ("Aim for {paint.grams(grams)} raw", paint.plain)
     :make_up(grams) => {
-      warning = make_up_warning(grams, raw, limits, order).map(fit => " ({fit.name})") else ""
+      warning = make_up_warning(grams, tray).map(fit => " ({fit.name})") else ""
       ("Make up {paint.grams(grams)}{warning}", paint.doubtful)
     }
     :in_hand(grams) => ("{paint.grams(grams)} in hand", ahead_style)
     :cut_at_least(grams) => ("Cut at least {paint.grams(grams)}", ahead_style)
     :cut_between(range) => {
-      style = if order?.prospect(raw, limits) == :open { paint.plain } else { paint.doubtful }
+      style = if tray.prospect() == :open { paint.plain } else { paint.doubtful }
       ("Cut {range.low.with_commas()} to {paint.grams(range.high)}", style)
     }
     :loaf_too_light => ("A loaf is too light", paint.bad)

@@ -1,12 +1,44 @@
 import ./bread { Percent }
 import ./day { Day }
-import ./fixtures { friday_cobs, tight_cobs }
+import ./fixtures { tray_of }
 import ./order { Tin }
 import ./reading { border_words, styles_of }
 
+fn picture_of(tray: RawTray) -> Frame {
+  var frame = Frame.new((paint.width, 9))
+  draw_raw(edit frame, 0, tray)
+  frame
+}
+
+// The top of a raw tray's border, and its advice, as they're drawn.
+data DrawnTray { top: Text, advice: Text, advice_style: Style }
+
+fn drawn(tray: RawTray) -> DrawnTray {
+  frame = picture_of(tray)
+  runs =
+    frame.runs()[status_row].filter(run => run.style != paint.faint and not run.text.is_blank())
+  expect runs.size == 1
+  DrawnTray {
+    top: frame.text().lines()[0].trim(),
+    advice: runs[0].text,
+    advice_style: runs[0].style,
+  }
+}
+
+// The marks beside an ordered tray's loaves, and the words on its bottom border.
+fn marks_and_border(tray: RawTray) -> (Text, Text) {
+  text = picture_of(tray).text()
+  marks = text.lines()[1..status_row]
+    .join(" ")
+    .words()
+    .filter(word => { word is "light" | "risky" | "plump" | "heavy" })
+    .join(" ")
+
+  (marks, border_words(text, tray.bread, bottom_row))
+}
+
 test "a raw tray shows each weight, what to make up and the limits" {
-  var frame = Frame.new((26, 9))
-  draw_raw(edit frame, 0, :cob, [480, 410, 450], friday_cobs, none)
+  frame = picture_of(tray_of(:cob, [480, 410, 450]))
   expect frame.text().trim() == """
     ╭ 1 Cobs: at risk ───────╮
     │ ▄▆▆▄       480 g   +14 │
@@ -21,8 +53,7 @@ test "a raw tray shows each weight, what to make up and the limits" {
 }
 
 test "an ordered tray marks its plump and heavy loaves, and has the order on its border" {
-  var frame = Frame.new((26, 9))
-  draw_raw(edit frame, 0, :cob, [488, 489, 511, 512], friday_cobs, tight_cobs)
+  frame = picture_of(tray_of(:cob, [488, 489, 511, 512], :friday, :tight))
   expect frame.text().trim() == """
     ╭ 1 Cobs ────────────────╮
     │ ▄▆▆▄       488 g   +22 │
@@ -38,43 +69,25 @@ test "an ordered tray marks its plump and heavy loaves, and has the order on its
 
 test "a space parts a loaf's picture from a four-digit weight" {
   (grams, row) = each((1000, "│ ▄▆▆▆▆▆▆▄ 1,000 g  +534 │"), (2520, "│ ▄▆▆▆▆▆▆▄ 2,520 g +2054 │"))
-  var frame = Frame.new((26, 9))
-  draw_raw(edit frame, 0, :cob, [grams], friday_cobs, none)
+  frame = picture_of(tray_of(:cob, [grams]))
   expect frame.text().lines()[1] == row
 }
 
 test "the advice follows the tray" {
-  expect advice_line([], friday_cobs, none).0 == "Aim for 470 g raw"
-  expect advice_line([500], friday_cobs, none).0 == "30 g in hand"
-  expect advice_line([466], friday_cobs, none).0 == "0 g in hand"
-  expect advice_line([465], friday_cobs, none).0 == "Make up 10 g"
-  expect advice_line([900, 300], friday_cobs, none).0 == "A loaf is too light"
-  expect advice_line([466, 466, 466, 466], friday_cobs, none).0 == "Safe"
-  expect advice_line([455, 455, 455, 455], friday_cobs, none).0 == "At the oven's mercy"
-  expect advice_line([440, 440, 440, 440], friday_cobs, none).0 == "The total is too light"
+  expect advice_line(tray_of(:cob, [])).0 == "Aim for 470 g raw"
+  expect advice_line(tray_of(:cob, [500])).0 == "30 g in hand"
+  expect advice_line(tray_of(:cob, [466])).0 == "0 g in hand"
+  expect advice_line(tray_of(:cob, [465])).0 == "Make up 10 g"
+  expect advice_line(tray_of(:cob, [900, 300])).0 == "A loaf is too light"
+  expect advice_line(tray_of(:cob, [466, 466, 466, 466])).0 == "Safe"
+  expect advice_line(tray_of(:cob, [455, 455, 455, 455])).0 == "At the oven's mercy"
+  expect advice_line(tray_of(:cob, [440, 440, 440, 440])).0 == "The total is too light"
 }
 
 test "no more is said to be in hand than the next loaf can spare" {
-  expect advice_line([482, 482, 482], friday_cobs, none).0 == "40 g in hand"
-  expect advice_line([482, 482, 483], friday_cobs, none).0 == "Cut at least 420 g"
-  expect advice_line([1063, 1331, 1331], Bread.farmhouse.limits(Day.friday.lightest), none).0
-    == "Cut at least 840 g"
-}
-
-// The top of a raw tray's border, and its advice, as they're drawn.
-data DrawnTray { top: Text, advice: Text, advice_style: Style }
-
-fn drawn(bread: Bread, raw: [Size], day: Day, order: Order? = none) -> DrawnTray {
-  var frame = Frame.new((paint.width, 9))
-  draw_raw(edit frame, 0, bread, raw, bread.limits(day.lightest), order)
-  runs =
-    frame.runs()[status_row].filter(run => run.style != paint.faint and not run.text.is_blank())
-  expect runs.size == 1
-  DrawnTray {
-    top: frame.text().lines()[0].trim(),
-    advice: runs[0].text,
-    advice_style: runs[0].style,
-  }
+  expect advice_line(tray_of(:cob, [482, 482, 482])).0 == "40 g in hand"
+  expect advice_line(tray_of(:cob, [482, 482, 483])).0 == "Cut at least 420 g"
+  expect advice_line(tray_of(:farmhouse, [1063, 1331, 1331])).0 == "Cut at least 840 g"
 }
 
 test "an unfilled tray with a risky loaf is headed as at risk, and its advice is amber" {
@@ -89,13 +102,13 @@ test "an unfilled tray with a risky loaf is headed as at risk, and its advice is
   ]
 
   for (raw, top, advice, advice_style) in cases {
-    expect drawn(:cob, raw, :friday) == DrawnTray { top, advice, advice_style }
+    expect drawn(tray_of(:cob, raw, :friday)) == DrawnTray { top, advice, advice_style }
   }
 }
 
 test "an empty tray's aim is rounded to the nearest ten" {
   (bread, aim) = each((Bread.cob, 470), (Bread.bloomer, 700), (Bread.farmhouse, 930))
-  tray = drawn(bread, [], :friday)
+  tray = drawn(tray_of(bread, [], :friday))
   expect tray.advice == "Aim for {aim} g raw" and tray.advice_style == paint.plain
 }
 
@@ -115,39 +128,38 @@ test "the advice is in round tens, and the rest of the tray stays to the gram" {
 
   for (grams, loaf, advice, advice_style) in cases {
     top = if grams == 409 { "╭ 1 Cobs: at risk ───────╮" } else { "╭ 1 Cobs ────────────────╮" }
-    expect drawn(:cob, [grams], :friday) == DrawnTray { top, advice, advice_style }
+    expect drawn(tray_of(:cob, [grams], :friday)) == DrawnTray { top, advice, advice_style }
 
-    var frame = Frame.new((26, 9))
-    draw_raw(edit frame, 0, :cob, [grams], friday_cobs, none)
+    frame = picture_of(tray_of(:cob, [grams]))
     expect frame.text().contains(loaf) and frame.text().contains("each 360   total 1,600")
   }
 }
 
 test "a figure is rounded the other way if the nearest ten would make a risky loaf" {
   // There's 45 g in hand, and the lightest safe cob is 48 g under the aim.
-  expect drawn(:cob, [511], :friday).advice == "40 g in hand"
-  expect drawn(:cob, [511], :monday).advice == "50 g in hand"
+  expect drawn(tray_of(:cob, [511], :friday)).advice == "40 g in hand"
+  expect drawn(tray_of(:cob, [511], :monday)).advice == "50 g in hand"
 
   expect oven.lightest_safe_cut(Bread.cob.limits(Day.monday.lightest)) == 371
-  expect drawn(:cob, [600], :monday).advice == "Cut at least 380 g"
+  expect drawn(tray_of(:cob, [600], :monday)).advice == "Cut at least 380 g"
 }
 
 test "the fourth loaf's figure is rounded the other way only if the total needs it" {
   // Both have 25 g in hand, but the oven leaves more parts of a gram on the first.
-  expect drawn(:cob, [466, 466, 491], :friday).advice == "30 g in hand"
-  expect drawn(:cob, [466, 466, 491, 436], :friday).advice == "Safe"
-  expect drawn(:cob, [465, 479, 479], :friday).advice == "20 g in hand"
-  expect drawn(:cob, [465, 479, 479, 436], :friday).advice == "At the oven's mercy"
+  expect drawn(tray_of(:cob, [466, 466, 491], :friday)).advice == "30 g in hand"
+  expect drawn(tray_of(:cob, [466, 466, 491, 436], :friday)).advice == "Safe"
+  expect drawn(tray_of(:cob, [465, 479, 479], :friday)).advice == "20 g in hand"
+  expect drawn(tray_of(:cob, [465, 479, 479, 436], :friday)).advice == "At the oven's mercy"
 
   // Both have 24 g to make up.
-  expect drawn(:bloomer, [698, 698, 674], :friday).advice == "Make up 20 g"
-  expect drawn(:bloomer, [698, 698, 674, 718], :friday).advice == "Safe"
-  expect drawn(:bloomer, [700, 700, 670], :friday).advice == "Make up 30 g"
-  expect drawn(:bloomer, [700, 700, 670, 718], :friday).advice == "At the oven's mercy"
+  expect drawn(tray_of(:bloomer, [698, 698, 674], :friday)).advice == "Make up 20 g"
+  expect drawn(tray_of(:bloomer, [698, 698, 674, 718], :friday)).advice == "Safe"
+  expect drawn(tray_of(:bloomer, [700, 700, 670], :friday)).advice == "Make up 30 g"
+  expect drawn(tray_of(:bloomer, [700, 700, 670, 718], :friday)).advice == "At the oven's mercy"
 }
 
 test "the longest heading fits within its tray's border" {
-  expect drawn(:farmhouse, [836], :friday).top == "╭ 3 Farmhouses: at risk ─╮"
+  expect drawn(tray_of(:farmhouse, [836], :friday)).top == "╭ 3 Farmhouses: at risk ─╮"
 }
 
 // A raw loaf's weight, as a percentage of the posted lightest. About 111 to 116 is risky.
@@ -169,7 +181,7 @@ test "a tray's heading and the color of its advice follow its worst loaf" (
     may_fail = raw.any(grams => oven.baked_weight(grams, 14) < limits.lightest)
     must_fail = raw.any(grams => oven.baked_weight(grams, 10) < limits.lightest)
 
-    tray = drawn(bread, raw, day, tin?.order_for(bread))
+    tray = drawn(tray_of(bread, raw, day, tin))
     expect tray.top.contains(": at risk") == (raw.size < 4 and may_fail and not must_fail)
     if tray.top.contains(": at risk") { expect tray.advice_style == paint.doubtful }
     if may_fail { expect tray.advice_style.color != paint.good.color }
@@ -177,8 +189,8 @@ test "a tray's heading and the color of its advice follow its worst loaf" (
 }
 
 // The most that a player who reads the advice would cut next, or none if it gives no weight.
-fn next_cut(raw: [Size], limits: Limits, aim: Int, order: Order? = none) -> Int? {
-  text = advice_line(raw, limits, order).0.replace(",", "")
+fn next_cut(tray: RawTray, aim: Int) -> Int? {
+  text = advice_line(tray).0.replace(",", "")
   match text.words().list()[..] {
     ["Cut", _, "to", grams, ..] => grams.to_int()
     ["Aim", "for", grams, ..] | ["Cut", "at", "least", grams, ..] => grams.to_int()
@@ -198,14 +210,14 @@ test "a baker who follows the advice is safe, unless an earlier loaf was marked"
   misses: WildMisses,
   counts_from_shown_aim: Bool,
 ) {
-  limits = bread.limits(day.lightest)
-  var raw = List<Size>()
-  for miss in misses { raw.push(oven.exact_aim(limits) + miss) }
-  remarks = raw.map(grams => loaf_remark(grams, limits, none).0)
+  var tray = tray_of(bread, [], day)
+  exact_aim = oven.exact_aim(tray.limits)
+  for miss in misses { tray.loaves.push(exact_aim + miss) }
+  remarks = tray.loaves.map(grams => loaf_remark(grams, tray).0)
 
-  aim = if counts_from_shown_aim { [470, 700, 930][Int(bread)] } else { oven.exact_aim(limits) }
-  while next_cut(raw, limits, aim) is some(grams) { raw.push(grams) }
-  expect advice_line(raw, limits, none).0
+  aim = if counts_from_shown_aim { [470, 700, 930][Int(bread)] } else { exact_aim }
+  while next_cut(tray, aim) is some(grams) { tray.loaves.push(grams) }
+  expect advice_line(tray).0
     == if remarks.has("light") {
       "A loaf is too light"
     } else if remarks.has("risky") {
@@ -213,20 +225,6 @@ test "a baker who follows the advice is safe, unless an earlier loaf was marked"
     } else {
       "Safe"
     }
-}
-
-// The marks beside an ordered tray's loaves, and the words on its bottom border.
-fn marks_and_border(bread: Bread, raw: [Size], day: Day, order: Order) -> (Text, Text) {
-  var frame = Frame.new((paint.width, 9))
-  draw_raw(edit frame, 0, bread, raw, bread.limits(day.lightest), order)
-  text = frame.text()
-  marks = text.lines()[1..status_row]
-    .join(" ")
-    .words()
-    .filter(word => { word is "light" | "risky" | "plump" | "heavy" })
-    .join(" ")
-
-  (marks, border_words(text, bread, bottom_row))
 }
 
 test "an ordered tray's marks, order and advice follow its loaves" {
@@ -249,8 +247,8 @@ test "an ordered tray's marks, order and advice follow its loaves" {
 
   for (raw, mark, prospect, advice, advice_style) in cases {
     top = if raw == [417] { "╭ 1 Cobs: at risk ───────╮" } else { "╭ 1 Cobs ────────────────╮" }
-    expect drawn(:cob, raw, :friday, tight_cobs) == DrawnTray { top, advice, advice_style }
-    (marks, border) = marks_and_border(:cob, raw, :friday, tight_cobs)
+    expect drawn(tray_of(:cob, raw, :friday, :tight)) == DrawnTray { top, advice, advice_style }
+    (marks, border) = marks_and_border(tray_of(:cob, raw, :friday, :tight))
     expect marks == mark and border == "Max 440 g: {prospect}"
   }
 }
@@ -264,8 +262,7 @@ test "an order's border has the color of its prospect, and so does the mark that
   ]
 
   for (raw, mark, prospect, style) in cases {
-    var frame = Frame.new((26, 9))
-    draw_raw(edit frame, 0, :cob, raw, Bread.cob.limits(Day.monday.lightest), tight_cobs)
+    frame = picture_of(tray_of(:cob, raw, :monday, :tight))
     expect styles_of(frame, "Max 440 g: {prospect}") == [style]
     if mark is some(word) { expect styles_of(frame, word) == [style] }
   }
@@ -281,17 +278,17 @@ test "a range is in round tens, and the border keeps the exact maximum" {
   ]
 
   for (bread, tin, raw, advice, border) in cases {
-    tray = drawn(bread, raw, :friday, tin.order_for(bread))
+    tray = drawn(tray_of(bread, raw, :friday, tin))
     expect tray.advice == advice and tray.advice_style == paint.plain
-    expect marks_and_border(bread, raw, :friday, tin.order_for(bread)).1 == border
+    expect marks_and_border(tray_of(bread, raw, :friday, tin)).1 == border
   }
 }
 
 test "a loaf that's above the rounded range but within the exact one isn't plump" {
-  order = Tin.snug.order_for(:cob)
-  (marks, border) = marks_and_border(:cob, [466, 466, 466, 511], :friday, order)
+  tray = tray_of(:cob, [466, 466, 466, 511], :friday, :snug)
+  (marks, border) = marks_and_border(tray)
   expect marks == "" and border == "Max 460 g: sure"
-  expect drawn(:cob, [466, 466, 466, 511], :friday, order).advice == "Safe"
+  expect drawn(tray).advice == "Safe"
 }
 
 test "a range's end isn't rounded to a loaf that would put the order at risk" {
@@ -304,17 +301,17 @@ test "a range's end isn't rounded to a loaf that would put the order at risk" {
   ]
 
   for (bread, raw, nearest, advice) in cases {
-    order = Tin.tight.order_for(bread)
-    expect drawn(bread, raw, :wednesday, order).advice == advice
-    expect marks_and_border(bread, raw, :wednesday, order).1.ends_with(": open")
-    expect marks_and_border(bread, raw + [nearest], :wednesday, order).1.ends_with(": at risk")
+    expect drawn(tray_of(bread, raw, :wednesday, :tight)).advice == advice
+    expect marks_and_border(tray_of(bread, raw, :wednesday, :tight)).1.ends_with(": open")
+    expect marks_and_border(tray_of(bread, raw + [nearest], :wednesday, :tight)).1
+      .ends_with(": at risk")
   }
 }
 
 test "a range of four-digit weights fits its tray" {
-  order = Tin.roomy.order_for(:farmhouse)
-  expect drawn(:farmhouse, [850, 870], :monday, order).advice == "Cut 1,000 to 1,060 g"
-  expect marks_and_border(:farmhouse, [850, 870], :monday, order).1 == "Max 960 g: open"
+  tray = tray_of(:farmhouse, [850, 870], :monday, :roomy)
+  expect drawn(tray).advice == "Cut 1,000 to 1,060 g"
+  expect marks_and_border(tray).1 == "Max 960 g: open"
 }
 
 test "four loaves that are cut within the ranges on the screen make the order sure" (
@@ -323,16 +320,15 @@ test "four loaves that are cut within the ranges on the screen make the order su
   tin: Tin,
   positions: [Percent; 4],
 ) {
-  order = tin.order_for(bread)
   var raw = List<Size>()
   for position in positions {
-    expect marks_and_border(bread, raw, day, order).1.ends_with(": open")
-    text = drawn(bread, raw, day, order).advice.replace(",", "")
+    expect marks_and_border(tray_of(bread, raw, day, tin)).1.ends_with(": open")
+    text = drawn(tray_of(bread, raw, day, tin)).advice.replace(",", "")
     [low, high] = text.words().filter_map(word => word.to_int()) else panic("no range in {text}")
     raw.push(low + (high - low) * position / 100)
   }
 
-  expect marks_and_border(bread, raw, day, order).1.ends_with(": sure")
+  expect marks_and_border(tray_of(bread, raw, day, tin)).1.ends_with(": sure")
 }
 
 test "what to make up comes with a warning if that loaf would endanger the order" {
@@ -346,14 +342,13 @@ test "what to make up comes with a warning if that loaf would endanger the order
   ]
 
   for (day, bread, tin, raw, advice) in cases {
-    tray = drawn(bread, raw, day, tin?.order_for(bread))
+    tray = drawn(tray_of(bread, raw, day, tin))
     expect tray.advice == advice and tray.advice_style == paint.doubtful
   }
 }
 
 test "the longest warning fits inside its tray" {
-  var frame = Frame.new((26, 9))
-  draw_raw(edit frame, 0, :cob, [380, 384, 375], Bread.cob.limits(Day.monday.lightest), tight_cobs)
+  frame = picture_of(tray_of(:cob, [380, 384, 375], :monday, :tight))
   expect frame.text().lines()[status_row] == "│ Make up 260 g (heavy)  │"
 }
 
@@ -367,15 +362,15 @@ test "while an order isn't lost, the advice warns of just the mark that its loaf
   tin: Tin,
   misses: OrderedMisses,
 ) {
-  (limits, order) = (bread.limits(day.lightest), tin.order_for(bread))
   aim = [470, 700, 931][Int(bread)]
   for last_miss in -220..=200 {
     var raw: List<Size> = misses.map(miss => Size(aim + miss))
     raw.push(aim + last_miss)
-    next = next_cut(raw, limits, aim, order) else continue
-    mark = loaf_remark(next, limits, order).0
-    advice = advice_line(raw, limits, order).0
-    if mark is "plump" | "heavy" and order.prospect(raw, limits) is not :lost {
+    tray = tray_of(bread, raw, day, tin)
+    next = next_cut(tray, aim) else continue
+    mark = loaf_remark(next, tray).0
+    advice = advice_line(tray).0
+    if mark is "plump" | "heavy" and tray.prospect() != :lost {
       expect advice.ends_with(" g ({mark})") and advice.size <= text_width
     } else {
       expect not advice.contains("(")
