@@ -1,6 +1,6 @@
 import ./fixtures { tray_of }
 
-fn Advice.figures(self) -> List<Int> {
+fn Tip.figures(self) -> List<Int> {
   match self {
     :aim_for(grams) | :make_up(grams) | :in_hand(grams) | :cut_at_least(grams) => [grams]
     :cut_between(range) => [range.low, range.high]
@@ -8,8 +8,8 @@ fn Advice.figures(self) -> List<Int> {
   }
 }
 
-// Cuts the loaf that this advice would ask for with `figure` in it, and looks at the tray.
-fn Advice.could_say(self, figure: Int, tray: RawTray) -> Bool {
+// Cuts the loaf that this tip would ask for with `figure` in it, and looks at the tray.
+fn Tip.could_say(self, figure: Int, tray: RawTray) -> Bool {
   [[466, 470], [698, 700], [931, 930]][Int(tray.bread)].all(aim => {
     next = match self {
       :make_up(_) => if figure < 10 { return false } else { aim + figure }
@@ -23,7 +23,7 @@ fn Advice.could_say(self, figure: Int, tray: RawTray) -> Bool {
     if loaves.size == 4 and baked.sum() < tray.limits.total { return false }
     if self is not :cut_between(_) { return true }
     tray.order?.fit(next) == :fits
-      and (loaves.size == 4 or exact_advice(RawTray { ..tray, loaves }) is :cut_between(_))
+      and (loaves.size == 4 or exact_tip(RawTray { ..tray, loaves }) is :cut_between(_))
   })
 }
 
@@ -42,7 +42,7 @@ test "each figure is the nearest ten that's safe to follow, or else exact" (
     var raw: List<Size> = misses.map(miss => Size(aim + miss))
     raw.push(aim + last_miss)
     tray = tray_of(bread, raw, day, tin)
-    exact = exact_advice(tray)
+    exact = exact_tip(tray)
     expected = exact.figures().map(grams => {
       List
           .filled_by(19, step => grams - 9 + step)
@@ -51,6 +51,6 @@ test "each figure is the nearest ten that's safe to follow, or else exact" (
         else grams
     })
 
-    expect advise(tray).figures() == expected
+    expect advise(tray).tip.figures() == expected
   }
 }

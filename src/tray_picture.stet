@@ -1,7 +1,7 @@
 // The three trays, side by side, each with its posted limits.
 import extra/tui { Frame, Style }
 import ./account { BakedTray }
-import ./advice { advise, risks_fine, make_up_warning }
+import ./advice { Advice, advise }
 import ./bread { Bread }
 import ./inspector { Limits, loaves_per_tray }
 import ./order { Order, Prospect }
@@ -44,7 +44,8 @@ fn draw_loaf(edit frame: Frame, left: Int, row: Int, grams: Int, style: Style) {
 }
 
 pub fn draw_raw(edit frame: Frame, top: Int, tray: RawTray) {
-  warning = if risks_fine(tray) { ": at risk" } else { "" }
+  advice = advise(tray)
+  warning = if advice.risks_fine { ": at risk" } else { "" }
   draw_outline(edit frame, top, tray.bread, "{tray.bread.title}{warning}", tray.limits)
   left = left_of(tray.bread)
   for place, grams in tray.loaves {
@@ -58,9 +59,9 @@ pub fn draw_raw(edit frame: Frame, top: Int, tray: RawTray) {
     frame.put(left, top + 1 + place, gap, paint.faint)
   }
 
-  (text, style) = advice_line(tray)
+  (text, style) = advice_line(advice)
   frame.put(left, top + status_row, text, style)
-  if tray.order is some(taken) and tray.prospect() is some(prospect) {
+  if tray.order is some(taken) and advice.prospect is some(prospect) {
     draw_order(edit frame, top, tray.bread, taken, prospect)
   }
 }
@@ -96,32 +97,34 @@ fn loaf_remark(raw: Size, tray: RawTray) -> (Text, Style) {
   }
 }
 
-fn advice_line(tray: RawTray) -> (Text, Style) {
-  // The advice is green only if no oven could make any of the tray's loaves too light.
-  claim if result.1.color == paint.good.color {
-    every grams in tray.loaves {
-      every loss: oven.Loss { oven.baked_weight(grams, loss) >= tray.limits.lightest }
-    }
-  }
-
+fn advice_line(advice: Advice) -> (Text, Style) {
   // Dough in hand helps the total, but can't make up for a risky loaf.
-  ahead_style = if risks_fine(tray) { paint.doubtful } else { paint.good }
-  match advise(tray) {
+  ahead_style = if advice.risks_fine { paint.doubtful } else { paint.good }
+  match advice.tip {
     :aim_for(grams) => ("Aim for {paint.grams(grams)} raw", paint.plain)
     :make_up(grams) => {
-      warning = make_up_warning(grams, tray).map(fit => " ({fit.name})") else ""
+      warning = advice.warning.map(fit => " ({fit.name})") else ""
       ("Make up {paint.grams(grams)}{warning}", paint.doubtful)
     }
     :in_hand(grams) => ("{paint.grams(grams)} in hand", ahead_style)
     :cut_at_least(grams) => ("Cut at least {paint.grams(grams)}", ahead_style)
     :cut_between(range) => {
-      style = if tray.prospect() == :open { paint.plain } else { paint.doubtful }
+      style = if advice.prospect == :open { paint.plain } else { paint.doubtful }
       ("Cut {range.low.with_commas()} to {paint.grams(range.high)}", style)
     }
     :loaf_too_light => ("A loaf is too light", paint.bad)
     :full(:safe) => ("Safe", paint.good)
     :full(:risky) => ("At the oven's mercy", paint.doubtful)
     :full(:short) => ("The total is too light", paint.bad)
+  }
+}
+
+// The advice is green only if no oven could make any of the tray's loaves too light.
+pub proof fn green_advice_is_safe(tray: RawTray) {
+  claim if advice_line(advise(tray)).1.color == paint.good.color {
+    every grams in tray.loaves {
+      every loss: oven.Loss { oven.baked_weight(grams, loss) >= tray.limits.lightest }
+    }
   }
 }
 

@@ -25,6 +25,8 @@ fn drawn(tray: RawTray) -> DrawnTray {
   }
 }
 
+fn advice_words(tray: RawTray) -> Text { advice_line(advise(tray)).0 }
+
 // The marks beside an ordered tray's loaves, and the words on its bottom border.
 fn marks_and_border(tray: RawTray) -> (Text, Text) {
   text = picture_of(tray).text()
@@ -74,20 +76,20 @@ test "a space parts a loaf's picture from a four-digit weight" {
 }
 
 test "the advice follows the tray" {
-  expect advice_line(tray_of(:cob, [])).0 == "Aim for 470 g raw"
-  expect advice_line(tray_of(:cob, [500])).0 == "30 g in hand"
-  expect advice_line(tray_of(:cob, [466])).0 == "0 g in hand"
-  expect advice_line(tray_of(:cob, [465])).0 == "Make up 10 g"
-  expect advice_line(tray_of(:cob, [900, 300])).0 == "A loaf is too light"
-  expect advice_line(tray_of(:cob, [466, 466, 466, 466])).0 == "Safe"
-  expect advice_line(tray_of(:cob, [455, 455, 455, 455])).0 == "At the oven's mercy"
-  expect advice_line(tray_of(:cob, [440, 440, 440, 440])).0 == "The total is too light"
+  expect advice_words(tray_of(:cob, [])) == "Aim for 470 g raw"
+  expect advice_words(tray_of(:cob, [500])) == "30 g in hand"
+  expect advice_words(tray_of(:cob, [466])) == "0 g in hand"
+  expect advice_words(tray_of(:cob, [465])) == "Make up 10 g"
+  expect advice_words(tray_of(:cob, [900, 300])) == "A loaf is too light"
+  expect advice_words(tray_of(:cob, [466, 466, 466, 466])) == "Safe"
+  expect advice_words(tray_of(:cob, [455, 455, 455, 455])) == "At the oven's mercy"
+  expect advice_words(tray_of(:cob, [440, 440, 440, 440])) == "The total is too light"
 }
 
 test "no more is said to be in hand than the next loaf can spare" {
-  expect advice_line(tray_of(:cob, [482, 482, 482])).0 == "40 g in hand"
-  expect advice_line(tray_of(:cob, [482, 482, 483])).0 == "Cut at least 420 g"
-  expect advice_line(tray_of(:farmhouse, [1063, 1331, 1331])).0 == "Cut at least 840 g"
+  expect advice_words(tray_of(:cob, [482, 482, 482])) == "40 g in hand"
+  expect advice_words(tray_of(:cob, [482, 482, 483])) == "Cut at least 420 g"
+  expect advice_words(tray_of(:farmhouse, [1063, 1331, 1331])) == "Cut at least 840 g"
 }
 
 test "an unfilled tray with a risky loaf is headed as at risk, and its advice is amber" {
@@ -190,7 +192,7 @@ test "a tray's heading and the color of its advice follow its worst loaf" (
 
 // The most that a player who reads the advice would cut next, or none if it gives no weight.
 fn next_cut(tray: RawTray, aim: Int) -> Int? {
-  text = advice_line(tray).0.replace(",", "")
+  text = advice_words(tray).replace(",", "")
   match text.words().list()[..] {
     ["Cut", _, "to", grams, ..] => grams.to_int()
     ["Aim", "for", grams, ..] | ["Cut", "at", "least", grams, ..] => grams.to_int()
@@ -217,7 +219,7 @@ test "a baker who follows the advice is safe, unless an earlier loaf was marked"
 
   aim = if counts_from_shown_aim { [470, 700, 930][Int(bread)] } else { exact_aim }
   while next_cut(tray, aim) is some(grams) { tray.loaves.push(grams) }
-  expect advice_line(tray).0
+  expect advice_words(tray)
     == if remarks.has("light") {
       "A loaf is too light"
     } else if remarks.has("risky") {
@@ -369,7 +371,7 @@ test "while an order isn't lost, the advice warns of just the mark that its loaf
     tray = tray_of(bread, raw, day, tin)
     next = next_cut(tray, aim) else continue
     mark = loaf_remark(next, tray).0
-    advice = advice_line(tray).0
+    advice = advice_words(tray)
     if mark is "plump" | "heavy" and tray.prospect() != :lost {
       expect advice.ends_with(" g ({mark})") and advice.size <= text_width
     } else {
