@@ -90,7 +90,7 @@ test "the deal changes with the seed and with the day" {
   expect Set.of(Day.all.map(day => morning_of(day, 1).offers)).size > 1
 }
 
-test "a seed's dough and ovens are what they were before there were orders" {
+test "a seed that a player has noted still gives the same dough and ovens" {
   game = morning_of(:friday, 7)
   expect (game.bench.rope.size, game.bench.tally().mixed, game.till()) == (601, 986, 1437)
   expect game.heats == [[12, 10, 11, 11], [12, 10, 12, 14], [14, 11, 10, 13]]

@@ -17,7 +17,7 @@ test "the title explains orders, above the keys" {
   expect rows.has("with no baked loaf over the maximum. Missing it costs 50p.")
 }
 
-test "the book's figures are the trays passed, the dough given away, the fines and the profit" {
+test "the book's figures are trays passed, orders, dough given away, fines and profit" {
   close = account_for([[22, 22, 22, 23], [33, 33, 34, 34], [44, 44, 45, 45]], binned_slices: 5)
   fined = account_for([[22, 22, 22, 22], [40, 40, 40, 40], [44, 44, 45, 45]], binned_slices: 5)
   expect figures([fined]) == ["2 of 3", "0 of 0", "484 g", "£1.04", "£2.35"]
