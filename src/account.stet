@@ -170,6 +170,7 @@ pub fn Account.close(bench: Bench, heats: [Heat; 3]) -> Account {
     bake_tray(bench.tray(:farmhouse), heats[2]),
   ]
 
+  prove trays[0].bread == :cob and trays[1].bread == :bloomer and trays[2].bread == :farmhouse
   Account {
     mixed: tally.mixed,
     sold: trays.sum(tray => tray.sold()),

@@ -28,8 +28,10 @@ pub data Advice {
 }
 
 pub fn advise(tray: RawTray) -> Advice {
+  // So what's proved of each part below holds of the advice that's given.
   claim result.tip == rounded_tip(tray)
   claim if result.tip is :make_up(grams) { result.warning == make_up_warning(grams, tray) }
+  claim result.risks_fine == risks_fine(tray)
 
   tip = rounded_tip(tray)
   warning = if tip is :make_up(grams) { make_up_warning(grams, tray) } else { none }
@@ -234,9 +236,11 @@ spec fn earlier(tray: RawTray, count: Int) -> RawTray {
 pub proof fn single_figures_are_tens(tray: RawTray, day: Day) {
   require is_posted(tray, day)
 
-  claim match advise(tray).tip {
-    :aim_for(grams) | :make_up(grams) | :in_hand(grams) | :cut_at_least(grams) => grams % 10 == 0
-    :cut_between(_) | :loaf_too_light | :full(_) => true
+  claim if rounded_tip(tray) returns tip {
+    match tip {
+      :aim_for(grams) | :make_up(grams) | :in_hand(grams) | :cut_at_least(grams) => grams % 10 == 0
+      :cut_between(_) | :loaf_too_light | :full(_) => true
+    }
   } by {
     cases tray.bread
   }
@@ -246,17 +250,22 @@ pub proof fn single_figures_are_tens(tray: RawTray, day: Day) {
 pub proof fn ranges_are_tens(tray: RawTray, ten: Size) {
   require ten % 10 == 0 and exact_tip(tray).has_in_range(ten)
 
-  claim advise(tray).tip is :cut_between(range) and range.low % 10 == 0 and range.high % 10 == 0
+  claim if rounded_tip(tray) returns tip {
+    tip is :cut_between(range) and range.low % 10 == 0 and range.high % 10 == 0
+  }
 }
 
 // The advice is also safe for a baker who counts from the aim that the empty tray gave.
 pub proof fn shown_aim_is_safe(tray: RawTray, day: Day) {
   require is_posted(tray, day)
 
-  claim advise(RawTray(tray.bread, day.lightest)).tip is :aim_for(aim) and match advise(tray).tip {
-    :make_up(grams) => is_never_short(aim + grams, tray)
-    :in_hand(grams) => is_never_short(aim - grams, tray)
-    else => true
+  spec empty = RawTray(tray.bread, day.lightest)
+  claim if rounded_tip(tray) returns tip {
+    rounded_tip(empty) is :aim_for(aim) and match tip {
+      :make_up(grams) => is_never_short(aim + grams, tray)
+      :in_hand(grams) => is_never_short(aim - grams, tray)
+      else => true
+    }
   } by {
     cases tray.bread
   }
@@ -267,8 +276,10 @@ pub proof fn following_advice_passes(tray: RawTray, heat: oven.Heat) {
   require tray.loaves.size == 4
   require every grams in tray.loaves[..3] { loaf_outlook(grams, tray.limits) is :safe }
 
-  claim advise(earlier(tray, 3)).tip.next_cut(tray.limits) is some(advised)
-    and (tray.loaves[3] < advised or meets_limits(oven.bake(tray.loaves, heat), tray.limits))
+  claim if rounded_tip(earlier(tray, 3)) returns tip {
+    tip.next_cut(tray.limits) is some(advised)
+      and (tray.loaves[3] < advised or meets_limits(oven.bake(tray.loaves, heat), tray.limits))
+  }
 
   prove if is_never_short(tray.loaves[3], earlier(tray, 3)) {
     meets_limits(oven.bake(tray.loaves, heat), tray.limits)
@@ -276,7 +287,7 @@ pub proof fn following_advice_passes(tray: RawTray, heat: oven.Heat) {
 }
 
 proof fn loaf_in_range_is_right(next: Size, tray: RawTray) {
-  require advise(tray).tip.has_in_range(next)
+  require rounded_tip(tray).has_in_range(next)
 
   claim is_never_short(next, tray) and tray.order?.fit(next) == :fits
 }
@@ -292,10 +303,10 @@ proof fn right_loaves_are_sure(tray: RawTray) {
 
 pub proof fn following_ranges_is_sure(tray: RawTray) {
   require tray.loaves.size == 4
-  require advise(earlier(tray, 0)).tip.has_in_range(tray.loaves[0])
-  require advise(earlier(tray, 1)).tip.has_in_range(tray.loaves[1])
-  require advise(earlier(tray, 2)).tip.has_in_range(tray.loaves[2])
-  require advise(earlier(tray, 3)).tip.has_in_range(tray.loaves[3])
+  require rounded_tip(earlier(tray, 0)).has_in_range(tray.loaves[0])
+  require rounded_tip(earlier(tray, 1)).has_in_range(tray.loaves[1])
+  require rounded_tip(earlier(tray, 2)).has_in_range(tray.loaves[2])
+  require rounded_tip(earlier(tray, 3)).has_in_range(tray.loaves[3])
 
   claim tray.prospect() == :sure
 
@@ -310,17 +321,18 @@ pub proof fn following_ranges_is_sure(tray: RawTray) {
 pub proof fn orders_start_open(day: Day, bread: Bread, tin: Tin) {
   spec tray = RawTray { bread, limits: bread.limits(day.lightest), order: tin.order_for(bread) }
   claim tray.prospect() == :open
-  claim advise(tray).tip is :cut_between(_)
+  claim rounded_tip(tray) is :cut_between(_)
 }
 
 // The ranges never lead to a dead end.
 pub proof fn following_a_range_stays_open(tray: RawTray) {
   require 1 <= tray.loaves.size < 4
   require earlier(tray, tray.loaves.size - 1).prospect() == :open
-  require advise(earlier(tray, tray.loaves.size - 1)).tip
+  require rounded_tip(earlier(tray, tray.loaves.size - 1))
     .has_in_range(tray.loaves[tray.loaves.size - 1])
 
-  claim tray.prospect() == :open and advise(tray).tip is :cut_between(_)
+  claim tray.prospect() == :open
+  claim if rounded_tip(tray) returns tip { tip is :cut_between(_) }
 }
 
 // While an order isn't lost, the only weights that are advised are a range and what to make up.
@@ -328,5 +340,7 @@ pub proof fn live_order_gets_range_or_make_up(tray: RawTray, day: Day, tin: Tin)
   require is_posted(tray, day) and tray.order == tin.order_for(tray.bread)
   require tray.prospect() != :lost
 
-  claim advise(tray).tip is :cut_between(_) | :make_up(_) | :full(_) by { cases tray.loaves.size }
+  claim if rounded_tip(tray) returns tip { tip is :cut_between(_) | :make_up(_) | :full(_) } by {
+    cases tray.loaves.size
+  }
 }

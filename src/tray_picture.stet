@@ -121,8 +121,8 @@ fn advice_line(advice: Advice) -> (Text, Style) {
 
 // The advice is green only if no oven could make any of the tray's loaves too light.
 pub proof fn green_advice_is_safe(tray: RawTray) {
-  claim if advice_line(advise(tray)).1.color == paint.good.color {
-    every grams in tray.loaves {
+  claim if advise(tray) returns advice {
+    advice_line(advice).1.color != paint.good.color or every grams in tray.loaves {
       every loss: oven.Loss { oven.baked_weight(grams, loss) >= tray.limits.lightest }
     }
   }
