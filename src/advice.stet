@@ -31,7 +31,7 @@ pub fn advise(tray: RawTray) -> Advice {
   // So what's proved of each part below holds of the advice that's given.
   claim result.tip == rounded_tip(tray)
   claim if result.tip is :make_up(grams) { result.warning == make_up_warning(grams, tray) }
-  claim result.risks_fine == risks_fine(tray)
+  claim result.risks_fine == risks_fine(tray) and result.prospect == tray.prospect()
 
   tip = rounded_tip(tray)
   warning = if tip is :make_up(grams) { make_up_warning(grams, tray) } else { none }
@@ -314,6 +314,8 @@ pub proof fn following_ranges_is_sure(tray: RawTray) {
   loaf_in_range_is_right(tray.loaves[1], earlier(tray, 1))
   loaf_in_range_is_right(tray.loaves[2], earlier(tray, 2))
   loaf_in_range_is_right(tray.loaves[3], earlier(tray, 3))
+
+  // Each loaf is now known to be safe and to fit, and the fourth makes the total.
   right_loaves_are_sure(tray)
 }
 

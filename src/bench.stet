@@ -187,6 +187,8 @@ pub fn Bench.flick(edit self, bread: Bread) {
     @trays[place].limits == tray.limits and @trays[place].order == tray.order
   }
 
+  claim if (old @trays)[Int(bread)].has_sure_order() { @trays[Int(bread)].has_sure_order() }
+
   if @board.is_empty() { fail Refusal.board_empty }
 
   piece = weigh(@board)
