@@ -64,6 +64,7 @@ test "orders add what the met ones pay, less 50p for each that's missed, and cha
   tins: [Tin?; 3],
   heats: [Heat; 3],
 ) {
+  friday_lightest = 90
   var trays: [RawLoaves; 3] = [[], [], []], paid = 0, charged = 0
   for index, weight in [400, 600, 800] {
     trays[index] = shares[index].map(share => RawLoaf(weight * share / 100))
@@ -71,7 +72,7 @@ test "orders add what the met ones pay, less 50p for each that's missed, and cha
     (percent, payment) = [(120, 30), (115, 60), (110, 120)][Int(tin)]
     raw = trays[index]
     baked = List.filled_by(4, place => raw[place] - raw[place] * heats[index][place] / 100)
-    is_each_right = baked.all(grams => weight * 90 <= grams * 100 <= weight * percent)
+    is_each_right = baked.all(grams => weight * friday_lightest <= grams * 100 <= weight * percent)
     if is_each_right and baked.sum() >= 4 * weight { paid += payment } else { charged += 50 }
   }
 

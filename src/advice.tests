@@ -99,6 +99,8 @@ test "what to make up comes with a warning if that loaf would endanger the order
   }
 }
 
+const fiercest_oven: oven.Heat = [14; 4]
+
 fn Tip.figures(self) -> List<Int> {
   match self {
     :aim_for(grams) | :make_up(grams) | :in_hand(grams) | :cut_at_least(grams) => [grams]
@@ -109,6 +111,7 @@ fn Tip.figures(self) -> List<Int> {
 
 // Cuts the loaf that this tip would ask for with `figure` in it, and looks at the tray.
 fn Tip.could_say(self, figure: Int, tray: RawTray) -> Bool {
+  // Each bread's exact aim, and the rounded one.
   [[466, 470], [698, 700], [931, 930]][Int(tray.bread)].all(aim => {
     next = match self {
       :make_up(_) => if figure < 10 { return false } else { aim + figure }
@@ -117,7 +120,7 @@ fn Tip.could_say(self, figure: Int, tray: RawTray) -> Bool {
     }
 
     loaves = tray.loaves + [Size(next)]
-    baked = oven.bake(loaves, [14; 4])
+    baked = oven.bake(loaves, fiercest_oven)
     if baked[tray.loaves.size] < tray.limits.lightest { return false }
     if loaves.size == 4 and baked.sum() < tray.limits.total { return false }
     if self is not :cut_between(_) { return true }
@@ -181,7 +184,8 @@ test "a baker who follows the advice is safe, unless an earlier loaf was marked"
   for miss in misses { tray.loaves.push(exact + miss) }
   remarks = tray.loaves.map(grams => remark_on(grams, tray))
 
-  aim = if counts_from_shown_aim { [470, 700, 930][Int(bread)] } else { exact }
+  shown = [470, 700, 930][Int(bread)]
+  aim = if counts_from_shown_aim { shown } else { exact }
   while next_cut(tray, aim) is some(grams) { tray.loaves.push(grams) }
   expect advice_words(tray)
     == if remarks.has("light") {
@@ -220,6 +224,7 @@ test "while an order isn't lost, the advice warns of just the mark that its loaf
   tin: Tin,
   misses: OrderedMisses,
 ) {
+  // The heavier of the exact aim and the rounded one.
   aim = [470, 700, 931][Int(bread)]
   for last_miss in -220..=200 {
     var raw: List<Size> = misses.map(miss => Size(aim + miss))
