@@ -29,8 +29,7 @@
 - The reason for a refused move stays up until the next move, or until it's no longer true.
 
 ### The inspection and the account
-- The dozen is spread over three trays, with four loaves on each.
-- Cobs, bloomers and farmhouses are sold as 400, 600 and 800 g, for 70p, £1 and £1.30. A tray's posted total is four times that weight.
+- Cobs, bloomers and farmhouses sell for 70p, £1 and £1.30. A tray's posted total is always four times the selling weight.
 - The lightest loaf may be 80% of its selling weight on Monday, then 82, 85 and 88%, and 90% on Friday. A weight exactly at a limit, or at an order's maximum, meets it.
 - A failed tray's loaves are still sold. A tray with too few loaves is fined under "short weight", even if both its weights meet the limits.
 - Dough given away is counted after baking, and one tray can't make up for another. A giant loaf sells as one loaf, so its tray can be fined for a short total and also give dough away.
@@ -39,7 +38,6 @@
 
 ### The advice
 - The weight to aim for, and what there is to make up, assume the oven's greatest loss.
-- If a tray has more in hand than the next loaf can spare, it gives that loaf's lightest safe weight instead.
 - A risky loaf stays so, whatever is made up after it. An unfilled tray with a risky loaf and no light one is headed like "1 Cobs: at risk", and its usual advice is amber.
 - Before it's rounded, a range starts at what the tray lacks of four times the aim, shared among the loaves to come and rounded up, but at least at the lightest safe weight. It ends at the heaviest loaf that's neither plump nor heavy.
 - A range's end may be rounded to below the exact range, and both ends may come to the same ten. It's rounded in the same way once its order is at risk, since a second plump loaf would stop a thirteenth from saving the order.
@@ -53,7 +51,7 @@
 - While the thirteenth is rolling out, the prompt mentions saving an order only if a piece of some weight would save one, whether or not the rope that's left could give that weight.
 
 ### The screen and the keys
-- A player may study a rope that's standing still, but a pause hides it. Ctrl-Z pauses the game.
+- A player may study a rope that's standing still, but a pause hides it.
 - A terminal that's too small pauses the game and says "Your week is waiting" during a week. No key plays the game there.
 - At any size, Q quits at once at the title and at the week's book. Its question during a week stays up through any resize, and takes the place of a small terminal's message. The key that puts it away does nothing else in the game, so the belt stays paused, but Ctrl-C still quits, Ctrl-Z suspends and Ctrl-L redraws.
 - A loaf's picture stops growing at 800 g, which leaves a space before a four-digit weight.

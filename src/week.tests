@@ -8,6 +8,26 @@ import ./paint
 import ./player { Player }
 import ./reading { styles_of }
 
+test "Monday of --seed 7 starts as the README shows" {
+  var player = Player(Game(7))
+  player.press("\r")
+  trays = """
+    ╭ 1 Cobs ────────────────╮ ╭ 2 Bloomers ────────────╮ ╭ 3 Farmhouses ──────────╮
+    │ ····                   │ │ ······                 │ │ ········               │
+    │ ····                   │ │ ······                 │ │ ········               │
+    │ ····                   │ │ ······                 │ │ ········               │
+    │ ····                   │ │ ······                 │ │ ········               │
+    │ Aim for 470 g raw      │ │ Aim for 700 g raw      │ │ Aim for 930 g raw      │
+    ├ at least, once baked ──┤ ├ at least, once baked ──┤ ├ at least, once baked ──┤
+    │ each 320   total 1,600 │ │ each 480   total 2,400 │ │ each 640   total 3,200 │
+    ╰ Max 460 g pays £0.60 ──╯ ╰ Max 660 g pays £1.20 ──╯ ╰ Max 960 g pays £0.30 ──╯
+    """
+  expect player.look().contains(trays)
+  player.press("1")
+  expect player.borders()[0] == "Max 460 g: open"
+  expect player.look_at(:cob).contains("Cut 470 to 510 g")
+}
+
 test "each day's limits are posted in the bakery, and are the same at the inspection" {
   (day, lightest) = each(
     (Day.monday, [320, 480, 640]),
