@@ -77,7 +77,7 @@ Once the dozen is cut, you may replace one loaf with a thirteenth. It usually re
 A piece that's refused stays on the board, and may go to another tray.
 
 ## What's proved, and what's only tested
-`stet prove` checks the proofs, which hold for every seed and every way of playing. `stet test --scripts` runs the tests, which try examples and generated cases. In short, the rules about weights are proved, while the screen, the keys, the timing and the profit are only tested.
+`stet prove` checks the proofs, which hold for every seed and every way of playing. `stet test --scripts` runs the tests, which try examples and generated cases. In short, most rules about weights are proved, while the screen, the keys, the timing and the profit are only tested.
 
 The proofs have three gaps in common:
 
@@ -91,7 +91,7 @@ These are proved:
 - Every batch has at least 12 kg, and your pieces and scraps always add up to exactly the dough that left the mixer.
 - A running belt moves by one slice of dough at each beat until the rope ends. Nothing rolls or is cut during a pause.
 - While the belt runs, any move that's allowed is made, and the whole piece goes where you sent it. A tray with room takes any piece.
-- A full tray takes only a thirteenth, by the rules above, and there's at most one a day. The game finds an order to save exactly when a thirteenth of some weight could replace a heaviest loaf.
+- A full tray takes only a thirteenth, by the rules above, and there's at most one a day. The game finds an order to save exactly when a safe tray with a plump or heavy loaf would take a thirteenth of some weight.
 - A refused move leaves the dough where it was. Its reason is true, and goes away once it's no longer so.
 
 It's only tested that the beats come on time, that the belt starts and stops and each stage ends when it should, and that every bubble shows as a blister. So is the rope's shape. Simulated bakers play whole weeks to test that every batch can be cut to pass at a profit.
